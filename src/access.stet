@@ -1,5 +1,5 @@
 // Who is calling, and which rows they may reach. A statement takes each table from one of these
-// functions, and the library adds the owner's condition, so a handler can't forget it.
+// functions, so a handler can only do what its kind of caller may.
 
 import json { Json }
 import keys
@@ -11,12 +11,15 @@ import server/tables
 
 // ## Callers
 
-// In order of rank, since the library knows a role by its number.
-pub type Role = member | staff
+// Each role has its own job, and none includes another's. The library knows a role by its number,
+// and counts those from `admin` up as its staff, so that has to stay last.
+pub type Role = manager | bookkeeper | controller | admin
 pub Role is Json
 pub Role is Row
 
-// The first migration adds this account, which is staff.
+pub type Admin = Staff<Text>
+
+// The first migration adds this account.
 const admin_id: Str = "1"
 
 data TokenOwner is Row { id: Int, role: Role }
@@ -28,7 +31,7 @@ pub fn sign_in(request: http.SignInRequest, admin_token: keys.Key) -> auth.SignI
   }
 
   if proof is not none {
-    return auth.by_proof_lookup(proof, _ => :found(copy admin_id, Int(Role.staff)))
+    return auth.by_proof_lookup(proof, _ => :found(copy admin_id, Int(Role.admin)))
   }
 
   auth.by_hash(request.bearer(), hash => {
@@ -42,9 +45,12 @@ pub fn sign_in(request: http.SignInRequest, admin_token: keys.Key) -> auth.SignI
 pub type Accounts {}
 Accounts is tables.Shared { name = "account" }
 
-pub fn accounts_for_staff(staff: Staff<Text>) -> sql.Writable<Accounts, sql.Everyone> {
-  Accounts.whole().for_staff(staff)
+pub Accounts is row_ids.Table {
+  Key = Int
+  fn column() -> row_ids.Column { Accounts.whole().ids_in("id") }
 }
+
+pub fn accounts(_: Admin) -> sql.Writable<Accounts, sql.Everyone> { Accounts.rows() }
 
 pub type Departments {}
 Departments is tables.Shared { name = "department" }
@@ -54,6 +60,8 @@ pub Departments is row_ids.Table {
   fn column() -> row_ids.Column { Departments.whole().ids_in("id") }
 }
 
-pub fn departments_for_admin(_: Staff<Text>) -> sql.Writable<Departments, sql.Everyone> {
+pub fn departments() -> sql.Rows<Departments> { Departments.rows().read_only() }
+
+pub fn departments_for_admin(_: Admin) -> sql.Writable<Departments, sql.Everyone> {
   Departments.rows()
 }

@@ -13,19 +13,21 @@ pub Migrations is db.Schema {
     db.app_id("a6f789d99e31f1b5"),
     idempotency_sql.create_table,
     db.step(
+      "create_department",
+      "create table department (id bigserial primary key, name text not null unique)",
+    ),
+    db.step(
       "create_account",
       """
         create table account (
           id bigserial primary key,
           name text not null,
-          role text not null,
-          token_hash bytea unique);
-        insert into account (name, role) values ('admin', 'staff')
+          role text not null check (role in ('manager', 'bookkeeper', 'controller', 'admin')),
+          department_id bigint references department,
+          token_hash bytea unique,
+          check ((role = 'manager') = (department_id is not null)));
+        insert into account (name, role) values ('admin', 'admin')
         """,
-    ),
-    db.step(
-      "create_department",
-      "create table department (id bigserial primary key, name text not null unique)",
     ),
   ]
 }

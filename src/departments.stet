@@ -6,20 +6,31 @@ import server/db { Page, Tx }
 import server/http { Created, SignedIn, Staff }
 import server/row_ids { Id }
 import server/verbs { Verbs }
-import ./access { Departments }
+import ./access { Admin, Departments }
 import ./inputs { Name, Paging }
 
 pub fn add_routes(edit router: http.Router<Text>) {
+  router.read("GET /departments", list_departments)
   router.change("POST /departments", add_department)
 }
 
 data NewDepartment is Json { name: Name }
 data Department is Json, Row { id: Id<Departments>, name: Text }
 
-fn add_department(admin: Staff<Text>, edit tx: Tx, new: NewDepartment) -> Created<Department> {
+fn add_department(admin: Admin, edit tx: Tx, new: NewDepartment) -> Created<Department> {
   added = tx.execute_one<Department>("""
     insert into {access.departments_for_admin(admin)} (name) values ({new.name})
     on conflict (name) do nothing returning *
     """)
   Created(added else fail error.conflict("A department has that name.", code: "name_taken"))
+}
+
+fn list_departments(_: SignedIn<Text>, paging: Paging) -> Page<Department> {
+  db.page<Department>(access.departments(), "id", paging.page())
+}
+
+// Refuses a request whose department_id names no department.
+pub fn check_exists(edit tx: Tx, id: Int) {
+  found = tx.find<Department>(access.departments(), id)
+  _ = error.check_field("department_id", found, "isn't a department")
 }

@@ -1,0 +1,40 @@
+import server/scenarios { anonymous }
+import ./office { add_department, admin, with_server }
+
+with scenarios
+
+test "only an admin hands out tokens, and a new token ends the last one" {
+  with_server(() => {
+    ann = office.add_account("ann", "controller")
+    expect ann.get("/departments").status() == 200
+    expect anonymous().get("/departments").status() == 401
+    expect ann.post("/accounts/2/token", "").status() == 403
+    expect admin().post("/accounts/2/token", "").status() == 201
+    expect ann.get("/departments").status() == 401
+  })
+}
+
+test "a revoked token stops working" {
+  with_server(() => {
+    ann = office.add_account("ann", "bookkeeper")
+    expect admin().delete("/accounts/2/token").status() == 204
+    expect ann.get("/departments").status() == 401
+  })
+}
+
+test "a manager has a department, and nobody else does" {
+  with_server(() => {
+    expect add_department("Lab") == 1
+    for body in [
+      `{"name":"a","role":"manager"}`,
+      `{"name":"a","role":"manager","department_id":2}`,
+      `{"name":"a","role":"controller","department_id":1}`,
+    ] {
+      expect admin().post("/accounts", body).status() == 400
+    }
+
+    _ = office.add_account("max", "manager", 1)
+    expect admin().get("/accounts").json_at("items.1")
+      == `{"id":2,"name":"max","role":"manager","department_id":1}`
+  })
+}

@@ -1,0 +1,31 @@
+// What the scenes share. A scene runs the real server beside an empty database, on a simulated
+// network, and on a clock that starts on 2027-03-01.
+import json
+import server/db { Schema }
+import server/scenarios { TestClient, as_user }
+import server/test_db
+import ./database
+import ./main
+
+const admin_token: Str = "the-admin-token-for-tests"
+
+pub fn with_server(scene: fn()) {
+  test_db.run(main.main, database.Migrations.steps, settings: ["ADMIN_TOKEN={admin_token}"], scene)
+}
+
+fn with_token(name: Str, token: Str) -> TestClient {
+  as_user(name).with_header("authorization", "Bearer {token}")
+}
+
+pub fn admin() -> TestClient { with_token("admin", admin_token) }
+
+pub fn add_department(name: Str) -> Int {
+  admin().post("/departments", json.object().put("name", name).finish()).int_at("id")
+}
+
+pub fn add_account(name: Str, role: Str, department_id: Int? = none) -> TestClient {
+  var body = json.object().put("name", name).put("role", role)
+  if department_id is some(department) { body = body.put("department_id", department) }
+  id = admin().post("/accounts", body.finish()).int_at("id")
+  with_token(name, admin().post("/accounts/{id}/token", "").text_at("token"))
+}
