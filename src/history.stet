@@ -105,13 +105,16 @@ fn History.check_size(self) {
 }
 
 // An age names a month of the asset's life. It's 0 in the month of purchase, and negative before.
-pub fn History.age_in(self, month: YearMonth) -> Int {
+// No two months of the calendar are further apart than this.
+pub type Age = Int where -120_000 <= it <= 120_000
+
+pub fn History.age_in(self, month: YearMonth) -> Age {
   @purchase.date.year_month().months_until(month)
 }
 
-pub fn History.age_on(self, date: Date) -> Int { @age_in(date.year_month()) }
+pub fn History.age_on(self, date: Date) -> Age { @age_in(date.year_month()) }
 
-pub fn History.month_at(self, age: Int) -> YearMonth {
+pub fn History.month_at(self, age: Age) -> YearMonth {
   @purchase.date.year_month().plus_months(age) else panic("an age is that of a real month")
 }
 
