@@ -22,6 +22,16 @@ pub fn Flows.net(self) -> Money {
   @remaining_value() - @disposals
 }
 
+pub fn Flows.plus(self, other: Flows) -> Flows {
+  Flows {
+    purchases: @purchases + other.purchases,
+    improvements: @improvements + other.improvements,
+    expense: @expense + other.expense,
+    disposals: @disposals + other.disposals,
+    proceeds: @proceeds + other.proceeds,
+  }
+}
+
 pub fn Flows.minus(self, other: Flows) -> Flows {
   Flows {
     purchases: @purchases - other.purchases,

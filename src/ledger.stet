@@ -1,0 +1,199 @@
+// An asset's figures for the months that are still open.
+//
+// Its history says what the closed months should have added up to, and the books say what they did
+// add up to. The difference is the first open month's catch-up. So no kind of late entry,
+// correction or void needs a rule of its own.
+import json { Json }
+import sql { Row }
+import time { YearMonth }
+import ./allocation { Charges }
+import ./depreciation { is_due_before }
+import ./flows { Flows }
+import ./history { Age, History }
+import ./money { Money }
+
+// What some months add up to, and who bore their expense.
+pub data Totals { flows: Flows = flows.zero, charges: Charges = Charges() }
+
+pub data Share is Json, Row { department_id: Int, expense: Money, catch_up: Money }
+
+// One asset's figures for one month. `current` is what belongs to the month, and `catch_up` is what
+// belongs to closed ones. `remaining_value` is `closing`, except that it outlasts a disposal.
+pub data Line is Json {
+  month: YearMonth,
+  opening: Money,
+  current: Flows,
+  catch_up: Flows,
+  closing: Money,
+  cost_to_date: Money,
+  expense_to_date: Money,
+  remaining_value: Money,
+  scrap_value: Money,
+  departments: List<Share>,
+}
+
+// Whether the asset had no value in this month, and nothing moved.
+pub fn Line.is_blank(self) -> Bool {
+  claim if result and adds_up(self) { @opening == 0 and @closing == 0 }
+
+  @opening == 0 and @current == flows.zero and @catch_up == flows.zero and @departments.is_empty()
+}
+
+// ## The rules
+
+pub spec fn adds_up(line: Line) -> Bool {
+  line.closing == line.opening + change_by(line.current) + change_by(line.catch_up)
+    and line.departments.sum(share => share.expense) == line.current.expense
+    and line.departments.sum(share => share.catch_up) == line.catch_up.expense
+}
+
+spec fn change_by(moved: Flows) -> Money {
+  moved.purchases + moved.improvements - moved.expense - moved.disposals
+}
+
+// Whether the line ends where the history says it should, whatever was booked before.
+pub spec fn is_caught_up(asset: History, line: Line) -> Bool {
+  age = asset.age_in(line.month) + 1
+  if age <= 0 {
+    return line.closing == 0
+      and line.cost_to_date == 0
+      and line.expense_to_date == 0
+      and line.remaining_value == 0
+  }
+
+  line.cost_to_date == asset.purchase.cost + depreciation.improvements_before(asset, age)
+    and line.expense_to_date == depreciation.expense_before(asset, age)
+    and line.expense_to_date + line.remaining_value == line.cost_to_date
+    and line.remaining_value >= asset.purchase.scrap_value
+    and line.closing
+      == if depreciation.is_gone_before(asset, age) { 0 } else { line.remaining_value }
+}
+
+// ## The first open month
+
+// `booked` is the total of the closed months. `asset` is none if its purchase has been voided.
+pub fn first_open_line(asset: History?, month: YearMonth, booked: Totals) -> Line {
+  require booked.charges.values().sum() == booked.flows.expense
+  claim result.month == month and result.opening == change_by(booked.flows) and adds_up(result)
+  claim result.expense_to_date
+    == booked.flows.expense + result.catch_up.expense + result.current.expense
+
+  // The catch-up is exactly what the closed months lack, so it's zero if nothing was late.
+  claim if asset is some(owned) {
+    is_due_before(owned, owned.age_in(month), booked.flows.plus(result.catch_up))
+  }
+
+  claim if asset is some(owned) {
+    total = booked.flows.plus(result.catch_up).plus(result.current)
+    is_due_before(owned, owned.age_in(month) + 1, total) and is_caught_up(owned, result)
+  }
+
+  // A voided purchase leaves nothing behind.
+  claim if asset is none {
+    booked.flows.plus(result.catch_up) == flows.zero and result.current == flows.zero
+  }
+
+  owned = asset else return line_of(month, 0, booked.flows, Totals {}.minus(booked), Totals {})
+  age = owned.age_in(month)
+  due = due_before(owned, age)
+  current = due_in(owned, age, due.flows)
+  scrap_value: Money = if age < 0 { 0 } else { owned.purchase.scrap_value }
+  line_of(month, scrap_value, booked.flows, due.minus(booked), current)
+}
+
+fn due_before(asset: History, age: Age) -> Totals {
+  claim is_due_before(asset, age, result.flows) and result.is_all_charged()
+
+  var due = Totals {}
+  for earlier_age in 0..max(age, 0) {
+    invariant is_due_before(asset, earlier_age, due.flows) and due.is_all_charged()
+
+    due.add(due_in(asset, earlier_age, due.flows))
+  }
+
+  due
+}
+
+fn due_in(asset: History, age: Age, earlier: Flows) -> Totals {
+  proved require is_due_before(asset, age, earlier)
+  claim is_due_before(asset, age + 1, earlier.plus(result.flows)) and result.is_all_charged()
+
+  moved = depreciation.add_month(asset, age, earlier).minus(earlier)
+  Totals { flows: moved, charges: allocation.divide(asset, asset.month_at(age), moved.expense) }
+}
+
+fn line_of(
+  month: YearMonth,
+  scrap_value: Money,
+  booked: Flows,
+  catch_up: Totals,
+  current: Totals,
+) -> Line {
+  total = booked.plus(catch_up.flows).plus(current.flows)
+  Line {
+    month,
+    opening: booked.net(),
+    current: current.flows,
+    catch_up: catch_up.flows,
+    closing: total.net(),
+    cost_to_date: total.cost(),
+    expense_to_date: total.expense,
+    remaining_value: total.remaining_value(),
+    scrap_value,
+    departments: shares_of(current.charges, catch_up.charges),
+  }
+}
+
+fn shares_of(current: Charges, catch_up: Charges) -> List<Share> {
+  claim result.sum(share => share.expense) == current.values().sum()
+  claim result.sum(share => share.catch_up) == catch_up.values().sum()
+
+  var shares = Map<Int, Share>()
+  for department_id, amount in current {
+    shares.get_or_insert(department_id, no_share(department_id)).expense += amount
+  }
+
+  prove shares.values().sum(share => share.expense) == current.values().sum()
+  prove shares.values().sum(share => share.catch_up) == 0
+
+  for department_id, amount in catch_up {
+    invariant shares.values().sum(share => share.expense) == current.values().sum()
+
+    shares.get_or_insert(department_id, no_share(department_id)).catch_up += amount
+  }
+
+  prove shares.values().sum(share => share.catch_up) == catch_up.values().sum()
+
+  tidied(shares.values())
+}
+
+// In order of id, leaving out the departments that have nothing to bear.
+fn tidied(shares: [Share]) -> List<Share> {
+  claim result.sum(share => share.expense) == shares.sum(share => share.expense)
+  claim result.sum(share => share.catch_up) == shares.sum(share => share.catch_up)
+
+  shares
+    .filter(share => share.expense != 0 or share.catch_up != 0)
+    .sorted_by(share => share.department_id)
+}
+
+fn no_share(department_id: Int) -> Share { Share { department_id, expense: 0, catch_up: 0 } }
+
+spec fn Totals.is_all_charged(self) -> Bool { @charges.values().sum() == @flows.expense }
+
+fn Totals.add(edit self, other: Totals) {
+  claim @flows == (old @flows).plus(other.flows)
+  claim @charges.values().sum() == (old @charges).values().sum() + other.charges.values().sum()
+
+  @flows = @flows.plus(other.flows)
+  for department_id, amount in other.charges { @charges.get_or_insert(department_id, 0) += amount }
+}
+
+fn Totals.minus(self, other: Totals) -> Totals {
+  claim result.flows == @flows.minus(other.flows)
+  claim result.charges.values().sum() == @charges.values().sum() - other.charges.values().sum()
+
+  var charges = @charges
+  for department_id, amount in other.charges { charges.get_or_insert(department_id, 0) -= amount }
+  Totals { flows: @flows.minus(other.flows), charges }
+}
