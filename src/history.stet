@@ -115,10 +115,25 @@ pub fn History.age_in(self, month: YearMonth) -> Age {
 pub fn History.age_on(self, date: Date) -> Age { @age_in(date.year_month()) }
 
 pub fn History.month_at(self, age: Age) -> YearMonth {
+  claim @age_in(result) == age
+
   @purchase.date.year_month().plus_months(age) else panic("an age is that of a real month")
 }
 
 // The estimate of the asset's whole life that stands at the end of this month.
 pub fn History.life_at(self, age: Int) -> Int {
   @revisions.last_where(each => @age_on(each.date) <= age)?.life_months else @purchase.life_months
+}
+
+// The month after which nothing moves.
+pub fn History.last_age(self) -> Age {
+  if @disposal is some(disposal) { return @age_on(disposal.date) }
+
+  var last = @purchase.life_months - 1
+  if @revisions.last() is some(revision) {
+    last = max(revision.life_months - 1, @age_on(revision.date))
+  }
+
+  for improvement in @improvements { last = max(last, @age_on(improvement.date)) }
+  last
 }

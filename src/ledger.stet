@@ -101,6 +101,51 @@ pub fn first_open_line(asset: History?, month: YearMonth, booked: Totals) -> Lin
   line_of(month, scrap_value, booked.flows, due.minus(booked), current)
 }
 
+// ## The schedule
+
+// The lines that the open months will have if nothing more is entered, up to the last in which
+// anything moves. `first_open` is none if no month has been closed.
+pub fn open_lines(asset: History?, first_open: YearMonth?, booked: Totals) -> List<Line> {
+  claim every line in result { adds_up(line) }
+  claim if asset is some(owned) {
+    every line in result { is_caught_up(owned, line) }
+  }
+
+  claim every at in 1..result.size {
+    result[at].opening == result[at - 1].closing and result[at].catch_up == flows.zero
+  }
+
+  month = first_open else asset?.purchase.date.year_month() else return []
+  first = first_open_line(asset, month, booked)
+  var total = booked.flows.plus(first.catch_up).plus(first.current)
+  var lines: List<Line> = [first]
+
+  owned = asset else return lines
+  start = max(owned.age_in(month) + 1, 0)
+  for age in start..max(owned.last_age() + 1, start) {
+    invariant is_due_before(owned, age, total)
+    invariant lines.size > 0 and lines[lines.size - 1].closing == change_by(total)
+
+    line = later_line(owned, age, total)
+    total = total.plus(line.current)
+    lines.push(line)
+  }
+
+  lines
+}
+
+fn later_line(asset: History, age: Age, earlier: Flows) -> Line {
+  proved require age >= 0 and is_due_before(asset, age, earlier)
+  claim result.opening == change_by(earlier) and result.catch_up == flows.zero
+  claim adds_up(result) and is_caught_up(asset, result)
+  claim is_due_before(asset, age + 1, earlier.plus(result.current))
+
+  current = due_in(asset, age, earlier)
+  line_of(asset.month_at(age), asset.purchase.scrap_value, earlier, Totals {}, current)
+}
+
+// ## Helpers
+
 fn due_before(asset: History, age: Age) -> Totals {
   claim is_due_before(asset, age, result.flows) and result.is_all_charged()
 

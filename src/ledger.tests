@@ -51,3 +51,16 @@ test "a purchase that's voided, or moved to a later month, is taken back" {
     expect line.closing == 0 and line.scrap_value == 0 and not line.is_blank()
   }
 }
+
+test "a schedule runs from the month of purchase to the last in which anything moves" {
+  for (entry, last) in [
+    (moved("2030-01-01", 2), "2026-12"),
+    (revised("2026-05-01", 2), "2026-05"),
+    (revised("2026-05-01", 1200), "2125-12"),
+    (improved("2199-12-31", 1), "2199-12"),
+    (sold("2026-04-01", 0), "2026-04"),
+  ] {
+    lines = open_lines(History.of([press(), entry]), none, Totals {})
+    expect "{lines[0].month} {lines[lines.size - 1].month}" == "2026-01 {last}"
+  }
+}
