@@ -1,13 +1,16 @@
 // Who is calling, and which rows they may reach. A statement takes each table from one of these
 // functions, so a handler can only do what its kind of caller may.
 
+import error
 import json { Json }
 import keys
 import sql { Row }
 import server/auth
+import server/db { Tx }
 import server/http { MaybeStaff, SignedIn, Staff }
 import server/row_ids { Id }
 import server/tables
+import server/verbs
 
 // ## Callers
 
@@ -22,7 +25,7 @@ pub type Admin = Staff<Text>
 // The first migration adds this account.
 const admin_id: Str = "1"
 
-data TokenOwner is Row { id: Int, role: Role }
+data Account is Row { id: Int, role: Role, department_id: Int? }
 
 // The admin's token is a setting. Every other is stored, as its hash.
 pub fn sign_in(request: http.SignInRequest, admin_token: keys.Key) -> auth.SignIn<Text> {
@@ -35,9 +38,38 @@ pub fn sign_in(request: http.SignInRequest, admin_token: keys.Key) -> auth.SignI
   }
 
   auth.by_hash(request.bearer(), hash => {
-    owner = Accounts.whole().find_by_token<TokenOwner>("token_hash", hash) else return :unknown
+    owner = Accounts.whole().find_by_token<Account>("token_hash", hash) else return :unknown
     :found("{owner.id}", Int(owner.role))
   })
+}
+
+fn account_with_role(edit tx: Tx, caller: SignedIn<Text>, roles: [Role]) -> Account {
+  claim if succeeds { roles.has(result.role) }
+
+  id = caller.id.to_int() else panic("sign_in gives an account's id")
+  account = tx.find<Account>(Accounts.rows(), id) else panic("an account is never deleted")
+  if not roles.has(account.role) { fail error.forbidden("Your role doesn't allow that.") }
+  account
+}
+
+pub check Bookkeeper { pub id: Int }
+
+pub Bookkeeper is verbs.Caller<Text> {
+  checks = ["bookkeeper"]
+  fn admit(take by: SignedIn<Text>, _: (), edit tx: Tx) -> Bookkeeper {
+    Bookkeeper { id: account_with_role(edit tx, by, [:bookkeeper]).id }
+  }
+}
+
+// Anyone who may look at assets. Only a manager has a department, which limits what they see.
+pub check Reader { department_id: Int? }
+
+pub Reader is verbs.Caller<Text> {
+  checks = ["reader"]
+  fn admit(take by: SignedIn<Text>, _: (), edit tx: Tx) -> Reader {
+    account = account_with_role(edit tx, by, [:manager, :bookkeeper, :controller])
+    Reader { department_id: account.department_id }
+  }
 }
 
 // ## Tables
@@ -64,4 +96,29 @@ pub fn departments() -> sql.Rows<Departments> { Departments.rows().read_only() }
 
 pub fn departments_for_admin(_: Admin) -> sql.Writable<Departments, sql.Everyone> {
   Departments.rows()
+}
+
+pub type Assets {}
+Assets is tables.Shared { name = "asset" }
+
+pub Assets is row_ids.Table {
+  Key = Int
+  fn column() -> row_ids.Column { Assets.whole().ids_in("id") }
+}
+
+pub fn Bookkeeper.assets(self) -> sql.Writable<Assets, sql.Everyone> { Assets.rows() }
+
+// A manager sees the assets that were ever entered for their department.
+pub fn Reader.assets(self) -> sql.Rows<Assets> {
+  own = @department_id else return Assets.rows().read_only()
+  Assets.rows()
+    .where("id in (select entry.asset_id from {Entries.rows()} where entry.department_id = {own})")
+    .read_only()
+}
+
+pub type Entries {}
+Entries is tables.Shared { name = "entry" }
+
+pub fn Bookkeeper.entries(self) -> sql.Writable<Entries, sql.Everyone> {
+  Entries.rows().restrict_to("kind <> 'transfer'")
 }

@@ -29,5 +29,33 @@ pub Migrations is db.Schema {
         insert into account (name, role) values ('admin', 'admin')
         """,
     ),
+    db.step(
+      "create_asset",
+      """
+        create table asset (id bigserial primary key, tag text not null unique, name text not null);
+        create table entry (
+          id bigserial primary key,
+          asset_id bigint not null references asset,
+          kind text not null
+            check (kind in ('purchase', 'improvement', 'revision', 'transfer', 'disposal')),
+          date date not null,
+          cost numeric(12, 2) check ((cost is not null) = (kind = 'purchase')),
+          scrap_value numeric(12, 2) check ((scrap_value is not null) = (kind = 'purchase')),
+          life_months integer
+            check ((life_months is not null) = (kind in ('purchase', 'revision'))),
+          department_id bigint references department
+            check ((department_id is not null) = (kind in ('purchase', 'transfer'))),
+          amount numeric(12, 2) check ((amount is not null) = (kind = 'improvement')),
+          proceeds numeric(12, 2) check ((proceeds is not null) = (kind = 'disposal')),
+          entered_by bigint not null references account,
+          entered_at timestamptz not null default now(),
+          voided_by bigint references account,
+          voided_at timestamptz check ((voided_at is null) = (voided_by is null)));
+        create index entry_by_asset on entry (asset_id, id);
+        create index entry_by_department on entry (department_id, asset_id);
+        create unique index one_purchase on entry (asset_id)
+          where kind = 'purchase' and voided_at is null
+        """,
+    ),
   ]
 }

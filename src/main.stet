@@ -10,12 +10,14 @@ import server/db { Db, Tx }
 import server/http
 import ./access { Role }
 import ./accounts
+import ./assets
 import ./database
 import ./departments
 
 fn add_routes(edit router: http.Router<Text>) {
   accounts.add_routes(edit router)
   departments.add_routes(edit router)
+  assets.add_routes(edit router)
   router.health("/healthz", () => true)
 }
 

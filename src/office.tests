@@ -29,3 +29,25 @@ pub fn add_account(name: Str, role: Str, department_id: Int? = none) -> TestClie
   id = admin().post("/accounts", body.finish()).int_at("id")
   with_token(name, admin().post("/accounts/{id}/token", "").text_at("token"))
 }
+
+// `shop` manages department 1, and `lab` manages department 2.
+pub data Staff { keeper: TestClient, controller: TestClient, shop: TestClient, lab: TestClient }
+
+pub fn with_office(scene: fn(Staff)) {
+  with_server(() => {
+    scene(Staff {
+      keeper: add_account("kim", "bookkeeper"),
+      controller: add_account("cora", "controller"),
+      shop: add_account("sam", "manager", add_department("Shop")),
+      lab: add_account("lee", "manager", add_department("Lab")),
+    })
+  })
+}
+
+// It costs the shop 100.00 in each month of 2026.
+pub const press_purchase: Str =
+  `{"date":"2026-01-01","cost":1300,"scrap_value":100,"life_months":12,"department_id":1}`
+
+pub fn press(tag: Str = "P-1") -> Text {
+  "\{\"tag\":{json.quote(tag)},\"name\":\"Press\",\"purchase\":{press_purchase}}"
+}

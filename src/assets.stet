@@ -1,0 +1,61 @@
+// The register's assets. Entering a purchase adds one.
+import error
+import json { Json }
+import sql { Row }
+import server/db { Page, Tx }
+import server/http { Created }
+import server/row_ids { Id }
+import server/verbs { Verbs }
+import ./access { Assets, Bookkeeper, Reader }
+import ./departments
+import ./history { Purchase }
+import ./inputs { Name, Paging }
+import ./journal
+
+pub fn add_routes(edit router: http.Router<Text>) {
+  router.query("GET /assets", list_assets)
+  router.change("POST /assets", add_asset)
+  router.query("GET /assets/:id", show_asset)
+  router.change("PUT /assets/:id", relabel)
+}
+
+data NewAsset is Json { tag: Name, name: Name, purchase: Purchase }
+data Label is Json { tag: Name, name: Name }
+data Asset is Json, Row { id: Id<Assets>, tag: Text, name: Text }
+data Filter is http.Query { tag: Text? = none }
+
+fn list_assets(reader: Reader, edit tx: Tx, filter: Filter, paging: Paging) -> Page<Asset> {
+  var rows = reader.assets()
+  if filter.tag is some(tag) { rows = rows.where("tag = {tag}") }
+  tx.page<Asset>(rows, "id", paging.page())
+}
+
+fn show_asset(reader: Reader, edit tx: Tx, id: Int) -> Asset {
+  error.found(tx.find<Asset>(reader.assets(), id))
+}
+
+fn add_asset(keeper: Bookkeeper, edit tx: Tx, new: NewAsset) -> Created<Asset> {
+  departments.check_exists(edit tx, new.purchase.department_id)
+  added = tx.execute_one<Asset>("""
+    insert into {keeper.assets()} (tag, name) values ({new.tag}, {new.name})
+    on conflict (tag) do nothing returning *
+    """)
+  asset = added else fail tag_is_taken()
+  _ = journal.record(edit tx, keeper.entries(), keeper.id, asset.id.value, :purchase(new.purchase))
+  Created(asset)
+}
+
+fn relabel(keeper: Bookkeeper, edit tx: Tx, id: Int, label: Label) -> Asset {
+  other = tx.one<Int>("select id from {keeper.assets()} where tag = {label.tag} and id <> {id}")
+  if other is not none { fail tag_is_taken() }
+  error.found(tx.execute_one<Asset>("""
+    update {keeper.assets()} set tag = {label.tag}, name = {label.name} where id = {id} returning *
+    """))
+}
+
+fn tag_is_taken() -> error.Error { error.conflict("An asset has that tag.", code: "tag_taken") }
+
+// Fails with 404 unless the asset is among these.
+pub fn check_exists(edit tx: Tx, assets: sql.Rows<Assets>, id: Int) {
+  _ = error.found(tx.find<Asset>(assets, id))
+}
