@@ -119,6 +119,9 @@ pub fn Reader.assets(self) -> sql.Rows<Assets> {
 pub type Entries {}
 Entries is tables.Shared { name = "entry" }
 
-pub fn Bookkeeper.entries(self) -> sql.Writable<Entries, sql.Everyone> {
-  Entries.rows().restrict_to("kind <> 'transfer'")
+pub fn Bookkeeper.entries(self) -> sql.Writable<Entries, sql.Everyone> { Entries.rows() }
+
+pub fn Reader.entries(self) -> sql.Rows<Entries> {
+  if @department_id is none { return Entries.rows().read_only() }
+  Entries.rows().where("asset_id in (select asset.id from {@assets()})").read_only()
 }

@@ -13,11 +13,13 @@ import ./accounts
 import ./assets
 import ./database
 import ./departments
+import ./entries
 
 fn add_routes(edit router: http.Router<Text>) {
   accounts.add_routes(edit router)
   departments.add_routes(edit router)
   assets.add_routes(edit router)
+  entries.add_routes(edit router)
   router.health("/healthz", () => true)
 }
 

@@ -51,3 +51,11 @@ pub const press_purchase: Str =
 pub fn press(tag: Str = "P-1") -> Text {
   "\{\"tag\":{json.quote(tag)},\"name\":\"Press\",\"purchase\":{press_purchase}}"
 }
+
+// The press is asset 1, and its purchase is entry 1.
+pub fn with_press(scene: fn(Staff)) {
+  with_office(staff => {
+    expect staff.keeper.post("/assets", press()).status() == 201
+    scene(staff)
+  })
+}
