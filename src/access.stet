@@ -61,6 +61,17 @@ pub Bookkeeper is verbs.Caller<Text> {
   }
 }
 
+pub check Manager { pub id: Int, department_id: Int }
+
+pub Manager is verbs.Caller<Text> {
+  checks = ["manager"]
+  fn admit(take by: SignedIn<Text>, _: (), edit tx: Tx) -> Manager {
+    account = account_with_role(edit tx, by, [:manager])
+    department_id = account.department_id else panic("a manager has a department")
+    Manager { id: account.id, department_id }
+  }
+}
+
 // Anyone who may look at assets. Only a manager has a department, which limits what they see.
 pub check Reader { department_id: Int? }
 
@@ -108,12 +119,14 @@ pub Assets is row_ids.Table {
 
 pub fn Bookkeeper.assets(self) -> sql.Writable<Assets, sql.Everyone> { Assets.rows() }
 
-// A manager sees the assets that were ever entered for their department.
+// A manager sees the assets that were ever bought for their department, or offered to it.
 pub fn Reader.assets(self) -> sql.Rows<Assets> {
   own = @department_id else return Assets.rows().read_only()
-  Assets.rows()
-    .where("id in (select entry.asset_id from {Entries.rows()} where entry.department_id = {own})")
-    .read_only()
+  Assets.rows().read_only().where("""
+    id in (select entry.asset_id from {Entries.rows()} where entry.department_id = {own}
+      union all
+      select transfer.asset_id from {Transfers.rows()} where transfer.department_id = {own})
+    """)
 }
 
 pub type Entries {}
@@ -124,4 +137,27 @@ pub fn Bookkeeper.entries(self) -> sql.Writable<Entries, sql.Everyone> { Entries
 pub fn Reader.entries(self) -> sql.Rows<Entries> {
   if @department_id is none { return Entries.rows().read_only() }
   Entries.rows().where("asset_id in (select asset.id from {@assets()})").read_only()
+}
+
+// Those of the assets that have been offered to their department.
+pub fn Manager.entries(self) -> sql.Writable<Entries, sql.Everyone> {
+  Entries.rows().restrict_to("asset_id in (select transfer.asset_id from {@transfers()})")
+}
+
+pub type Transfers {}
+
+Transfers is tables.Shared {
+  name = "transfer"
+  fixed = ["asset_id", "date", "department_id"]
+}
+
+pub fn Bookkeeper.transfers(self) -> sql.Writable<Transfers, sql.Everyone> { Transfers.rows() }
+
+pub fn Manager.transfers(self) -> sql.Writable<Transfers, sql.Everyone> {
+  Transfers.rows().where("department_id = {@department_id}")
+}
+
+pub fn Reader.transfers(self) -> sql.Rows<Transfers> {
+  if @department_id is none { return Transfers.rows().read_only() }
+  Transfers.rows().where("asset_id in (select asset.id from {@assets()})").read_only()
 }

@@ -1,5 +1,6 @@
 // The tables, and the rules that the database itself enforces.
 import server/db
+import server/db_rules
 import server/idempotency_sql
 
 pub type Migrations {}
@@ -55,6 +56,30 @@ pub Migrations is db.Schema {
         create index entry_by_department on entry (department_id, asset_id);
         create unique index one_purchase on entry (asset_id)
           where kind = 'purchase' and voided_at is null
+        """,
+    ),
+    db.step(
+      "create_transfer",
+      """
+        create table transfer (
+          id bigserial primary key,
+          asset_id bigint not null references asset,
+          date date not null,
+          department_id bigint not null references department,
+          status text not null default 'pending'
+            check (status in ('pending', 'confirmed', 'rejected', 'canceled')),
+          asked_by bigint not null references account,
+          decided_by bigint references account check ((decided_by is null) = (status = 'pending')));
+        create index transfer_by_asset on transfer (asset_id);
+        create index transfer_by_department on transfer (department_id, asset_id)
+        """,
+    ),
+    db_rules.on_insert(
+      "transfer_is_confirmed",
+      "entry",
+      """
+        new.kind <> 'transfer' or exists (
+          select 1 from account where id = new.entered_by and department_id = new.department_id)
         """,
     ),
   ]

@@ -63,6 +63,26 @@ pub fn record(
   saved
 }
 
+// The history of each asset that these entries leave on the books, by its id.
+pub fn histories(edit tx: Tx, entries: sql.Rows<Entries>) -> Map<Int, History> {
+  var by_asset = Map<Int, List<Entry>>()
+  for columns in standing_entries(edit tx, entries) {
+    by_asset.get_or_insert(columns.asset_id, []).push(columns.entry())
+  }
+
+  var found = Map<Int, History>()
+  for asset_id, standing in by_asset {
+    asset = History.of(standing) catch _ { panic("entries are checked as they're saved") }
+    if asset is some(owned) { found[asset_id] = owned }
+  }
+
+  found
+}
+
+pub fn history_of(edit tx: Tx, entries: sql.Rows<Entries>, asset_id: Int) -> History? {
+  histories(edit tx, entries.where("asset_id = {asset_id}")).get(asset_id)
+}
+
 pub fn purchase_is_void() -> error.Error {
   error.conflict("The asset's purchase has been voided.", code: "purchase_void")
 }

@@ -14,12 +14,14 @@ import ./assets
 import ./database
 import ./departments
 import ./entries
+import ./transfers
 
 fn add_routes(edit router: http.Router<Text>) {
   accounts.add_routes(edit router)
   departments.add_routes(edit router)
   assets.add_routes(edit router)
   entries.add_routes(edit router)
+  transfers.add_routes(edit router)
   router.health("/healthz", () => true)
 }
 

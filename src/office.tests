@@ -1,6 +1,7 @@
 // What the scenes share. A scene runs the real server beside an empty database, on a simulated
 // network, and on a clock that starts on 2027-03-01.
 import json
+import sql
 import server/db { Schema }
 import server/scenarios { TestClient, as_user }
 import server/test_db
@@ -58,4 +59,13 @@ pub fn with_press(scene: fn(Staff)) {
     expect staff.keeper.post("/assets", press()).status() == 201
     scene(staff)
   })
+}
+
+// Sends a statement behind the server's back, and returns why the database refused it.
+pub fn refusal_of(statement: sql.Statement) -> Text {
+  with db.Pool = db.new_pool(), db.Db = test_db.of_scene() {
+    db.transaction(tx => tx.execute(statement)) catch e { return "{e.detail()}" }
+  }
+
+  "it was accepted"
 }
