@@ -72,6 +72,17 @@ pub Manager is verbs.Caller<Text> {
   }
 }
 
+pub check Controller { pub id: Int }
+
+pub Controller is verbs.Caller<Text> {
+  checks = ["controller"]
+  fn admit(take by: SignedIn<Text>, _: (), edit tx: Tx) -> Controller {
+    Controller { id: account_with_role(edit tx, by, [:controller]).id }
+  }
+}
+
+pub fn Controller.reader(self) -> Reader { Reader { department_id: none } }
+
 // Anyone who may look at assets. Only a manager has a department, which limits what they see.
 pub check Reader { department_id: Int? }
 
@@ -160,4 +171,37 @@ pub fn Manager.transfers(self) -> sql.Writable<Transfers, sql.Everyone> {
 pub fn Reader.transfers(self) -> sql.Rows<Transfers> {
   if @department_id is none { return Transfers.rows().read_only() }
   Transfers.rows().where("asset_id in (select asset.id from {@assets()})").read_only()
+}
+
+pub type ClosedMonths {}
+ClosedMonths is tables.Shared { name = "closed_month" }
+
+pub type ClosedLines {}
+ClosedLines is tables.Shared { name = "closed_line" }
+
+pub type ClosedShares {}
+ClosedShares is tables.Shared { name = "closed_share" }
+
+pub fn closed_months() -> sql.Rows<ClosedMonths> { ClosedMonths.rows().read_only() }
+
+pub fn Controller.closed_months(self) -> sql.Writable<ClosedMonths, sql.Everyone> {
+  ClosedMonths.rows()
+}
+
+pub fn Controller.closed_lines(self) -> sql.Writable<ClosedLines, sql.Everyone> {
+  ClosedLines.rows()
+}
+
+pub fn Controller.closed_shares(self) -> sql.Writable<ClosedShares, sql.Everyone> {
+  ClosedShares.rows()
+}
+
+pub fn Reader.closed_lines(self) -> sql.Rows<ClosedLines> {
+  if @department_id is none { return ClosedLines.rows().read_only() }
+  ClosedLines.rows().where("asset_id in (select asset.id from {@assets()})").read_only()
+}
+
+pub fn Reader.closed_shares(self) -> sql.Rows<ClosedShares> {
+  if @department_id is none { return ClosedShares.rows().read_only() }
+  ClosedShares.rows().where("asset_id in (select asset.id from {@assets()})").read_only()
 }

@@ -7,16 +7,19 @@ import server/http { Created }
 import server/row_ids { Id }
 import server/verbs { Verbs }
 import ./access { Assets, Bookkeeper, Reader }
+import ./books
 import ./departments
 import ./history { Purchase }
 import ./inputs { Name, Paging }
 import ./journal
+import ./ledger { Line, Totals }
 
 pub fn add_routes(edit router: http.Router<Text>) {
   router.query("GET /assets", list_assets)
   router.change("POST /assets", add_asset)
   router.query("GET /assets/:id", show_asset)
   router.change("PUT /assets/:id", relabel)
+  router.query("GET /assets/:id/schedule", show_schedule)
 }
 
 data NewAsset is Json { tag: Name, name: Name, purchase: Purchase }
@@ -54,6 +57,21 @@ fn relabel(keeper: Bookkeeper, edit tx: Tx, id: Int, label: Label) -> Asset {
 }
 
 fn tag_is_taken() -> error.Error { error.conflict("An asset has that tag.", code: "tag_taken") }
+
+data Schedule is Json { closed: List<Line>, open: List<Line> }
+
+fn show_schedule(reader: Reader, edit tx: Tx, id: Int) -> Schedule {
+  check_exists(edit tx, reader.assets(), id)
+  lines = reader.closed_lines().where("asset_id = {id}")
+  shares = reader.closed_shares().where("asset_id = {id}")
+  booked = books.totals(edit tx, lines, shares)
+  asset = journal.history_of(edit tx, reader.entries(), id)
+  open = ledger.open_lines(asset, books.first_open_month(edit tx), booked.get(id) else Totals {})
+  Schedule {
+    closed: books.load(edit tx, lines, shares).map(each => each.line),
+    open: open.filter(line => not line.is_blank()),
+  }
+}
 
 // Fails with 404 unless the asset is among these.
 pub fn check_exists(edit tx: Tx, assets: sql.Rows<Assets>, id: Int) {

@@ -82,5 +82,68 @@ pub Migrations is db.Schema {
           select 1 from account where id = new.entered_by and department_id = new.department_id)
         """,
     ),
+    // A month is text such as 2026-01.
+    db.step(
+      "create_closed_month",
+      """
+        create table closed_month (
+          month text collate "C" primary key,
+          closed_by bigint not null references account,
+          closed_at timestamptz not null default now());
+        create table closed_line (
+          asset_id bigint not null references asset,
+          month text collate "C" not null references closed_month,
+          opening numeric(12, 2) not null,
+          purchases numeric(12, 2) not null,
+          improvements numeric(12, 2) not null,
+          expense numeric(12, 2) not null,
+          disposals numeric(12, 2) not null,
+          proceeds numeric(12, 2) not null,
+          catch_up_purchases numeric(12, 2) not null,
+          catch_up_improvements numeric(12, 2) not null,
+          catch_up_expense numeric(12, 2) not null,
+          catch_up_disposals numeric(12, 2) not null,
+          catch_up_proceeds numeric(12, 2) not null,
+          closing numeric(12, 2) not null,
+          cost_to_date numeric(12, 2) not null,
+          expense_to_date numeric(12, 2) not null,
+          remaining_value numeric(12, 2) not null,
+          scrap_value numeric(12, 2) not null,
+          primary key (asset_id, month),
+          constraint stays_above_scrap check (remaining_value >= scrap_value),
+          constraint keeps_every_cent check (expense_to_date + remaining_value = cost_to_date),
+          constraint reconciles check (
+            closing = opening + purchases + improvements - expense - disposals
+              + catch_up_purchases + catch_up_improvements - catch_up_expense - catch_up_disposals));
+        create index closed_line_by_month on closed_line (month, asset_id);
+        create table closed_share (
+          asset_id bigint not null,
+          month text collate "C" not null,
+          department_id bigint not null references department,
+          expense numeric(12, 2) not null,
+          catch_up numeric(12, 2) not null,
+          primary key (asset_id, month, department_id),
+          foreign key (asset_id, month) references closed_line);
+        create index closed_share_by_month on closed_share (month, asset_id)
+        """,
+    ),
+    db_rules.on_update("month_is_final", "closed_month", "false"),
+    db_rules.on_update("line_is_final", "closed_line", "false"),
+    db_rules.on_update("share_is_final", "closed_share", "false"),
+    db_rules.on_delete("month_is_kept", "closed_month", "false"),
+    db_rules.on_delete("line_is_kept", "closed_line", "false"),
+    db_rules.on_delete("share_is_kept", "closed_share", "false"),
+
+    // now() is when a transaction began, so only the one that closes a month can add to it.
+    db_rules.on_insert(
+      "line_is_on_time",
+      "closed_line",
+      "exists (select 1 from closed_month where month = new.month and closed_at = now())",
+    ),
+    db_rules.on_insert(
+      "share_is_on_time",
+      "closed_share",
+      "exists (select 1 from closed_month where month = new.month and closed_at = now())",
+    ),
   ]
 }

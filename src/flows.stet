@@ -1,8 +1,9 @@
 // The movements of value over some months, for one asset or for many.
 import json { Json }
+import sql { Row }
 import ./money { Money }
 
-pub data Flows is Json {
+pub data Flows is Json, Row {
   purchases: Money,
   improvements: Money,
   expense: Money,

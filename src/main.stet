@@ -14,6 +14,7 @@ import ./assets
 import ./database
 import ./departments
 import ./entries
+import ./months
 import ./transfers
 
 fn add_routes(edit router: http.Router<Text>) {
@@ -22,6 +23,7 @@ fn add_routes(edit router: http.Router<Text>) {
   assets.add_routes(edit router)
   entries.add_routes(edit router)
   transfers.add_routes(edit router)
+  months.add_routes(edit router)
   router.health("/healthz", () => true)
 }
 

@@ -3,7 +3,7 @@
 import json
 import sql
 import server/db { Schema }
-import server/scenarios { TestClient, as_user }
+import server/scenarios { Reply, TestClient, as_user }
 import server/test_db
 import ./database
 import ./main
@@ -33,6 +33,12 @@ pub fn add_account(name: Str, role: Str, department_id: Int? = none) -> TestClie
 
 // `shop` manages department 1, and `lab` manages department 2.
 pub data Staff { keeper: TestClient, controller: TestClient, shop: TestClient, lab: TestClient }
+
+pub fn Staff.close(self, month: Str) -> Reply { @controller.post("/months/{month}/close", "") }
+
+pub fn Staff.close_all(self, months: [Str]) {
+  for month in months { expect @close(month).status() == 204 }
+}
 
 pub fn with_office(scene: fn(Staff)) {
   with_server(() => {

@@ -1,0 +1,147 @@
+// The stored figures of the closed months. They're written once, and never worked out again.
+import sql { Row }
+import time { YearMonth }
+import server/db { Tx }
+import ./access { ClosedLines, ClosedShares, Controller }
+import ./flows { Flows }
+import ./ledger { Line, Share, Totals }
+import ./money { Money }
+
+pub data AssetLine { asset_id: Int, line: Line }
+
+// A line's second Flows, under other names.
+data CatchUpColumns is Row {
+  catch_up_purchases: Money,
+  catch_up_improvements: Money,
+  catch_up_expense: Money,
+  catch_up_disposals: Money,
+  catch_up_proceeds: Money,
+}
+
+data LineRow is Row {
+  asset_id: Int,
+  month: YearMonth,
+  opening: Money,
+  current: Flows,
+  catch_up: CatchUpColumns,
+  closing: Money,
+  cost_to_date: Money,
+  expense_to_date: Money,
+  remaining_value: Money,
+  scrap_value: Money,
+}
+
+data ShareRow is Row { asset_id: Int, month: YearMonth, share: Share }
+
+// It's none until the first close, which may name any month.
+pub fn first_open_month(edit tx: Tx) -> YearMonth? {
+  last =
+    try tx.one<YearMonth>("select month from {access.closed_months()} order by month desc limit 1")
+  last.plus_months(1) else panic("a closed month has ended, so another follows it")
+}
+
+pub fn save(edit tx: Tx, controller: Controller, lines: [AssetLine]) {
+  shares = lines.flat_map(each => each.line.departments.map(share => {
+    ShareRow { asset_id: each.asset_id, month: each.line.month, share }
+  }))
+
+  _ = tx.insert_all(controller.closed_lines(), lines.map(each => row_of(each.asset_id, each.line)))
+  _ = tx.insert_all(controller.closed_shares(), shares)
+}
+
+// In order of asset, and then of month. `shares` has to cover the same lines.
+pub fn load(
+  edit tx: Tx,
+  lines: sql.Rows<ClosedLines>,
+  shares: sql.Rows<ClosedShares>,
+) -> List<AssetLine> {
+  var by_line = Map<(Int, YearMonth), List<Share>>()
+  for row in tx.all<ShareRow>("select * from {shares} order by department_id") {
+    by_line.get_or_insert((row.asset_id, row.month), []).push(row.share)
+  }
+
+  tx.all<LineRow>("select * from {lines} order by asset_id, month").map(row => {
+    departments = by_line.get((row.asset_id, row.month)) else []
+    AssetLine { asset_id: row.asset_id, line: row.line(departments) }
+  })
+}
+
+data BookedFlows is Row { asset_id: Int, flows: Flows }
+data BookedCharge is Row { asset_id: Int, department_id: Int, amount: Money }
+
+// What each asset's lines add up to, by its id. One that has no lines is left out.
+pub fn totals(
+  edit tx: Tx,
+  lines: sql.Rows<ClosedLines>,
+  shares: sql.Rows<ClosedShares>,
+) -> Map<Int, Totals> {
+  sums = tx.all<BookedFlows>("""
+    select asset_id,
+      sum(purchases + catch_up_purchases) as purchases,
+      sum(improvements + catch_up_improvements) as improvements,
+      sum(expense + catch_up_expense) as expense,
+      sum(disposals + catch_up_disposals) as disposals,
+      sum(proceeds + catch_up_proceeds) as proceeds
+    from {lines} group by asset_id
+    """)
+  charges = tx.all<BookedCharge>("""
+    select asset_id, department_id, sum(expense + catch_up) as amount
+    from {shares} group by asset_id, department_id
+    """)
+
+  var booked = Map.of(sums, row => (row.asset_id, Totals { flows: row.flows }))
+  for charge in charges {
+    edit asset = booked.get(charge.asset_id) else panic("a share belongs to a line")
+    asset.charges[charge.department_id] = charge.amount
+  }
+
+  booked
+}
+
+fn row_of(asset_id: Int, line: Line) -> LineRow {
+  claim result.line(line.departments) == line
+
+  LineRow {
+    asset_id,
+    month: line.month,
+    opening: line.opening,
+    current: line.current,
+    catch_up: CatchUpColumns {
+      catch_up_purchases: line.catch_up.purchases,
+      catch_up_improvements: line.catch_up.improvements,
+      catch_up_expense: line.catch_up.expense,
+      catch_up_disposals: line.catch_up.disposals,
+      catch_up_proceeds: line.catch_up.proceeds,
+    },
+    closing: line.closing,
+    cost_to_date: line.cost_to_date,
+    expense_to_date: line.expense_to_date,
+    remaining_value: line.remaining_value,
+    scrap_value: line.scrap_value,
+  }
+}
+
+fn LineRow.line(self, departments: [Share]) -> Line {
+  Line {
+    month: @month,
+    opening: @opening,
+    current: @current,
+    catch_up: @catch_up.flows(),
+    closing: @closing,
+    cost_to_date: @cost_to_date,
+    expense_to_date: @expense_to_date,
+    remaining_value: @remaining_value,
+    scrap_value: @scrap_value,
+    departments,
+  }
+}
+
+fn CatchUpColumns.flows(self) -> Flows {
+  Flows {
+    purchases: @catch_up_purchases,
+    improvements: @catch_up_improvements,
+    expense: @catch_up_expense,
+    disposals: @catch_up_disposals,
+    proceeds: @catch_up_proceeds,
+  }
+}

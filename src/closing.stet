@@ -1,0 +1,78 @@
+// Closing a month, which stores every asset's line for it in one transaction.
+import error
+import tasks
+import time { YearMonth }
+import server/db { Tx }
+import server/row
+import ./access { Controller }
+import ./books { AssetLine }
+import ./journal
+import ./ledger { Totals }
+
+// How many assets are held in memory at once.
+const batch_size = 100
+
+type Refusal = already_closed | out_of_order | not_ended
+
+fn refusal(month: YearMonth, first_open: YearMonth?, this_month: YearMonth) -> Refusal? {
+  claim (result is none) == (month < this_month and (first_open is none or first_open == month))
+
+  if first_open is some(next) {
+    if month < next { return :already_closed }
+    if month > next { return :out_of_order }
+  }
+
+  if month >= this_month { :not_ended } else { none }
+}
+
+pub fn close(edit tx: Tx, controller: Controller, month: YearMonth) {
+  this_month = time.date(row.required(tx.one<Moment>("select now()"))).year_month()
+  if refusal(month, books.first_open_month(edit tx), this_month) is some(why) {
+    reason: error.Sentence = match why {
+      :already_closed => "That month, or a later one, has already been closed."
+      :out_of_order => "An earlier month has to be closed first."
+      :not_ended => "That month hasn't ended."
+    }
+
+    fail error.conflict(reason, code: "{why}")
+  }
+
+  // This comes first, so that a second close of the month waits here and not after its work.
+  tx.execute(
+    "insert into {controller.closed_months()} (month, closed_by) values ({month}, {controller.id})"
+  )
+
+  var done_through = 0
+  loop {
+    ids = tx.all<Int>("""
+      select id from {controller.reader().assets()} where id > {done_through}
+      order by id limit {batch_size}
+      """)
+    last = ids.last() else break
+    close_batch(edit tx, controller, month, ids)
+    done_through = last
+  }
+}
+
+// `ids` is in order, and has every asset between its first and its last.
+fn close_batch(edit tx: Tx, controller: Controller, month: YearMonth, ids: [Int]) {
+  require not ids.is_empty()
+
+  (first, last, reader) = (ids[0], ids[ids.size - 1], controller.reader())
+  histories =
+    journal.histories(edit tx, reader.entries().where("asset_id between {first} and {last}"))
+  booked = books.totals(
+    edit tx,
+    reader.closed_lines().where("asset_id between {first} and {last}"),
+    reader.closed_shares().where("asset_id between {first} and {last}"),
+  )
+
+  var lines = List<AssetLine>()
+  for asset_id in ids {
+    line =
+      ledger.first_open_line(histories.get(asset_id), month, booked.get(asset_id) else Totals {})
+    if not line.is_blank() { lines.push(AssetLine { asset_id, line }) }
+  }
+
+  books.save(edit tx, controller, lines)
+}

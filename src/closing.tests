@@ -1,0 +1,69 @@
+import server/scenarios { move_clock }
+import ./office { with_press }
+
+with scenarios
+
+test "months close once each, in order, and only after they've ended" {
+  with_press(staff => {
+    expect staff.close("2027-03").text_at("code") == "not_ended"
+    staff.close_all(["2026-12"])
+    expect staff.close("2026-12").text_at("code") == "already_closed"
+    expect staff.close("2026-11").text_at("code") == "already_closed"
+    expect staff.close("2027-02").text_at("code") == "out_of_order"
+    staff.close_all(["2027-01", "2027-02"])
+    expect staff.close("2027-03").text_at("code") == "not_ended"
+    expect staff.close("2027-13").status() == 404
+  })
+}
+
+test "a schedule keeps its closed months, and shows a correction in the first open one" {
+  with_press(staff => {
+    planned = staff.shop.get("/assets/1/schedule")
+    expect planned.int_at("closed.size") == 0 and planned.int_at("open.size") == 12
+
+    staff.close_all(["2026-01", "2026-02"])
+    dearer = office.press_purchase.replace("1300", "2500")
+    expect staff.keeper.put("/assets/1/purchase", dearer).status() == 200
+
+    now = staff.shop.get("/assets/1/schedule")
+    expect now.json_at("closed") == "[{planned.json_at("open.0")},{planned.json_at("open.1")}]"
+    expect now.text_at("open.0.month") == "2026-03" and now.json_at("open.0.opening") == "1100.00"
+    expect now.json_at("open.0.catch_up.purchases") == "1200.00"
+    expect now.json_at("open.0.departments")
+      == `[{"department_id":1,"expense":200.00,"catch_up":200.00}]`
+    expect now.json_at("open.9.closing") == "100.00"
+    expect staff.lab.get("/assets/1/schedule").status() == 404
+  })
+}
+
+test "the database refuses any change to a closed month" {
+  with_press(staff => {
+    staff.close_all(["2026-01"])
+    _ = staff.keeper.post("/assets", office.press("P-2"))
+    move_clock(1s)
+
+    expect office.refusal_of("update closed_month set closed_at = now()").contains("month_is_final")
+    expect office.refusal_of("update closed_line set proceeds = 1").contains("line_is_final")
+    expect office.refusal_of("update closed_share set expense = 1").contains("share_is_final")
+    expect office.refusal_of("delete from closed_share").contains("share_is_kept")
+    expect office.refusal_of("insert into closed_share values (1, '2026-01', 2, 0, 0)")
+      .contains("share_is_on_time")
+
+    late_line = office.refusal_of(
+      "insert into closed_line values (2, '2026-01', 0,0,0,0,0,0,0,0,0,0,0,0,0,0,0,0)"
+    )
+    expect late_line.contains("line_is_on_time")
+  })
+}
+
+// Otherwise a foreign key would refuse these first.
+test "the database keeps a month that has no lines, and a line that has no shares" {
+  with_press(staff => {
+    staff.close_all(["2025-12"])
+    expect office.refusal_of("delete from closed_month").contains("month_is_kept")
+
+    _ = staff.keeper.post("/assets/1/disposal", `{"date":"2026-01-02"}`)
+    staff.close_all(["2026-01"])
+    expect office.refusal_of("delete from closed_line").contains("line_is_kept")
+  })
+}
