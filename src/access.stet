@@ -83,6 +83,19 @@ pub Controller is verbs.Caller<Text> {
 
 pub fn Controller.reader(self) -> Reader { Reader { department_id: none } }
 
+// A bookkeeper or a controller. They may see the whole company's figures.
+pub check Accountant {}
+
+pub Accountant is verbs.Caller<Text> {
+  checks = ["accountant"]
+  fn admit(take by: SignedIn<Text>, _: (), edit tx: Tx) -> Accountant {
+    _ = account_with_role(edit tx, by, [:bookkeeper, :controller])
+    Accountant {}
+  }
+}
+
+pub fn Accountant.reader(self) -> Reader { Reader { department_id: none } }
+
 // Anyone who may look at assets. Only a manager has a department, which limits what they see.
 pub check Reader { department_id: Int? }
 

@@ -1,4 +1,5 @@
 // The stored figures of the closed months. They're written once, and never worked out again.
+import json { Json }
 import sql { Row }
 import time { YearMonth }
 import server/db { Tx }
@@ -96,6 +97,56 @@ pub fn totals(
   }
 
   booked
+}
+
+pub data Summary is Json {
+  opening: Money,
+  current: Flows,
+  catch_up: Flows,
+  closing: Money,
+  gain_on_disposals: Money,  // It includes catch-up, and is negative for a loss.
+  departments: List<Share>,
+}
+
+data SummedLines is Row { opening: Money, current: Flows, catch_up: CatchUpColumns, closing: Money }
+
+// What one month's lines add up to.
+pub fn summary(
+  edit tx: Tx,
+  lines: sql.Rows<ClosedLines>,
+  shares: sql.Rows<ClosedShares>,
+) -> Summary {
+  found = tx.one<SummedLines>("""
+    select
+      coalesce(sum(opening), 0) as opening,
+      coalesce(sum(purchases), 0) as purchases,
+      coalesce(sum(improvements), 0) as improvements,
+      coalesce(sum(expense), 0) as expense,
+      coalesce(sum(disposals), 0) as disposals,
+      coalesce(sum(proceeds), 0) as proceeds,
+      coalesce(sum(catch_up_purchases), 0) as catch_up_purchases,
+      coalesce(sum(catch_up_improvements), 0) as catch_up_improvements,
+      coalesce(sum(catch_up_expense), 0) as catch_up_expense,
+      coalesce(sum(catch_up_disposals), 0) as catch_up_disposals,
+      coalesce(sum(catch_up_proceeds), 0) as catch_up_proceeds,
+      coalesce(sum(closing), 0) as closing
+    from {lines}
+    """)
+  departments = tx.all<Share>("""
+    select department_id, sum(expense) as expense, sum(catch_up) as catch_up
+    from {shares} group by department_id order by department_id
+    """)
+
+  sums = found else panic("a sum has a row")
+  moved = sums.current.plus(sums.catch_up.flows())
+  Summary {
+    opening: sums.opening,
+    current: sums.current,
+    catch_up: sums.catch_up.flows(),
+    closing: sums.closing,
+    gain_on_disposals: moved.proceeds - moved.disposals,
+    departments,
+  }
 }
 
 fn row_of(asset_id: Int, line: Line) -> LineRow {

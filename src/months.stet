@@ -1,18 +1,91 @@
-// The routes that close a month and report on it.
+// The routes that close a month and report on it. A report reads only what the close stored.
+import error
+import format { Flat }
+import json { Json }
+import sql { Row }
 import time { YearMonth }
-import server/db { Tx }
-import server/http
+import server/db { Page, Tx }
+import server/http { Created }
 import server/verbs { Verbs }
-import ./access { Controller }
+import ./access { Accountant, Controller, Reader }
+import ./books { Summary }
 import ./closing
+import ./inputs { Paging }
+import ./ledger { Line }
 
 pub fn add_routes(edit router: http.Router<Text>) {
+  router.query("GET /months", list_months)
+  router.query("GET /months/:month", show_report)
+  router.query("GET /months/:month/lines", list_lines)
+
   // A close visits every asset.
   router.with(http.Options { time_limit: 30m }, group => {
     group.change("POST /months/:month/close", close)
   })
 }
 
-fn close(controller: Controller, edit tx: Tx, month: YearMonth) {
+data ClosedMonth is Json, Row { month: YearMonth, closed_by: Int, closed_at: Moment }
+data Report is Json { closed: Flat<ClosedMonth>, summary: Flat<Summary> }
+
+fn list_months(_: Accountant, edit tx: Tx, paging: Paging) -> Page<ClosedMonth> {
+  tx.page<ClosedMonth>(access.closed_months(), "month desc", paging.page())
+}
+
+fn close(controller: Controller, edit tx: Tx, month: YearMonth) -> Created<Report> {
   closing.close(edit tx, controller, month)
+  Created(report(edit tx, controller.reader(), month))
+}
+
+fn show_report(accountant: Accountant, edit tx: Tx, month: YearMonth) -> Report {
+  report(edit tx, accountant.reader(), month)
+}
+
+fn report(edit tx: Tx, reader: Reader, month: YearMonth) -> Report {
+  closed = closed_month(edit tx, month)
+  summary = books.summary(
+    edit tx,
+    reader.closed_lines().where("month = {month}"),
+    reader.closed_shares().where("month = {month}"),
+  )
+  Report { closed: Flat(closed), summary: Flat(summary) }
+}
+
+fn closed_month(edit tx: Tx, month: YearMonth) -> ClosedMonth {
+  tx.one<ClosedMonth>("select * from {access.closed_months()} where month = {month}")
+    else fail error.not_found("That month hasn't been closed.")
+}
+
+data Filter is http.Query { only_late: Bool = false }
+data LineKey is Row { asset_id: Int }
+data ReportLine is Json { asset_id: Int, line: Flat<Line> }
+
+fn list_lines(
+  accountant: Accountant,
+  edit tx: Tx,
+  month: YearMonth,
+  filter: Filter,
+  paging: Paging,
+) -> Page<ReportLine> {
+  _ = closed_month(edit tx, month)
+  shares = accountant.reader().closed_shares().where("month = {month}")
+  var lines = accountant.reader().closed_lines().where("month = {month}")
+  if filter.only_late {
+    // A late transfer shows only in the shares.
+    lines = lines.where("""
+      catch_up_purchases <> 0 or catch_up_improvements <> 0 or catch_up_expense <> 0
+        or catch_up_disposals <> 0 or catch_up_proceeds <> 0
+        or exists (
+          select 1 from {shares}
+          where closed_share.asset_id = closed_line.asset_id and closed_share.catch_up <> 0)
+      """)
+  }
+
+  page = tx.page<LineKey>(lines, "asset_id", paging.page())
+  ids = page.items.map(key => key.asset_id)
+  found =
+    books.load(edit tx, lines.where("asset_id = any({ids})"), shares.where("asset_id = any({ids})"))
+  Page {
+    items: found.map(each => ReportLine { asset_id: each.asset_id, line: Flat(each.line) }),
+    next: page.next,
+  }
 }

@@ -37,7 +37,7 @@ pub data Staff { keeper: TestClient, controller: TestClient, shop: TestClient, l
 pub fn Staff.close(self, month: Str) -> Reply { @controller.post("/months/{month}/close", "") }
 
 pub fn Staff.close_all(self, months: [Str]) {
-  for month in months { expect @close(month).status() == 204 }
+  for month in months { expect @close(month).status() == 201 }
 }
 
 pub fn with_office(scene: fn(Staff)) {

@@ -1,0 +1,88 @@
+import server/scenarios { Reply }
+import ./office { press, with_press }
+
+with scenarios
+
+fn figures(reply: Reply, paths: Str) -> Text {
+  paths.words().map(path => reply.json_at(path)).join(" ")
+}
+
+fn flows_at(reply: Reply, at: Str) -> Text {
+  figures(reply, "{at}.purchases {at}.improvements {at}.expense {at}.disposals {at}.proceeds")
+}
+
+test "late entries leave the closed reports alone, and show once as catch-up" {
+  with_press(staff => {
+    kim = staff.keeper
+    _ = kim.post("/assets", press("P-2"))
+    staff.close_all(["2026-01"])
+    february = staff.close("2026-02")
+    lines = kim.get("/months/2026-02/lines")
+    expect figures(february, "opening current.expense closing") == "2400.00 200.00 2200.00"
+
+    _ = kim.post("/assets/1/improvements", `{"date":"2026-02-10","amount":110}`)
+    _ = kim.post("/assets/2/disposal", `{"date":"2026-03-05","proceeds":1000}`)
+    _ = kim.post("/assets", press("P-3"))
+    march = staff.close("2026-03")
+    expect flows_at(march, "current") == "0.00 0.00 210.00 1100.00 1000.00"
+    expect flows_at(march, "catch_up") == "1300.00 110.00 210.00 0.00 0.00"
+    expect figures(march, "opening closing gain_on_disposals") == "2200.00 2090.00 -100.00"
+
+    late = kim.get("/months/2026-03/lines?only_late=true&limit=1")
+    rest = kim.get("/months/2026-03/lines?only_late=true&after={late.text_at("next")}")
+    expect figures(late, "items.0.asset_id items.0.catch_up.expense") == "1 10.00"
+    expect figures(rest, "items.0.asset_id items.0.catch_up.expense") == "3 200.00"
+
+    april = staff.close("2026-04")
+    expect flows_at(april, "catch_up") == "0.00 0.00 0.00 0.00 0.00"
+    expect figures(april, "opening closing") == "2090.00 1880.00"
+    expect kim.get("/months/2026-04/lines").int_at("items.size") == 2
+
+    expect kim.get("/months/2026-02").body == february.body
+    expect kim.get("/months/2026-02/lines").body == lines.body
+    expect kim.get("/months").text_at("items.0.month") == "2026-04"
+  })
+}
+
+test "a transfer moves no expense until it's confirmed, and then catches up" {
+  with_press(staff => {
+    staff.close_all(["2026-03"])
+    _ = staff.keeper.post("/assets/1/transfers", `{"date":"2026-04-11","department_id":2}`)
+    expect staff.close("2026-04").json_at("departments")
+      == `[{"department_id":1,"expense":100.00,"catch_up":0.00}]`
+
+    expect staff.lab.post("/transfers/1/confirm", "").status() == 200
+    may = staff.close("2026-05")
+    expect may.json_at("departments.0") == `{"department_id":1,"expense":0.00,"catch_up":-66.67}`
+    expect may.json_at("departments.1") == `{"department_id":2,"expense":100.00,"catch_up":66.67}`
+    expect staff.keeper.get("/months/2026-05/lines?only_late=true").int_at("items.size") == 1
+  })
+}
+
+test "an asset that left the books comes back if its disposal is voided" {
+  with_press(staff => {
+    _ = staff.keeper.post("/assets/1/disposal", `{"date":"2026-02-05","proceeds":50}`)
+    staff.close_all(["2026-01", "2026-02", "2026-03"])
+    expect staff.keeper.post("/entries/2/void", "").status() == 200
+    april = staff.close("2026-04")
+    expect flows_at(april, "catch_up") == "0.00 0.00 200.00 -1200.00 -50.00"
+    expect figures(april, "opening closing gain_on_disposals") == "0.00 900.00 1150.00"
+  })
+}
+
+test "the first close catches up on earlier months, and a voided purchase is taken back" {
+  with_press(staff => {
+    expect flows_at(staff.close("2026-06"), "catch_up") == "1300.00 0.00 500.00 0.00 0.00"
+    expect staff.keeper.post("/entries/1/void", "").status() == 200
+    expect flows_at(staff.close("2026-07"), "catch_up") == "-1300.00 0.00 -600.00 0.00 0.00"
+    expect staff.keeper.get("/assets/1/schedule").int_at("open.size") == 0
+  })
+}
+
+test "an empty month has a report of zeros, and an open month has none" {
+  with_press(staff => {
+    expect figures(staff.close("2025-12"), "opening closing departments") == "0.00 0.00 []"
+    expect staff.controller.get("/months/2026-01").status() == 404
+    expect staff.controller.get("/months/2026-01/lines").status() == 404
+  })
+}
