@@ -1,3 +1,4 @@
+import tasks
 import server/scenarios { move_clock }
 import ./office { with_press }
 
@@ -65,5 +66,70 @@ test "the database keeps a month that has no lines, and a line that has no share
     _ = staff.keeper.post("/assets/1/disposal", `{"date":"2026-01-02"}`)
     staff.close_all(["2026-01"])
     expect office.refusal_of("delete from closed_line").contains("line_is_kept")
+  })
+}
+
+test "the database refuses a line that's under scrap value, or doesn't add up" {
+  with_press(staff => {
+    staff.close_all(["2025-12"])
+    for (closing, remaining, scrap, rule) in [
+      (9, 9, 10, "stays_above_scrap"),
+      (9, 8, 0, "keeps_every_cent"),
+      (8, 9, 0, "reconciles"),
+    ] {
+      why = office.refusal_of("""
+        insert into closed_line
+        values (1, '2025-12', 0, 10,0,1,0,0, 0,0,0,0,0, {closing}, 10, 1, {remaining}, {scrap})
+        """)
+      expect why.contains(rule)
+    }
+  })
+}
+
+test "of two closes at once, of one month or with a gap between, only one is made" {
+  with_press(staff => {
+    months = ["2026-01", each("2026-01", "2026-03")]
+    statuses = simulate(only: [], () => tasks.map_index(2, at => staff.close(months[at]).status()))
+    expect statuses.sorted() == [201, 409]
+    expect staff.keeper.get("/assets/1/schedule").int_at("closed.size") == 1
+  })
+}
+
+const in_january: Str = `{"date":"2026-01-10","amount":120}`
+
+test "an entry that's made during a close lands in that month or the next, once" {
+  with_press(staff => {
+    (january, entered) = simulate(only: [], () => {
+      tasks.all(
+        () => staff.close("2026-01"),
+        () => staff.keeper.post("/assets/1/improvements", in_january),
+      )
+    })
+
+    expect entered.status() == 201
+
+    february = staff.close("2026-02")
+    landed = [january.json_at("current.improvements"), february.json_at("catch_up.improvements")]
+    expect landed.sorted() == ["0.00", "120.00"]
+    expect february.json_at("opening") == january.json_at("closing")
+    expect february.json_at("closing") == "1200.00"
+  })
+}
+
+test "whatever fails, retrying an entry and a close makes each exactly once" {
+  set_time_limit(5m)
+  with_press(staff => {
+    keeper = staff.keeper.with_header("idempotency-key", "entry")
+    controller = staff.controller.with_header("idempotency-key", "close")
+    simulate(() => {
+      _ = controller.post("/months/2026-01/close", "")
+      _ = keeper.post("/assets/1/improvements", `{"date":"2026-02-10","amount":110}`)
+    })
+
+    expect controller.post("/months/2026-01/close", "").json_at("closing") == "1200.00"
+    expect keeper.post("/assets/1/improvements", `{"date":"2026-02-10","amount":110}`).status()
+      == 201
+    expect staff.close("2026-02").json_at("closing") == "1200.00"
+    expect keeper.get("/assets/1/entries").int_at("items.size") == 2
   })
 }
