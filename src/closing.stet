@@ -12,6 +12,9 @@ import ./ledger { Totals }
 // How many assets are held in memory at once.
 const batch_size = 100
 
+// How long a batch may compute between two statements. The worst takes about two seconds.
+pub const max_batch_time = 30s
+
 type Refusal = already_closed | out_of_order | not_ended
 
 fn refusal(month: YearMonth, first_open: YearMonth?, this_month: YearMonth) -> Refusal? {

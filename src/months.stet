@@ -18,8 +18,8 @@ pub fn add_routes(edit router: http.Router<Text>) {
   router.query("GET /months/:month", show_report)
   router.query("GET /months/:month/lines", list_lines)
 
-  // A close visits every asset.
-  router.with(http.Options { time_limit: 30m }, group => {
+  // A close visits every asset, and one batch of the longest histories computes for seconds.
+  router.with(http.Options { time_limit: 30m, cpu: closing.max_batch_time }, group => {
     group.change("POST /months/:month/close", close)
   })
 }

@@ -9,6 +9,7 @@ import socket
 import subprocess
 import time
 from concurrent.futures import ThreadPoolExecutor
+from contextlib import contextmanager
 from decimal import Decimal
 
 PORT = int(os.environ["PORT"])
@@ -35,6 +36,17 @@ def wait_until_listening(server):
         except ConnectionRefusedError:
             time.sleep(0.05)
     raise AssertionError("the server didn't start")
+
+
+@contextmanager
+def running_server():
+    server = subprocess.Popen([os.environ["PROGRAM"]], env={**os.environ, "ADMIN_TOKEN": ADMIN})
+    try:
+        wait_until_listening(server)
+        yield
+    finally:
+        server.terminate()
+        server.wait()
 
 
 def add_account(role, **more):
@@ -113,11 +125,5 @@ def run(pool):
 
 
 if __name__ == "__main__":
-    server = subprocess.Popen([os.environ["PROGRAM"]], env={**os.environ, "ADMIN_TOKEN": ADMIN})
-    try:
-        wait_until_listening(server)
-        with ThreadPoolExecutor(4) as pool:
-            run(pool)
-    finally:
-        server.terminate()
-        server.wait()
+    with running_server(), ThreadPoolExecutor(4) as pool:
+        run(pool)
