@@ -7,6 +7,7 @@ with scenarios
 test "months close once each, in order, and only after they've ended" {
   with_press(staff => {
     expect staff.close("2027-03").text_at("code") == "not_ended"
+    expect staff.close("0226-12").status() == 404
     staff.close_all(["2026-12"])
     expect staff.close("2026-12").text_at("code") == "already_closed"
     expect staff.close("2026-11").text_at("code") == "already_closed"

@@ -31,7 +31,10 @@ fn list_months(_: Accountant, edit tx: Tx, paging: Paging) -> Page<ClosedMonth> 
   tx.page<ClosedMonth>(access.closed_months(), "month desc", paging.page())
 }
 
-fn close(controller: Controller, edit tx: Tx, month: YearMonth) -> Created<Report> {
+// No entry is older, and a first close with a mistyped year couldn't be taken back.
+type MonthToClose = YearMonth where it.year >= 1900
+
+fn close(controller: Controller, edit tx: Tx, month: MonthToClose) -> Created<Report> {
   closing.close(edit tx, controller, month)
   Created(report(edit tx, controller.reader(), month))
 }
