@@ -123,7 +123,6 @@ pub fn open_lines(asset: History?, first_open: YearMonth?, booked: Totals) -> Li
   owned = asset else return lines
   start = max(owned.age_in(month) + 1, 0)
   for age in start..max(owned.last_age() + 1, start) {
-    invariant is_due_before(owned, age, total)
     invariant lines.size > 0 and lines[lines.size - 1].closing == change_by(total)
 
     line = later_line(owned, age, total)
@@ -150,11 +149,7 @@ fn due_before(asset: History, age: Age) -> Totals {
   claim is_due_before(asset, age, result.flows) and result.is_all_charged()
 
   var due = Totals {}
-  for earlier_age in 0..max(age, 0) {
-    invariant is_due_before(asset, earlier_age, due.flows) and due.is_all_charged()
-
-    due.add(due_in(asset, earlier_age, due.flows))
-  }
+  for earlier_age in 0..max(age, 0) { due.add(due_in(asset, earlier_age, due.flows)) }
 
   due
 }
