@@ -16,3 +16,18 @@ SPEC.md is silent on these. Each says what the service does until the owner deci
 5. A month opens at the value that the last one closed at, and its movements explain the difference.
 6. The departments' shares add up to the expense, to the cent.
 7. No transfer moves expense to a department until that department's manager has confirmed it.
+
+## Other rules
+- A month's expense is the value left above scrap, divided by the months left and rounded down. So the odd cents fall in the last months.
+- An improvement or a revised life counts from the start of its own month, and leaves earlier months alone. A corrected purchase counts from the month of purchase, and is the only way to change a scrap value.
+- Once the life is over, any value above scrap is charged at once. That covers an improvement to a worn-out asset, and a life that's revised to less than the asset's age.
+- A month's expense is divided by days held, and the receiver pays from the day of the transfer. Odd cents go to the largest remainders, and in a tie to the earlier holder.
+- Of two revisions on one day, the one entered last stands. Of two transfers, it's the one confirmed last.
+- An entry's date has to fall between the purchase and the disposal, both included, and may be in the future. A disposal or a corrected purchase that would strand an improvement or a revision is refused until that's voided.
+- A confirmed transfer can't be voided: enter a transfer back, with the same date. If a correction leaves one dated after the disposal it has no effect, and if before the purchase it applies from the start.
+- The department that a purchase names is the bookkeeper's to set and to correct. No manager confirms it.
+- Voiding a purchase takes the whole asset off the books. Putting a purchase back restores it, with its other entries.
+- A month can be closed once it has ended in UTC. Pending transfers don't hold it up.
+- An asset has no line in a month in which it has no value and nothing moves.
+- A manager goes on seeing an asset that was ever bought for their department or offered to it, with all of its entries and its schedule.
+- An account's role never changes. Revoke its token and add another. `ADMIN_TOKEN` is revoked only by changing the setting.
