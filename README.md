@@ -65,17 +65,17 @@ February's report has these figures. `closing` is `opening`, plus purchases and 
 | `GET /months/:month/lines`, one for each asset | bookkeeper, controller | `?only_late=true` |
 | `GET /healthz` | anyone | |
 
-Managers see only their own department's assets. A list has up to 200 `items`, and a `next` to pass as `?after=`. Send an `Idempotency-Key` header with a write, and a retry won't enter it twice. A refusal has an `error` to read, and a conflict also has a `code`.
+Managers see only the assets that were bought for their department or offered to it. A list has up to 200 `items`, and a `next` to pass as `?after=`. Send an `Idempotency-Key` header with a write, and a retry won't enter it twice. A refusal has an `error` to read, and a conflict also has a `code`.
 
 Dates run from 1900 to 2199, a life to 1,200 months, and an asset's cost with its improvements to 9,999,999,999.99. An asset may have 1,000 each of improvements, revisions and transfers. On four cores, each of the first closes of 100,000 assets took about ten seconds. A close sums all the closed months, so it slows as they pile up.
 
 ## What's proved
 These are about the calculation of an asset's lines, for any history and any totals of its closed months.
 
-- Its remaining value is never below scrap, and is exactly scrap from the last month of its life, unless it was disposed of.
+- Once it's bought, its remaining value is never below scrap, and is exactly scrap from the last month of its life, unless it was disposed of.
 - Expense to date plus remaining value equals cost plus improvements.
 - The catch-up is exactly what the closed months' totals lack, and later months have none. A voided purchase leaves no value or expense behind.
-- Each line reconciles its opening and closing values, and opens where the one before it closed.
+- Each line reconciles its opening and closing values. The first open month opens at what the closed months add up to, and each later one where the last closed.
 - The departments' shares add up to the expense, and their catch-ups to its catch-up.
 
 ## What's checked at run time
