@@ -9,11 +9,9 @@ import ./books { AssetLine }
 import ./journal
 import ./ledger { Totals }
 
-// How many assets are held in memory at once.
-const batch_size = 100
-
-// How long a batch may compute between two statements. The worst takes about two seconds.
-pub const max_batch_time = 30s
+// How many assets are worked out between two statements. The database ends a transaction that's
+// idle for 3 s, and this many of the longest histories take about half a second.
+const batch_size = 25
 
 type Refusal = already_closed | out_of_order | not_ended
 

@@ -11,7 +11,6 @@ import server/http
 import ./access { Role }
 import ./accounts
 import ./assets
-import ./closing
 import ./database
 import ./departments
 import ./entries
@@ -46,7 +45,6 @@ pub fn main() {
   // Transactions behave as if they ran one at a time, across all copies of the server. So what a
   // handler has checked is still true when it commits.
   var opened = db.open_from_settings(db.all_serializable())
-  opened.idle_transaction_timeout = closing.max_batch_time
   opened.migrate<database.Migrations>()
 
   // Up to four cores serve requests. They share what's created above, and the database's

@@ -18,8 +18,8 @@ pub fn add_routes(edit router: http.Router<Text>) {
   router.query("GET /months/:month", show_report)
   router.query("GET /months/:month/lines", list_lines)
 
-  // A close visits every asset, and one batch of the longest histories computes for seconds.
-  router.with(http.Options { time_limit: 30m, cpu: closing.max_batch_time }, group => {
+  // A close visits every asset, and a batch of long histories needs more than the usual CPU time.
+  router.with(http.Options { time_limit: 30m, cpu: 3s }, group => {
     group.change("POST /months/:month/close", close)
   })
 }

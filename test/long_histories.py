@@ -1,5 +1,5 @@
 #!/usr/bin/env python3
-# Closes a month with a whole batch of assets that are as old, and have as many entries, as the
+# Closes a month with whole batches of assets that are as old, and have as many entries, as the
 # limits allow. They're put straight into the database, since 400,000 requests would take too long.
 import os
 import shutil
