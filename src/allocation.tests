@@ -35,3 +35,16 @@ test "in the month of purchase, only the days since then count" {
   expect in_april(30, [moved("2026-04-26", 2)], bought_on: "2026-04-21") == "1:15.00 2:15.00"
   expect in_april(30, [moved("2026-04-10", 2)], bought_on: "2026-04-21") == "2:30.00"
 }
+
+test "each month counts its own days, up to a leap day or the year's last" {
+  for (date, days, shares) in [
+    ("2024-02-29", 29, "28.00 1.00"),
+    ("2000-02-28", 29, "27.00 2.00"),
+    ("2100-02-28", 28, "27.00 1.00"),
+    ("2025-12-31", 31, "30.00 1.00"),
+  ] {
+    asset = history_of([bought("1999-12-31", 1000, 0, 12), moved(date, 2)])
+    charges = divide(asset, asset.transfers[0].date.year_month(), Money(days))
+    expect charges.values().map(amount => "{amount}").join(" ") == shares
+  }
+}

@@ -1,21 +1,50 @@
-// Enters, voids and closes at random, and compares the books with a slow model that knows nothing
-// of closed months. The model works in cents and a day at a time, and calls none of the code.
+// A slow model of one asset's books, and steps to draw at random for it. The model works in cents
+// and a day at a time. It builds the code's records, but calls none of its functions.
 import time { Date, YearMonth }
-import ./flows
+import ./flows { Flows }
 import ./history { Disposal, Entry, History, Improvement, Purchase, Revision, Transfer }
-import ./ledger { Line, Totals }
+import ./ledger { Line, Share, Totals }
 import ./money { Money }
 
-// Few values, so that dates tie and entries overlap. All are in 2026.
-type Month = Int where 1 <= it <= 6
-type Third = Int where 0 <= it <= 2
+// ## Steps
+
+// Entries fall in the six months from one of these. They take in a year's end, a February of each
+// length, and both kinds of century.
+pub table Season | year: time.Year | month: time.Month {
+  ordinary       | 2026            | 1
+  leap_year      | 2023            | 11
+  leap_century   | 1999            | 12
+  plain_century  | 1900            | 1
+}
+
+pub fn Season.month_at(self, offset: Int) -> YearMonth {
+  YearMonth { year: @year, month: @month }.plus_months(offset) else panic("a test's month is real")
+}
+
+// Few values, so that dates tie and entries overlap.
+type Offset = Int where 0 <= it <= 5
 type Cents = Int where 1 <= it <= 100_000
 type Months = Int where 1 <= it <= 8
 type Department = Int where 1 <= it <= 3
-type When { month: Month, third: Third }
-type Terms { when: When, above_scrap: Cents, scrap: Cents, life: Months, department: Department }
 
-type Step =
+table Day | number: Int {
+  first   | 1
+  mid     | 12
+  late    | 28
+  last    | 31
+}
+
+data When { offset: Offset, day: Day }
+
+pub data Terms {
+  when: When,
+  above_scrap: Cents,
+  scrap: Cents,
+  life: Months,
+  department: Department,
+}
+
+pub type Step =
   | correct(Terms)
   | improve(When, Cents)
   | revise(When, Months)
@@ -24,40 +53,85 @@ type Step =
   | void(u8)
   | close
 
-fn When.date(self) -> Date { Date { year: 2026, month: @month, day: [1, 12, 28][@third] } }
+fn When.date(self, season: Season) -> Date {
+  season.month_at(@offset).first_day().with_day(@day.number)
+}
 
-fn Terms.entry(self) -> Entry {
-  :purchase(Purchase {
-    date: @when.date(),
+fn Terms.purchase(self, season: Season) -> Purchase {
+  Purchase {
+    date: @when.date(season),
     cost: Money.units(@above_scrap + @scrap - 1),
     scrap_value: Money.units(@scrap - 1),
     life_months: @life,
     department_id: @department,
+  }
+}
+
+// It's in the season's first month, so that most later entries fit.
+pub fn Terms.first_purchase(self, season: Season) -> Purchase {
+  Terms { ..self, when: When { ..@when, offset: 0 } }.purchase(season)
+}
+
+// The entry that the step makes, if it makes one.
+pub fn Step.entry(self, season: Season) -> Entry? {
+  match self {
+    :correct(terms) => :purchase(terms.purchase(season))
+    :improve(when, cents) =>
+      :improvement(Improvement { date: when.date(season), amount: Money.units(cents) })
+    :revise(when, life_months) => :revision(Revision { date: when.date(season), life_months })
+    :move(when, department_id) => :transfer(Transfer { date: when.date(season), department_id })
+    :sell(when, cents) =>
+      :disposal(Disposal { date: when.date(season), proceeds: Money.units(cents) })
+    :void(_) | :close => none
+  }
+}
+
+// ## Which entries fit together
+
+pub fn purchase_in(entries: [Entry]) -> Purchase? {
+  entries.filter_map(entry => if entry is :purchase(purchase) { purchase } else { none }).first()
+}
+
+pub fn is_owned_on(entries: [Entry], day: Date) -> Bool {
+  entries.all(entry => match entry {
+    :purchase(purchase) => purchase.date <= day
+    :disposal(disposal) => day <= disposal.date
+    else => true
   })
 }
 
-fn after_step(entries: List<Entry>, step: Step) -> List<Entry> {
-  var next = entries
-  match step {
-    :correct(terms) => next = next.filter(entry => entry is not :purchase(_)) + [terms.entry()]
-    :improve(when, cents) =>
-      next.push(:improvement(Improvement { date: when.date(), amount: Money.units(cents) }))
-    :revise(when, life_months) => next.push(:revision(Revision { date: when.date(), life_months }))
-    :move(when, department_id) =>
-      next.push(:transfer(Transfer { date: when.date(), department_id }))
-    :sell(when, cents) =>
-      next.push(:disposal(Disposal { date: when.date(), proceeds: Money.units(cents) }))
-    :void(pick) => if not next.is_empty() { _ = next.remove(Int(pick) % next.size) }
-    :close => {}
-  }
-
-  next
+pub fn fit_together(entries: [Entry]) -> Bool {
+  if entries.count(entry => entry is :disposal(_)) > 1 { return false }
+  purchase_in(entries) is none or entries.all(entry => match entry {
+    :improvement(Improvement { date, .. })
+      | :revision(Revision { date, .. })
+      | :disposal(Disposal { date, .. }) => is_owned_on(entries, date)
+    :purchase(_) | :transfer(_) => true
+  })
 }
 
-data Position { cost: Int = 0, value: Int = 0, proceeds: Int = 0, borne: [Int; 4] = [0; 4] }
+// A purchase takes the place of the one that stands.
+pub fn with_entry(entries: [Entry], new: Entry) -> List<Entry> {
+  entries.filter(entry => entry is not :purchase(_) or new is not :purchase(_)) + [new]
+}
+
+// ## The figures
+
+// An asset's totals to date, in cents. `borne` is the expense of each department, by its id.
+pub data Position {
+  cost: Int = 0,
+  improvements: Int = 0,
+  expense: Int = 0,
+  disposed: Int = 0,
+  proceeds: Int = 0,
+  scrap: Int = 0,
+  borne: [Int; 4] = [0; 4],
+}
+
+fn Position.remaining(self) -> Int { @cost + @improvements - @expense }
 
 fn holder_on(entries: [Entry], purchase: Purchase, day: Date) -> Int {
-  var holder = purchase.department_id, since = Date { year: 2000, month: 1, day: 1 }
+  var holder = purchase.department_id, since = Date { year: 1800, month: 1, day: 1 }
   for entry in entries {
     if entry is :transfer(transfer) and since <= transfer.date <= day {
       holder = transfer.department_id
@@ -82,23 +156,21 @@ fn share_out(edit borne: [Int; 4], holders: [Int], expense: Int) {
   for holder in order[..left] { borne[holder] += 1 }
 }
 
-fn modeled(entries: [Entry], through: Int) -> Position {
-  some(:purchase(purchase)) = entries.first_where(entry => entry is :purchase(_))
-    else return Position {}
-  if through < purchase.date.month { return Position {} }
+// Where the asset stands at the end of a month, if every entry was made on time.
+pub fn position_after(entries: [Entry], through: YearMonth) -> Position {
+  purchase = purchase_in(entries) else return Position {}
+  if through.last_day() < purchase.date { return Position {} }
 
-  var now = Position { cost: purchase.cost.units, value: purchase.cost.units }
+  var now = Position { cost: purchase.cost.units, scrap: purchase.scrap_value.units }
   var life = purchase.life_months
-  for month in purchase.date.month..=through {
+  for months_gone, month in purchase.date.year_month().through(through) {
     var holders = List<Int>(), is_sold = false
-    days = YearMonth { year: 2026, month }
-    for day in days.first_day().through(days.last_day()) {
+    for day in month.first_day().through(month.last_day()) {
       if day >= purchase.date { holders.push(holder_on(entries, purchase, day)) }
       for entry in entries {
         if entry is :revision(revision) and revision.date == day { life = revision.life_months }
         if entry is :improvement(improvement) and improvement.date == day {
-          now.cost += improvement.amount.units
-          now.value += improvement.amount.units
+          now.improvements += improvement.amount.units
         }
 
         if entry is :disposal(disposal) and disposal.date == day {
@@ -108,14 +180,78 @@ fn modeled(entries: [Entry], through: Int) -> Position {
       }
     }
 
-    if is_sold { return Position { ..now, value: 0 } }
-    expense = (now.value - purchase.scrap_value.units) / max(purchase.date.month + life - month, 1)
-    now.value -= expense
+    if is_sold { return Position { ..now, disposed: now.remaining() } }
+    expense = (now.remaining() - now.scrap) / max(life - months_gone, 1)
+    now.expense += expense
     share_out(edit now.borne, holders, expense)
   }
 
   now
 }
+
+fn flows_between(from: Position, to: Position) -> Flows {
+  Flows {
+    purchases: Money.units(to.cost - from.cost),
+    improvements: Money.units(to.improvements - from.improvements),
+    expense: Money.units(to.expense - from.expense),
+    disposals: Money.units(to.disposed - from.disposed),
+    proceeds: Money.units(to.proceeds - from.proceeds),
+  }
+}
+
+// The line of a month in which the books go from `booked` to `start` by catching up, and then to
+// `end`.
+pub fn line_between(month: YearMonth, booked: Position, start: Position, end: Position) -> Line {
+  shares = [1, 2, 3].map(id => Share {
+    department_id: id,
+    expense: Money.units(end.borne[id] - start.borne[id]),
+    catch_up: Money.units(start.borne[id] - booked.borne[id]),
+  })
+
+  Line {
+    month,
+    opening: Money.units(booked.remaining() - booked.disposed),
+    current: flows_between(start, end),
+    catch_up: flows_between(booked, start),
+    closing: Money.units(end.remaining() - end.disposed),
+    cost_to_date: Money.units(end.cost + end.improvements),
+    expense_to_date: Money.units(end.expense),
+    remaining_value: Money.units(end.remaining()),
+    scrap_value: Money.units(end.scrap),
+    departments: shares.filter(share => share.expense != 0 or share.catch_up != 0),
+  }
+}
+
+// The lines of the open months, up to one by which every asset of the season has run its course.
+// `booked` is where the asset stood at the last close, going by the entries that there were then.
+pub fn lines_ahead(entries: [Entry], booked: Position, season: Season, first: Int) -> List<Line> {
+  var lines = List<Line>(), opening = booked
+  var start = position_after(entries, season.month_at(first - 1))
+  for offset in first..=max(first, 13) {
+    end = position_after(entries, season.month_at(offset))
+    lines.push(line_between(season.month_at(offset), opening, start, end))
+    opening = end
+    start = end
+  }
+
+  lines
+}
+
+pub fn is_late(line: Line) -> Bool {
+  line.catch_up != flows.zero or line.departments.any(share => share.catch_up != 0)
+}
+
+pub fn has_movement(line: Line) -> Bool { line.current != flows.zero or is_late(line) }
+pub fn is_listed(line: Line) -> Bool { line.opening != 0 or has_movement(line) }
+
+// A schedule may stop once nothing more moves, but no sooner.
+pub fn expect_schedule(found: [Line], modeled: [Line]) {
+  listed = modeled.filter(is_listed)
+  expect found == listed.first_items(found.size)
+  expect found.count(has_movement) == listed.count(has_movement)
+}
+
+// ## The calculation against the model
 
 fn total_of(lines: [Line]) -> Totals {
   var total = Totals {}
@@ -129,40 +265,41 @@ fn total_of(lines: [Line]) -> Totals {
   total
 }
 
-fn position_after(lines: [Line]) -> Position {
-  total = total_of(lines)
-  var borne = [0; 4]
-  for department_id, amount in total.charges { borne[department_id] = amount.units }
-  Position {
-    cost: total.flows.cost().units,
-    value: lines.last()?.closing.units else 0,
-    proceeds: total.flows.proceeds.units,
-    borne,
-  }
+fn after_step(entries: List<Entry>, step: Step, season: Season) -> List<Entry> {
+  if step.entry(season) is some(entry) { return with_entry(entries, entry) }
+
+  var next = entries
+  if step is :void(pick) and not next.is_empty() { _ = next.remove(Int(pick) % next.size) }
+  next
 }
 
-test "however late the entries, the books end as the model does" (terms: Terms, steps: List<Step>) {
-  var entries: List<Entry> = [Terms { ..terms, when: When { ..terms.when, month: 1 } }.entry()]
-  var closed = List<Line>(), first_open = YearMonth { year: 2026, month: 2 }, is_settled = false
+test "however late the entries, each line is the model's" (
+  season: Season,
+  terms: Terms,
+  steps: List<Step>,
+) {
+  var entries: List<Entry> = [:purchase(terms.first_purchase(season))]
+  var closed = List<Line>(), booked = Position {}
   for step in steps + [Step.close, Step.close] {
-    proposed = after_step(entries, step)
-    asset = History.of(proposed) catch _ { continue }  // A refused step changes nothing.
-    entries = proposed
-
-    ahead = ledger.open_lines(asset, first_open, total_of(closed))
-    expect position_after(closed + ahead.filter(line => line.month.year == 2026))
-      == modeled(entries, 12)
-    expect position_after(closed + [ahead[0]]) == modeled(entries, first_open.month)
-
-    if step is :close and is_settled {
-      expect ahead[0].catch_up == flows.zero
-      expect ahead[0].departments.all(share => share.catch_up == 0)
+    proposed = after_step(entries, step, season)
+    asset = History.of(proposed) catch _ {
+      expect not fit_together(proposed)
+      continue
     }
 
-    is_settled = step is :close and first_open.month < 12
-    if is_settled {
+    expect fit_together(proposed)
+    entries = proposed
+
+    first_open = season.month_at(closed.size + 1)
+    modeled = lines_ahead(entries, booked, season, closed.size + 1)
+    ahead = ledger.open_lines(asset, first_open, total_of(closed))
+    expect ahead[0] == modeled[0]
+    expect_schedule(ahead.filter(line => not line.is_blank()), modeled)
+
+    if step is :close and closed.size < 12 {
       closed.push(ledger.first_open_line(asset, first_open, total_of(closed)))
-      first_open.month += 1
+      expect closed.last() == modeled[0]
+      booked = position_after(entries, first_open)
     }
   }
 }
