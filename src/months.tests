@@ -70,6 +70,24 @@ test "an asset that left the books comes back if its disposal is voided" {
   })
 }
 
+test "a late disposal and its corrected proceeds are each caught up once" {
+  with_press(staff => {
+    staff.close_all(["2026-01", "2026-02"])
+    _ = staff.keeper.post("/assets/1/disposal", `{"date":"2026-02-05","proceeds":50}`)
+    expect flows_at(staff.close("2026-03"), "catch_up") == "0.00 0.00 -100.00 1200.00 50.00"
+    expect flows_at(staff.close("2026-04"), "catch_up") == "0.00 0.00 0.00 0.00 0.00"
+
+    _ = staff.keeper.post("/entries/2/void", "")
+    _ = staff.keeper.post("/assets/1/disposal", `{"date":"2026-02-05","proceeds":80}`)
+    may = staff.close("2026-05")
+    expect flows_at(may, "catch_up") == "0.00 0.00 0.00 0.00 30.00"
+    expect figures(may, "opening closing gain_on_disposals") == "0.00 0.00 30.00"
+
+    staff.close_all(["2026-06"])
+    expect staff.keeper.get("/months/2026-06/lines").int_at("items.size") == 0
+  })
+}
+
 test "the first close catches up on earlier months, and a voided purchase is taken back" {
   with_press(staff => {
     expect flows_at(staff.close("2026-06"), "catch_up") == "1300.00 0.00 500.00 0.00 0.00"

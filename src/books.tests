@@ -1,0 +1,227 @@
+// Sends drawn histories through the server and its database, and compares every schedule and report
+// with the model's.
+import json
+import time { YearMonth }
+import server/scenarios { Reply, TestClient }
+import ./history { Entry, Transfer }
+import ./model { Position, Season, Step, Terms }
+import ./office { Staff }
+
+with scenarios
+
+// What the receiving manager does about a step that's a transfer.
+type Answer = confirms | confirms_after_close | rejects | ignores
+type Which = Int where 0 <= it <= 1
+type Action { asset: Which, step: Step, answer: Answer }
+type Round = [Action; 4]
+type FirstClose = Int where 0 <= it <= 2
+
+data Standing { id: Int, entry: Entry }
+data Asked { id: Int, transfer: Transfer }
+
+// One asset, as the model has it. Each method that sends a request expects the model's answer.
+type Modeled {
+  id: Int,
+  standing: List<Standing>,
+  to_confirm: List<Asked> = [],
+  booked: Position = Position {},
+  closed: List<Line> = [],
+}
+
+fn Modeled.entries(self) -> List<Entry> { @standing.map(each => each.entry) }
+
+fn Modeled.accepts(self, new: Entry) -> Bool {
+  proposed = model.with_entry(@entries(), new)
+  model.purchase_in(proposed) is not none and model.fit_together(proposed)
+}
+
+fn Modeled.may_move(self, transfer: Transfer) -> Bool {
+  model.purchase_in(@entries()) is not none and model.is_owned_on(@entries(), transfer.date)
+}
+
+fn Modeled.enter(edit self, keeper: TestClient, new: Entry) {
+  reply = match new {
+    :purchase(purchase) => keeper.put("/assets/{@id}/purchase", json.encode(purchase))
+    :improvement(each) => keeper.post("/assets/{@id}/improvements", json.encode(each))
+    :revision(revision) => keeper.post("/assets/{@id}/revisions", json.encode(revision))
+    :disposal(disposal) => keeper.post("/assets/{@id}/disposal", json.encode(disposal))
+    :transfer(_) => panic("a transfer is asked for")
+  }
+
+  if not @accepts(new) {
+    expect reply.status() == 409
+    return
+  }
+
+  expect reply.status() == if new is :purchase(_) { 200 } else { 201 }
+  if new is :purchase(_) { @standing.retain(each => each.entry is not :purchase(_)) }
+  @standing.push(Standing { id: reply.int_at("id"), entry: new })
+}
+
+fn Modeled.void(edit self, keeper: TestClient, pick: u8) {
+  if @standing.is_empty() { return }
+
+  at = Int(pick) % @standing.size
+  is_final = @standing[at].entry is :transfer(_)
+  expect keeper.post("/entries/{@standing[at].id}/void", "").status()
+    == if is_final { 409 } else { 200 }
+  if not is_final { _ = @standing.remove(at) }
+}
+
+fn Modeled.ask(edit self, people: People, transfer: Transfer, answer: Answer) {
+  reply = people.staff.keeper.post("/assets/{@id}/transfers", json.encode(transfer))
+  expect reply.status() == if @may_move(transfer) { 201 } else { 409 }
+  if not @may_move(transfer) { return }
+
+  asked = Asked { id: reply.int_at("id"), transfer }
+  match answer {
+    :confirms => @confirm(people, asked)
+    :confirms_after_close => @to_confirm.push(asked)
+    :rejects => expect people.decide(asked, "reject") == 200
+    :ignores => {}
+  }
+}
+
+fn Modeled.confirm(edit self, people: People, asked: Asked) {
+  expect people.decide(asked, "confirm") == if @may_move(asked.transfer) { 200 } else { 409 }
+  if not @may_move(asked.transfer) { return }
+
+  listed = people.staff.keeper.get("/assets/{@id}/entries")
+  id = listed.int_at("items.{listed.int_at("items.size") - 1}.id")
+  @standing.push(Standing { id, entry: :transfer(asked.transfer) })
+}
+
+fn Modeled.act(edit self, people: People, season: Season, action: Action) {
+  if action.step is :void(pick) { return @void(people.staff.keeper, pick) }
+  match action.step.entry(season) {
+    some(:transfer(transfer)) => @ask(people, transfer, action.answer)
+    some(entry) => @enter(people.staff.keeper, entry)
+    none => {}
+  }
+}
+
+// Closes the model's month, and returns its line unless that's blank.
+fn Modeled.close(edit self, season: Season, offset: Int) -> Line? {
+  month = season.month_at(offset)
+  start = model.position_after(@entries(), season.month_at(offset - 1))
+  end = model.position_after(@entries(), month)
+  line = model.line_between(month, @booked, start, end)
+  @booked = end
+  if not model.is_listed(line) { return none }
+
+  @closed.push(line)
+  line
+}
+
+fn Modeled.expect_schedule(self, keeper: TestClient, season: Season, first_open: Int) {
+  schedule = keeper.get("/assets/{@id}/schedule")
+  expect schedule.json_at("closed") == json.encode(@closed)
+  model.expect_schedule(
+    json.decode<List<Line>>(schedule.json_at("open")),
+    model.lines_ahead(@entries(), @booked, season, first_open),
+  )
+}
+
+// Managers are in order of department.
+type People { staff: Staff, managers: List<TestClient> }
+
+fn People.decide(self, asked: Asked, verb: Str) -> Int {
+  @managers[asked.transfer.department_id - 1].post("/transfers/{asked.id}/{verb}", "").status()
+}
+
+fn summary_of(lines: [Line]) -> Summary {
+  var current = flows.zero, catch_up = flows.zero
+  for line in lines {
+    current = current.plus(line.current)
+    catch_up = catch_up.plus(line.catch_up)
+  }
+
+  shares = lines.flat_map(line => line.departments)
+  named = [1, 2, 3].filter(id => shares.any(share => share.department_id == id))
+  Summary {
+    opening: lines.sum(line => line.opening),
+    current,
+    catch_up,
+    closing: lines.sum(line => line.closing),
+    gain_on_disposals: current.proceeds
+      + catch_up.proceeds
+      - current.disposals
+      - catch_up.disposals,
+    departments: named.map(id => {
+      own = shares.filter(share => share.department_id == id)
+      Share {
+        department_id: id,
+        expense: own.sum(share => share.expense),
+        catch_up: own.sum(share => share.catch_up),
+      }
+    }),
+  }
+}
+
+fn lines_in(page: Reply) -> List<AssetLine> {
+  List.filled_by(page.int_at("items.size"), at => AssetLine {
+    asset_id: page.int_at("items.{at}.asset_id"),
+    line: json.decode<Line>(page.json_at("items.{at}")),
+  })
+}
+
+fn expect_report(keeper: TestClient, month: YearMonth, lines: List<AssetLine>) {
+  expect json.decode<Summary>(keeper.get("/months/{month}").body)
+    == summary_of(lines.map(each => each.line))
+  expect lines_in(keeper.get("/months/{month}/lines")) == lines
+  expect lines_in(keeper.get("/months/{month}/lines?only_late=true"))
+    == lines.filter(each => model.is_late(each.line))
+}
+
+fn buy(keeper: TestClient, season: Season, terms: Terms, tag: Str) -> Modeled {
+  purchase = terms.first_purchase(season)
+  body = json.object().put("tag", tag).put("name", tag).put("purchase", purchase).finish()
+  id = keeper.post("/assets", body).int_at("id")
+  entry_id = keeper.get("/assets/{id}/entries").int_at("items.0.id")
+  Modeled { id, standing: [Standing { id: entry_id, entry: :purchase(purchase) }] }
+}
+
+// A month is closed after each round, and once more at the end.
+test "the server's schedules and reports are the model's, close after close" (
+  season: Season,
+  first_close: FirstClose,
+  bought: [Terms; 2],
+  rounds: [Round; 6],
+) {
+  set_time_limit(5m)
+  office.with_office(staff => {
+    yard = office.add_account("max", "manager", office.add_department("Yard"))
+    people = People { staff, managers: [staff.shop, staff.lab, yard] }
+    keeper = staff.keeper
+    var assets = List.filled_by(2, at => buy(keeper, season, bought[at], "A-{at}"))
+    var reports = List<(YearMonth, List<AssetLine>)>()
+
+    for done in 0..=rounds.size {
+      if rounds.get(done) is some(round) {
+        for action in round { assets[action.asset].act(people, season, action) }
+      }
+
+      // Until the first close, a schedule starts at the purchase.
+      offset = first_close + done
+      for asset in assets {
+        asset.expect_schedule(keeper, season, if done == 0 { 0 } else { offset })
+      }
+
+      month = season.month_at(offset)
+      expect staff.close("{month}").status() == 201
+      var lines = List<AssetLine>()
+      for edit asset in assets {
+        if asset.close(season, offset) is some(line) {
+          lines.push(AssetLine { asset_id: asset.id, line })
+        }
+
+        for asked in replace(edit asset.to_confirm, []) { asset.confirm(people, asked) }
+      }
+
+      reports.push((month, lines))
+    }
+
+    // These are read last, so that all the later entries have had their chance to change them.
+    for (month, lines) in reports { expect_report(keeper, month, lines) }
+  })
+}
