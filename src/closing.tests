@@ -87,6 +87,58 @@ test "the database refuses a line that's under scrap value, or doesn't add up" {
   })
 }
 
+// Closes February behind the server's back, with a line for the press if `lines` is 1. It's right
+// with the defaults, if January is closed and nothing more has been entered.
+fn close_by_hand(
+  month: Str = "2026-02",
+  lines: Int = 1,
+  opening: Int = 1200,
+  share: Int = 100,
+  share_of_catch_up: Int = 0,
+) -> Text {
+  office.refusal_of("""
+    with closed as (insert into closed_month (month, closed_by) values ({month}, 1)),
+    line as (
+      insert into closed_line
+      select 1, {month}, {opening}, 0,0,100,0,0, 0,0,0,0,0, {opening - 100}, 1300, 200, 1100, 100
+      limit {lines} returning asset_id, month)
+    insert into closed_share select asset_id, month, 1, {share}, {share_of_catch_up} from line
+    """)
+}
+
+test "the database refuses a month that doesn't follow on from the last" {
+  with_press(staff => {
+    staff.close_all(["2026-01"])
+    expect close_by_hand(month: "2026-03").contains("month_is_next")
+    expect close_by_hand(opening: 1201).contains("opens_at_last_close")
+    expect close_by_hand(lines: 0).contains("opens_at_last_close")
+    expect close_by_hand(share: 99).contains("shares_add_up")
+    expect close_by_hand(share_of_catch_up: 1).contains("shares_add_up")
+    expect close_by_hand() == "it was accepted"
+  })
+}
+
+test "the database refuses a month before the first, even if there's nothing in it" {
+  with_press(staff => {
+    staff.close_all(["2025-12"])
+    expect close_by_hand(month: "2025-11", lines: 0).contains("month_is_next")
+  })
+}
+
+test "the database refuses a month that leaves out a purchase, an improvement or a void" {
+  with_press(staff => {
+    staff.close_all(["2026-01"])
+    (path, body) = each(
+      ("/assets", office.press("P-2")),
+      ("/assets/1/improvements", copy `{"date":"2026-02-28","amount":0.01}`),
+      ("/entries/1/void", copy ""),
+    )
+    expect staff.keeper.post(path, body).status() < 300
+    expect close_by_hand().contains("books_every_cost")
+    staff.close_all(["2026-02"])
+  })
+}
+
 test "of two closes at once, of one month or with a gap between, only one is made" {
   with_press(staff => {
     months = ["2026-01", each("2026-01", "2026-03")]

@@ -145,5 +145,67 @@ pub Migrations is db.Schema {
       "closed_share",
       "exists (select 1 from closed_month where month = new.month and closed_at = now())",
     ),
+
+    db_rules.on_insert(
+      "month_is_next",
+      "closed_month",
+      """
+        coalesce(
+          (select to_date(max(month), 'YYYY-MM') + interval '1 month'
+            from closed_month where month <> new.month) = to_date(new.month, 'YYYY-MM'),
+          true)
+        """,
+    ).ignorable(),
+
+    // Only its close can add to a month, so this checks all of the month's rows once, as that
+    // commits. It isn't a db_rules step, since one would add work for each line, and would make
+    // entries take turns with a close. A line that's missing counts as zero.
+    db.step(
+      "check_closed_month",
+      """
+        create function check_closed_month() returns trigger language plpgsql as $$
+        declare
+          previous text := (select max(month) from closed_month where month < new.month);
+          next_day date := to_date(new.month, 'YYYY-MM') + interval '1 month';
+          wrong_id bigint;
+        begin
+          select asset_id into wrong_id from (
+            select asset_id, opening as gap from closed_line where month = new.month
+            union all
+            select asset_id, -closing from closed_line where month = previous) sides
+          group by asset_id having sum(gap) <> 0;
+          if found then
+            raise check_violation using constraint = 'opens_at_last_close', detail = wrong_id;
+          end if;
+
+          select asset_id into wrong_id from (
+            select asset_id, expense, catch_up_expense from closed_line where month = new.month
+            union all
+            select asset_id, -expense, -catch_up from closed_share where month = new.month) sides
+          group by asset_id having sum(expense) <> 0 or sum(catch_up_expense) <> 0;
+          if found then
+            raise check_violation using constraint = 'shares_add_up', detail = wrong_id;
+          end if;
+
+          select asset_id into wrong_id from (
+            select asset_id, sum(coalesce(cost, amount)) as gap from entry
+            where voided_at is null and date < next_day
+            group by asset_id having bool_or(kind = 'purchase')
+            union all
+            select id, -(
+              select cost_to_date from closed_line where asset_id = asset.id
+              order by month desc limit 1)
+            from asset) sides
+          group by asset_id having sum(gap) <> 0;
+          if found then
+            raise check_violation using constraint = 'books_every_cost', detail = wrong_id;
+          end if;
+
+          return null;
+        end $$;
+        create constraint trigger check_closed_month after insert on closed_month
+          deferrable initially deferred for each row execute function check_closed_month()
+        """,
+    ).ignorable(),
   ]
 }

@@ -82,6 +82,7 @@ test "a late disposal and its corrected proceeds are each caught up once" {
     may = staff.close("2026-05")
     expect flows_at(may, "catch_up") == "0.00 0.00 0.00 0.00 30.00"
     expect figures(may, "opening closing gain_on_disposals") == "0.00 0.00 30.00"
+    expect staff.keeper.get("/months/2026-05/lines?only_late=true").int_at("items.size") == 1
 
     staff.close_all(["2026-06"])
     expect staff.keeper.get("/months/2026-06/lines").int_at("items.size") == 0
