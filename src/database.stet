@@ -207,5 +207,20 @@ pub Migrations is db.Schema {
           deferrable initially deferred for each row execute function check_closed_month()
         """,
     ).ignorable(),
+
+    // Without these, an update could get around transfer_is_confirmed.
+    db_rules.on_update(
+      "entry_is_only_voided",
+      "entry",
+      """
+        old.kind <> 'transfer' and old.voided_at is null
+          and (new.id, new.asset_id, new.kind, new.date, new.cost, new.scrap_value, new.life_months,
+            new.department_id, new.amount, new.proceeds, new.entered_by, new.entered_at)
+          is not distinct from
+          (old.id, old.asset_id, old.kind, old.date, old.cost, old.scrap_value, old.life_months,
+            old.department_id, old.amount, old.proceeds, old.entered_by, old.entered_at)
+        """,
+    ).ignorable(),
+    db_rules.on_delete("entry_is_kept", "entry", "false").ignorable(),
   ]
 }

@@ -55,6 +55,15 @@ test "an asset whose purchase is voided takes no entries until it has another" {
   })
 }
 
+test "the database refuses to edit an entry, or to take back its void" {
+  with_press(staff => {
+    expect office.refusal_of("update entry set cost = 1400").contains("entry_is_only_voided")
+    expect staff.keeper.post("/entries/1/void", "").status() == 200
+    expect office.refusal_of("update entry set voided_by = null, voided_at = null")
+      .contains("entry_is_only_voided")
+  })
+}
+
 test "of two entries at once that contradict each other, one is refused" {
   with_press(staff => {
     (sold, improved) = simulate(

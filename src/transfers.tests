@@ -71,3 +71,24 @@ test "the database refuses a transfer that its receiver didn't enter" {
       .contains("transfer_is_confirmed")
   })
 }
+
+// Any of these would move expense to a department whose manager wasn't asked.
+test "the database refuses to change a confirmed transfer, or to make one of another entry" {
+  with_press(staff => {
+    _ = staff.keeper.post("/assets/1/transfers", to_lab)
+    expect staff.lab.post("/transfers/1/confirm", "").status() == 200
+    for why in [
+      office.refusal_of("update entry set department_id = 1 where id = 2"),
+      office.refusal_of("update entry set date = '2026-01-01' where id = 2"),
+      office.refusal_of("update entry set voided_by = 1, voided_at = now() where id = 2"),
+      office.refusal_of("""
+        update entry set kind = 'transfer', cost = null, scrap_value = null, life_months = null
+        where id = 1
+        """),
+    ] {
+      expect why.contains("entry_is_only_voided")
+    }
+
+    expect office.refusal_of("delete from entry where id = 2").contains("entry_is_kept")
+  })
+}
