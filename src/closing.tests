@@ -1,6 +1,11 @@
+import json
 import tasks
-import server/scenarios { move_clock }
-import ./office { with_press }
+import server/scenarios { Reply, move_clock }
+import ./history { Entry }
+import ./ledger { Line }
+import ./model { Position }
+import ./office { Staff, with_press }
+import ./samples { bought, moved }
 
 with scenarios
 
@@ -166,6 +171,49 @@ test "an entry that's made during a close lands in that month or the next, once"
     expect landed.sorted() == ["0.00", "120.00"]
     expect february.json_at("opening") == january.json_at("closing")
     expect february.json_at("closing") == "1200.00"
+  })
+}
+
+fn press() -> Entry { bought("2026-01-01", 1300, 100, 12) }
+
+// The press's lines, if January is closed with one list of entries, and February with another.
+fn modeled_lines(at_first: [Entry], at_last: [Entry]) -> List<Line> {
+  booked = model.position_after(at_first, YearMonth { year: 2026, month: 1 })
+  january = model.lines_ahead(at_first, Position {}, :ordinary, 0)[0]
+  february = model.lines_ahead(at_last, booked, :ordinary, 1)[0]
+  [january, february].filter(model.is_listed)
+}
+
+// Closes January during `change`, which leaves the press with the entries in `changed`. January has
+// to have all of the change or none of it, and February the rest.
+fn race_close(staff: Staff, changed: [Entry], change: concurrent fn() -> Reply) {
+  (january, reply) = simulate(only: [], () => tasks.all(() => staff.close("2026-01"), change))
+  expect january.status() == 201 and reply.status() == 200
+
+  staff.close_all(["2026-02"])
+  expect staff.keeper.get("/months/2026-01").body == january.body
+  lines = json.decode<List<Line>>(staff.keeper.get("/assets/1/schedule").json_at("closed"))
+  expect [modeled_lines(changed, changed), modeled_lines([press()], changed)].has(lines)
+}
+
+test "a void that's made during a close lands whole in that month or the next" {
+  with_press(staff => race_close(staff, [], () => staff.keeper.post("/entries/1/void", "")))
+}
+
+// A correction is a void and an entry, and a close must never see just the void.
+test "a purchase that's corrected during a close lands whole in that month or the next" {
+  with_press(staff => {
+    dearer = office.press_purchase.replace("1300", "2500")
+    changed = [bought("2026-01-01", 2500, 100, 12)]
+    race_close(staff, changed, () => staff.keeper.put("/assets/1/purchase", dearer))
+  })
+}
+
+test "a transfer that's confirmed during a close lands whole in that month or the next" {
+  with_press(staff => {
+    _ = staff.keeper.post("/assets/1/transfers", `{"date":"2026-01-11","department_id":2}`)
+    changed = [press(), moved("2026-01-11", 2)]
+    race_close(staff, changed, () => staff.lab.post("/transfers/1/confirm", ""))
   })
 }
 
