@@ -1,6 +1,6 @@
 import json
 import tasks
-import server/scenarios { Reply, move_clock }
+import server/scenarios { Reply, kill, move_clock, start }
 import ./history { Entry }
 import ./ledger { Line }
 import ./model { Position }
@@ -141,6 +141,21 @@ test "the database refuses a month that leaves out a purchase, an improvement or
     expect staff.keeper.post(path, body).status() < 300
     expect close_by_hand().contains("books_every_cost")
     staff.close_all(["2026-02"])
+  })
+}
+
+test "a close that loses its shares is the server's failure, and leaves the month open" {
+  with_press(staff => {
+    expect office.refusal_of("create rule lose as on insert to closed_share do instead nothing")
+      == "it was accepted"
+    expect staff.close("2026-01").status() == 500
+    expect staff.keeper.get("/months/2026-01").status() == 404
+
+    // The server's connections have prepared the insert as nothing, so it needs new ones.
+    expect office.refusal_of("drop rule lose on closed_share") == "it was accepted"
+    kill()
+    start([])
+    staff.close_all(["2026-01"])
   })
 }
 

@@ -159,7 +159,8 @@ pub Migrations is db.Schema {
 
     // Only its close can add to a month, so this checks all of the month's rows once, as that
     // commits. It isn't a db_rules step, since one would add work for each line, and would make
-    // entries take turns with a close. A line that's missing counts as zero.
+    // entries take turns with a close. A line that's missing counts as zero. 23R01 is the code of a
+    // broken rule, which fails with 500, where a broken check would get 400.
     db.step(
       "check_closed_month",
       """
@@ -175,7 +176,7 @@ pub Migrations is db.Schema {
             select asset_id, -closing from closed_line where month = previous) sides
           group by asset_id having sum(gap) <> 0;
           if found then
-            raise check_violation using constraint = 'opens_at_last_close', detail = wrong_id;
+            raise sqlstate '23R01' using constraint = 'opens_at_last_close', detail = wrong_id;
           end if;
 
           select asset_id into wrong_id from (
@@ -184,7 +185,7 @@ pub Migrations is db.Schema {
             select asset_id, -expense, -catch_up from closed_share where month = new.month) sides
           group by asset_id having sum(expense) <> 0 or sum(catch_up_expense) <> 0;
           if found then
-            raise check_violation using constraint = 'shares_add_up', detail = wrong_id;
+            raise sqlstate '23R01' using constraint = 'shares_add_up', detail = wrong_id;
           end if;
 
           select asset_id into wrong_id from (
@@ -198,7 +199,7 @@ pub Migrations is db.Schema {
             from asset) sides
           group by asset_id having sum(gap) <> 0;
           if found then
-            raise check_violation using constraint = 'books_every_cost', detail = wrong_id;
+            raise sqlstate '23R01' using constraint = 'books_every_cost', detail = wrong_id;
           end if;
 
           return null;
