@@ -1,5 +1,6 @@
 import server/access_test { Customer }
 import server/scenarios { anonymous }
+import server/two_worlds
 import ./office { add_account, admin, with_press, with_server }
 
 with scenarios
@@ -74,4 +75,55 @@ fn set_up_department(name: Str) -> Customer {
 test "no route shows a manager another department's assets" {
   set_time_limit(5m)
   access_test.run(with_server, set_up_department, [:shared("GET /departments")])
+}
+
+// The test above knows a leak by a name, and a schedule has only numbers. This one compares every
+// byte, so it also notices a count, or a refusal that differs from that of a missing asset.
+test "a manager can't tell that another department has an asset, or any of its figures" {
+  set_time_limit(5m)
+
+  // Each write takes two more servers, and the first test has these refused for the role alone.
+  forbidden = [
+    "POST /accounts",
+    "POST /accounts/:id/token",
+    "DELETE /accounts/:id/token",
+    "POST /departments",
+    "POST /assets",
+    "PUT /assets/:id",
+    "PUT /assets/:id/purchase",
+    "POST /assets/:id/improvements",
+    "POST /assets/:id/revisions",
+    "POST /assets/:id/disposal",
+    "POST /entries/:id/void",
+    "POST /assets/:id/transfers",
+    "POST /transfers/:id/cancel",
+    "POST /months/:month/close",
+  ]
+
+  two_worlds.run(with_server, except: forbidden, worlds => {
+    staff = office.add_staff()
+    kim = staff.keeper
+    in_lab = office.press("L-1").replace(`"department_id":1`, `"department_id":2`)
+    expect kim.post("/assets", in_lab).int_at("id") == 1
+    _ = kim.post("/assets/1/transfers", `{"date":"2026-01-20","department_id":2}`)
+
+    _ = worlds.secretly(owner: staff.shop, outsiders: [staff.lab], () => {
+      added = kim.post("/assets", office.press())
+      _ = kim.post("/assets/2/improvements", `{"date":"2026-01-10","amount":120}`)
+      _ = kim.post("/assets/2/transfers", `{"date":"2026-01-20","department_id":1}`)
+      added
+    })
+
+    // Ids count up, so their gaps do tell how many entries others have, as README.md says.
+    expect office.refusal_of("alter sequence entry_id_seq restart with 10") == "it was accepted"
+    staff.close_all(["2026-01"])
+
+    expect staff.lab.post("/transfers/2/confirm", "").status() == 404
+    expect staff.lab.post("/transfers/2/reject", "").status() == 404
+    worlds.also_get([
+      "/assets/1/schedule", "/assets/2/schedule", "/assets?tag=P-1", "/assets?limit=1",
+      "/transfers?department_id=1", "/transfers?status=pending&limit=1", "/months/2026-01",
+      "/months/2026-01/lines",
+    ])
+  })
 }

@@ -40,16 +40,16 @@ pub fn Staff.close_all(self, months: [Str]) {
   for month in months { expect @close(month).status() == 201 }
 }
 
-pub fn with_office(scene: fn(Staff)) {
-  with_server(() => {
-    scene(Staff {
-      keeper: add_account("kim", "bookkeeper"),
-      controller: add_account("cora", "controller"),
-      shop: add_account("sam", "manager", add_department("Shop")),
-      lab: add_account("lee", "manager", add_department("Lab")),
-    })
-  })
+pub fn add_staff() -> Staff {
+  Staff {
+    keeper: add_account("kim", "bookkeeper"),
+    controller: add_account("cora", "controller"),
+    shop: add_account("sam", "manager", add_department("Shop")),
+    lab: add_account("lee", "manager", add_department("Lab")),
+  }
 }
+
+pub fn with_office(scene: fn(Staff)) { with_server(() => scene(add_staff())) }
 
 // It costs the shop 100.00 in each month of 2026.
 pub const press_purchase: Str =
