@@ -28,7 +28,7 @@ pub spec fn expense_before(asset: History, age: Int) -> Money {
   if age <= 0 { return 0 }
   earlier = expense_before(asset, age - 1)
   if is_gone_before(asset, age) { return earlier }
-  months_left = max(asset.life_at(age - 1) - (age - 1), 1)
+  months_left = max(asset.standing_life(age - 1) - (age - 1), 1)
   earlier + Money.units((depreciable_before(asset, age) - earlier).units / months_left)
 }
 
@@ -59,7 +59,7 @@ pub fn add_month(asset: History, age: Age, earlier: Flows) -> Flows {
   claim if age < 0 or is_gone_before(asset, age + 1) { result.expense == earlier.expense }
 
   // Rounding strands no cent: from the last month of its life, an asset is worth just its scrap.
-  claim if age >= 0 and age + 1 >= asset.life_at(age) and not is_gone_before(asset, age + 1) {
+  claim if age >= 0 and age + 1 >= asset.standing_life(age) and not is_gone_before(asset, age + 1) {
     result.remaining_value() == asset.purchase.scrap_value
   }
 
