@@ -47,6 +47,18 @@ pub spec fn is_due_before(asset: History, age: Int, total: Flows) -> Bool {
     }
 }
 
+// After the history's last month, every improvement is in, and the asset is gone or worth its
+// scrap.
+pub proof fn ends_by_last_age(asset: History, age: Int) {
+  require age > asset.last_age()
+  claim age > 0 and improvements_before(asset, age) == asset.improvements.sum(each => each.amount)
+  claim if asset.disposal is none {
+    expense_before(asset, age) == depreciable_before(asset, age)
+  } else {
+    is_gone_before(asset, age)
+  }
+}
+
 // ## One month
 
 // Takes the totals of all earlier months, and returns them with this month added.

@@ -190,6 +190,15 @@ pub fn History.life_at(self, age: Int) -> Int {
 
 // The month after which nothing moves.
 pub fn History.last_age(self) -> Age {
+  claim result >= 0 and every each in @improvements { @age_on(each.date) <= result }
+  claim if @disposal is some(disposal) {
+    result == @age_on(disposal.date)
+  } else {
+    every age: Int {
+      if age >= result { @standing_life(age) <= result + 1 }
+    }
+  }
+
   if @disposal is some(disposal) { return @age_on(disposal.date) }
 
   var last = @purchase.life_months - 1

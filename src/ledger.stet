@@ -69,6 +69,16 @@ pub spec fn is_caught_up(asset: History, line: Line) -> Bool {
       == if depreciation.is_gone_before(asset, age) { 0 } else { line.remaining_value }
 }
 
+// Whether the line has all of the asset's cost, and leaves nothing to depreciate or dispose of.
+spec fn is_finished(asset: History, line: Line) -> Bool {
+  line.cost_to_date == asset.purchase.cost + asset.improvements.sum(each => each.amount)
+    and if asset.disposal is some(disposal) {
+      line.closing == 0 and asset.age_in(line.month) >= asset.age_on(disposal.date)
+    } else {
+      line.closing == asset.purchase.scrap_value
+    }
+}
+
 // ## The first open month
 
 // `booked` is the total of the closed months. `asset` is none if its purchase has been voided.
@@ -112,8 +122,25 @@ pub fn open_lines(asset: History?, first_open: YearMonth?, booked: Totals) -> Li
   }
 
   claim every at in 1..result.size {
-    result[at].opening == result[at - 1].closing and result[at].catch_up == flows.zero
+    result[at].opening == result[at - 1].closing
+      and result[at].catch_up == flows.zero
+      and result[at].expense_to_date == result[at - 1].expense_to_date + result[at].current.expense
   }
+
+  // It starts in the first open month, skips none from the purchase on, and doesn't stop early.
+  claim if first_open is some(month) {
+    result.size > 0 and result[0].month == month and result[0].opening == change_by(booked.flows)
+  }
+
+  claim if asset is some(owned) {
+    result.size > 0
+      and (first_open is not none or owned.age_in(result[0].month) == 0)
+      and every at in 1..result.size {
+        owned.age_in(result[at].month) == max(owned.age_in(result[at - 1].month) + 1, 0)
+      }
+  }
+
+  claim if asset is some(owned) { result.last() is some(last) and is_finished(owned, last) }
 
   month = first_open else asset?.purchase.date.year_month() else return []
   first = first_open_line(asset, month, booked)
@@ -124,18 +151,23 @@ pub fn open_lines(asset: History?, first_open: YearMonth?, booked: Totals) -> Li
   start = max(owned.age_in(month) + 1, 0)
   for age in start..max(owned.last_age() + 1, start) {
     invariant lines.size > 0 and lines[lines.size - 1].closing == change_by(total)
+    invariant max(owned.age_in(lines[lines.size - 1].month) + 1, 0) == age
 
     line = later_line(owned, age, total)
     total = total.plus(line.current)
     lines.push(line)
   }
 
+  proof depreciation.ends_by_last_age(owned, owned.age_in(lines[lines.size - 1].month) + 1)
+
   lines
 }
 
 fn later_line(asset: History, age: Age, earlier: Flows) -> Line {
   proved require age >= 0 and is_due_before(asset, age, earlier)
+  claim asset.age_in(result.month) == age
   claim result.opening == change_by(earlier) and result.catch_up == flows.zero
+  claim result.expense_to_date == earlier.expense + result.current.expense
   claim adds_up(result) and is_caught_up(asset, result)
   claim is_due_before(asset, age + 1, earlier.plus(result.current))
 
