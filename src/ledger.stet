@@ -6,7 +6,7 @@
 import json { Json }
 import sql { Row }
 import time { YearMonth }
-import ./allocation { Charges }
+import ./allocation { Charges, charge_to }
 import ./depreciation { is_due_before }
 import ./flows { Flows }
 import ./history { Age, History }
@@ -69,6 +69,33 @@ pub spec fn is_caught_up(asset: History, line: Line) -> Bool {
       == if depreciation.is_gone_before(asset, age) { 0 } else { line.remaining_value }
 }
 
+spec fn expense_of(shares: [Share], department_id: Int) -> Money {
+  shares.sum(share => if share.department_id == department_id { share.expense } else { Money(0) })
+}
+
+spec fn catch_up_of(shares: [Share], department_id: Int) -> Money {
+  shares.sum(share => if share.department_id == department_id { share.catch_up } else { Money(0) })
+}
+
+// Whether the month's own expense falls on those who held the asset in it, by their days.
+spec fn charges_holders(asset: History, line: Line) -> Bool {
+  every id: Int {
+    allocation.is_fair(
+      asset,
+      line.month,
+      line.current.expense,
+      id,
+      expense_of(line.departments, id),
+    )
+  }
+}
+
+spec fn never_held_before(asset: History, age: Int, department_id: Int) -> Bool {
+  every month: YearMonth {
+    if asset.age_in(month) < age { allocation.days_in(asset, month, department_id) == 0 }
+  }
+}
+
 // Whether the line has all of the asset's cost, and leaves nothing to depreciate or dispose of.
 spec fn is_finished(asset: History, line: Line) -> Bool {
   line.cost_to_date == asset.purchase.cost + asset.improvements.sum(each => each.amount)
@@ -98,9 +125,21 @@ pub fn first_open_line(asset: History?, month: YearMonth, booked: Totals) -> Lin
     is_due_before(owned, owned.age_in(month) + 1, total) and is_caught_up(owned, result)
   }
 
+  claim if asset is some(owned) { charges_holders(owned, result) }
+
+  // Whatever a department was charged for an asset that it never held, it gets back.
+  claim every id: Int {
+    if asset is none
+        or (asset is some(owned) and never_held_before(owned, owned.age_in(month), id)) {
+      charge_to(booked.charges, id) + catch_up_of(result.departments, id) == 0
+    }
+  }
+
   // A voided purchase leaves nothing behind.
   claim if asset is none {
-    booked.flows.plus(result.catch_up) == flows.zero and result.current == flows.zero
+    booked.flows.plus(result.catch_up) == flows.zero
+      and result.current == flows.zero
+      and every share in result.departments { share.expense == 0 }
   }
 
   owned = asset else return line_of(month, 0, booked.flows, Totals {}.minus(booked), Totals {})
@@ -118,12 +157,13 @@ pub fn first_open_line(asset: History?, month: YearMonth, booked: Totals) -> Lin
 pub fn open_lines(asset: History?, first_open: YearMonth?, booked: Totals) -> List<Line> {
   claim every line in result { adds_up(line) }
   claim if asset is some(owned) {
-    every line in result { is_caught_up(owned, line) }
+    every line in result { is_caught_up(owned, line) and charges_holders(owned, line) }
   }
 
   claim every at in 1..result.size {
     result[at].opening == result[at - 1].closing
       and result[at].catch_up == flows.zero
+      and result[at].departments.all(share => share.catch_up == 0)
       and result[at].expense_to_date == result[at - 1].expense_to_date + result[at].current.expense
   }
 
@@ -168,7 +208,8 @@ fn later_line(asset: History, age: Age, earlier: Flows) -> Line {
   claim asset.age_in(result.month) == age
   claim result.opening == change_by(earlier) and result.catch_up == flows.zero
   claim result.expense_to_date == earlier.expense + result.current.expense
-  claim adds_up(result) and is_caught_up(asset, result)
+  claim adds_up(result) and is_caught_up(asset, result) and charges_holders(asset, result)
+  claim result.departments.all(share => share.catch_up == 0)
   claim is_due_before(asset, age + 1, earlier.plus(result.current))
 
   current = due_in(asset, age, earlier)
@@ -179,6 +220,9 @@ fn later_line(asset: History, age: Age, earlier: Flows) -> Line {
 
 fn due_before(asset: History, age: Age) -> Totals {
   claim is_due_before(asset, age, result.flows) and result.is_all_charged()
+  claim every id: Int {
+    if never_held_before(asset, age, id) { charge_to(result.charges, id) == 0 }
+  }
 
   var due = Totals {}
   for earlier_age in 0..max(age, 0) { due.add(due_in(asset, earlier_age, due.flows)) }
@@ -189,6 +233,15 @@ fn due_before(asset: History, age: Age) -> Totals {
 fn due_in(asset: History, age: Age, earlier: Flows) -> Totals {
   proved require is_due_before(asset, age, earlier)
   claim is_due_before(asset, age + 1, earlier.plus(result.flows)) and result.is_all_charged()
+  claim every id: Int {
+    allocation.is_fair(
+      asset,
+      asset.month_at(age),
+      result.flows.expense,
+      id,
+      charge_to(result.charges, id),
+    )
+  }
 
   moved = depreciation.add_month(asset, age, earlier).minus(earlier)
   Totals { flows: moved, charges: allocation.divide(asset, asset.month_at(age), moved.expense) }
@@ -219,9 +272,23 @@ fn line_of(
 fn shares_of(current: Charges, catch_up: Charges) -> List<Share> {
   claim result.sum(share => share.expense) == current.values().sum()
   claim result.sum(share => share.catch_up) == catch_up.values().sum()
+  claim every id: Int { expense_of(result, id) == charge_to(current, id) }
+  claim every id: Int { catch_up_of(result, id) == charge_to(catch_up, id) }
+  claim if current.is_empty() {
+    every share in result { share.expense == 0 }
+  }
+
+  claim if catch_up.is_empty() {
+    every share in result { share.catch_up == 0 }
+  }
 
   var shares = Map<Int, Share>()
   for department_id, amount in current {
+    invariant every id, share in shares { share.department_id == id and share.catch_up == 0 }
+    invariant every id: Int {
+      (shares.get(id)?.expense else 0) == if _rest.has(id) { 0 } else { charge_to(current, id) }
+    }
+
     shares.get_or_insert(department_id, no_share(department_id)).expense += amount
   }
 
@@ -230,19 +297,47 @@ fn shares_of(current: Charges, catch_up: Charges) -> List<Share> {
 
   for department_id, amount in catch_up {
     invariant shares.values().sum(share => share.expense) == current.values().sum()
+    invariant every id, share in shares { share.department_id == id }
+    invariant every id: Int { (shares.get(id)?.expense else 0) == charge_to(current, id) }
+    invariant every id: Int {
+      (shares.get(id)?.catch_up else 0) == if _rest.has(id) { 0 } else { charge_to(catch_up, id) }
+    }
 
     shares.get_or_insert(department_id, no_share(department_id)).catch_up += amount
   }
 
   prove shares.values().sum(share => share.catch_up) == catch_up.values().sum()
+  prove every id: Int {
+    expense_of(shares.values(), id) == (shares.get(id)?.expense else 0)
+      and catch_up_of(shares.values(), id) == (shares.get(id)?.catch_up else 0)
+  } by {
+    one_share_each(shares.values(), id, shares.keys().find(id))
+  }
 
   tidied(shares.values())
+}
+
+// If a department's only share is the one at `at`, that's all it bears.
+proof fn one_share_each(shares: [Share], department_id: Int, at: Int?) {
+  require every i in 0..shares.size { (shares[i].department_id == department_id) == (at == i) }
+  decreases shares.size
+  claim if at is some(i) and 0 <= i < shares.size {
+    expense_of(shares, department_id) == shares[i].expense
+      and catch_up_of(shares, department_id) == shares[i].catch_up
+  } else {
+    expense_of(shares, department_id) == 0 and catch_up_of(shares, department_id) == 0
+  }
+
+  if shares.size > 0 { one_share_each(shares[..shares.size - 1], department_id, at) }
 }
 
 // In order of id, leaving out the departments that have nothing to bear.
 fn tidied(shares: [Share]) -> List<Share> {
   claim result.sum(share => share.expense) == shares.sum(share => share.expense)
   claim result.sum(share => share.catch_up) == shares.sum(share => share.catch_up)
+  claim every id: Int { expense_of(result, id) == expense_of(shares, id) }
+  claim every id: Int { catch_up_of(result, id) == catch_up_of(shares, id) }
+  claim every share in result { shares.has(share) }
 
   shares
     .filter(share => share.expense != 0 or share.catch_up != 0)
@@ -256,6 +351,9 @@ spec fn Totals.is_all_charged(self) -> Bool { @charges.values().sum() == @flows.
 fn Totals.add(edit self, other: Totals) {
   claim @flows == (old @flows).plus(other.flows)
   claim @charges.values().sum() == (old @charges).values().sum() + other.charges.values().sum()
+  claim every id: Int {
+    charge_to(@charges, id) == charge_to(old @charges, id) + charge_to(other.charges, id)
+  }
 
   @flows = @flows.plus(other.flows)
   for department_id, amount in other.charges { @charges.get_or_insert(department_id, 0) += amount }
@@ -264,6 +362,9 @@ fn Totals.add(edit self, other: Totals) {
 fn Totals.minus(self, other: Totals) -> Totals {
   claim result.flows == @flows.minus(other.flows)
   claim result.charges.values().sum() == @charges.values().sum() - other.charges.values().sum()
+  claim every id: Int {
+    charge_to(result.charges, id) == charge_to(@charges, id) - charge_to(other.charges, id)
+  }
 
   var charges = @charges
   for department_id, amount in other.charges { charges.get_or_insert(department_id, 0) -= amount }
