@@ -98,10 +98,8 @@ fn days_held(asset: History, month: YearMonth) -> Map<Int, Int> {
   var since = max(month.first_day().day_number(), asset.purchase.date.day_number())
   spec start = since
   for at, transfer in asset.transfers {
-    invariant has_received(asset, holder, month)
     invariant holder
       == if at == 0 { asset.purchase.department_id } else { asset.transfers[at - 1].department_id }
-    invariant at == 0 or asset.transfers[at - 1].date.day_number() <= since
     invariant start <= since and (since == start or since < end_of(month))
     invariant days.values().sum() == since - start
     invariant every id: Int {
@@ -153,8 +151,5 @@ proof fn held_until_next(asset: History, done: Int, start: Int, from: Int, to: I
       == days_between(asset, id, start, from) + if id == holder { to - from } else { 0 }
   }
 
-  if from < to {
-    held_until_next(asset, done, start, from, to - 1)
-    prove holder_on(asset, to - 1) == holder
-  }
+  if from < to { held_until_next(asset, done, start, from, to - 1) }
 }

@@ -96,6 +96,8 @@ pub fn History.of(entries: [Entry]) -> History? {
   var improvements = List<Improvement>(), revisions = List<Revision>(), transfers = List<Transfer>()
   for at, entry in entries {
     invariant if bought is some(purchase) { entries.has(:purchase(purchase)) }
+
+    // Each list has the entries of its kind so far.
     invariant improvements == improvements_in(entries[..at])
     invariant revisions == revisions_in(entries[..at]) and transfers == transfers_in(entries[..at])
 

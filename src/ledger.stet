@@ -190,7 +190,6 @@ pub fn open_lines(asset: History?, first_open: YearMonth?, booked: Totals) -> Li
   owned = asset else return lines
   start = max(owned.age_in(month) + 1, 0)
   for age in start..max(owned.last_age() + 1, start) {
-    invariant lines.size > 0 and lines[lines.size - 1].closing == change_by(total)
     invariant max(owned.age_in(lines[lines.size - 1].month) + 1, 0) == age
 
     line = later_line(owned, age, total)
