@@ -59,12 +59,14 @@ pub spec fn is_caught_up(asset: History, line: Line) -> Bool {
       and line.cost_to_date == 0
       and line.expense_to_date == 0
       and line.remaining_value == 0
+      and line.scrap_value == 0
   }
 
   line.cost_to_date == asset.purchase.cost + depreciation.improvements_before(asset, age)
     and line.expense_to_date == depreciation.expense_before(asset, age)
     and line.expense_to_date + line.remaining_value == line.cost_to_date
     and line.remaining_value >= asset.purchase.scrap_value
+    and line.scrap_value == asset.purchase.scrap_value
     and line.closing
       == if depreciation.is_gone_before(asset, age) { 0 } else { line.remaining_value }
 }
