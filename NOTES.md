@@ -7,6 +7,7 @@ SPEC.md is silent on these. Each says what the service does until the owner deci
 - **Which manager confirms a transfer?** One from the receiving department, since it takes on the expense. A bookkeeper enters the transfer, and the sending department isn't asked.
 - **Where do the books begin?** The first close may name any month that has ended. All that's dated earlier is that month's catch-up, and earlier months can't be closed afterward. So to bring in old equipment, first close the month before the first one to be reported.
 - **What's the remaining value of a disposed asset?** What it was worth when it left. That amount leaves the books as a disposal, and isn't expense or charged to a department.
+- **May a manager know how busy other departments are?** Ids count up across the company, so their gaps show how many assets, entries and transfers others have. They show nothing else about them.
 
 ## Rules that must always hold
 1. A closed month's figures never change.

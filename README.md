@@ -72,17 +72,32 @@ Dates run from 1900 to 2199, a life to 1,200 months, and an asset's cost with it
 ## What's proved
 These are about the calculation of an asset's lines, for any history and any totals of its closed months.
 
+- A history has each improvement, revision and transfer that it was given, once. The life that stands in a month is that of the latest revision by then, and of two on one day, the one entered last.
 - Once it's bought, its remaining value is never below scrap, and is exactly scrap from the last month of its life, unless it was disposed of.
 - Expense to date plus remaining value equals cost plus improvements.
-- The catch-up is exactly what the closed months' totals lack, and later months have none. A voided purchase leaves no value or expense behind.
+- The catch-up of purchases, improvements, expense, disposals and proceeds is exactly what the closed months' totals lack, and later months have none. A voided purchase leaves no value or expense behind.
 - Each line reconciles its opening and closing values. The first open month opens at what the closed months add up to, and each later one where the last closed.
+- A schedule starts in the first open month, and skips none from the purchase on. It ends with every improvement counted, and the asset at scrap value or disposed of.
 - The departments' shares add up to the expense, and their catch-ups to its catch-up.
+- A department's share of a month's own expense is less than a cent from its part by days held, and is nothing if it held the asset on no day of that month. If it held the asset in no earlier month, the catch-up gives back all that it was charged.
+
+The proofs stop at the database: they don't show that the right entries and totals are loaded, that only confirmed transfers are among them, or what's saved and sent. They cover calls that return, and don't rule out a panic, which fails the request and saves nothing.
 
 ## What's checked at run time
-The database refuses to update, delete or add to a closed month's rows. It also refuses a line that's under scrap value or doesn't add up, and a transfer that wasn't entered by a manager of the receiving department. The server checks, whenever it reads an asset's closed totals, that their shares add up to their expense.
+The database refuses:
+
+- To update, delete or add to a closed month's rows, or to close any month but the next.
+- A line that's under scrap value or doesn't add up.
+- A close in which a line doesn't open where the asset closed the month before, or its shares don't add up to its expense and its catch-up.
+- A close that leaves out an asset which had value, or after which an asset's cost to date isn't what its purchase and improvements say.
+- A transfer that wasn't entered by a manager of the receiving department.
+- To delete an entry, or change it other than by voiding it once. A transfer can't be voided.
+
+It doesn't work out the expense again. The server checks, whenever it uses an asset's closed totals, that their shares add up to their expense.
 
 ## What's only tested
-- Which department gets how much, which revised life stands in a month, and that a schedule runs to its end. These are also compared with a day-by-day model.
-- Loading and saving, a report's sums, the order of closes, and which entries are refused.
-- Who may call each route, and what a manager sees.
-- Entries, confirmations and closes that race, and retries after crashes and lost replies.
+- Who gets the odd cents, and how a catch-up is divided among the departments that did hold the asset.
+- Loading and saving, a report's sums, which lines are left out as blank or listed as late, and which entries are refused. These, and the point above, are compared with a day-by-day model, on drawn histories that go through the server and seven closes. Their dates take in year ends, leap days and the 31st.
+- That a month has ended before it's closed, and the limits on amounts and entries.
+- Who may call each route, and what a manager sees. One scene is played with and without another department's asset, and a manager's replies have to be the same to the byte. That leaves out the gaps in ids, which count up across departments.
+- A close that races another close, an improvement, a void, a corrected purchase or a confirmation. Also entries and confirmations that race, and retries after crashes and lost replies. Each tries only some of the possible orders and faults.
