@@ -1,3 +1,4 @@
+import tasks
 import server/scenarios { anonymous }
 import ./office { add_department, admin, with_server }
 
@@ -19,6 +20,21 @@ test "a revoked token stops working" {
     ann = office.add_account("ann", "bookkeeper")
     expect admin().delete("/accounts/2/token").status() == 204
     expect ann.get("/departments").status() == 401
+  })
+}
+
+test "an admin who's revoked during a request doesn't get a new token from it" {
+  with_server(() => {
+    eve = office.add_account("eve", "admin").with_slow_body(1s)
+    (minted, revoked) = tasks.all(
+      () => eve.post("/accounts/2/token", "\{        }"),
+      () => {
+        _ = tasks.sleep(500ms)
+        admin().delete("/accounts/2/token")
+      },
+    )
+
+    expect (revoked.status(), minted.status()) == (204, 401)
   })
 }
 
