@@ -1,5 +1,6 @@
+import tasks
 import server/access_test { Customer }
-import server/scenarios { anonymous }
+import server/scenarios { anonymous, served_routes }
 import server/two_worlds
 import ./office { add_account, admin, with_press, with_server }
 
@@ -37,12 +38,41 @@ const callers: [(Str, Str, Str)] = [
 
 test "each route admits its own roles, and no others" {
   with_press(staff => {
+    expect callers.size == served_routes().count(((_, pattern)) => pattern != "/healthz")
+
     people = [("A", admin()), ("B", staff.keeper), ("C", staff.controller), ("M", staff.shop)]
     for (method, path, allowed) in callers {
       admitted = people.filter(((_, client)) => client.call(method, path, "").status() != 403)
       expect (path, admitted.map(((role, _)) => role).join("")) == (path, allowed)
       expect anonymous().call(method, path, "").status() == 401
     }
+  })
+}
+
+test "no write is let in once its token has ended, even if the request began before" {
+  with_press(staff => {
+    (role, account_id, client) = each(
+      ("B", 2, copy staff.keeper),
+      ("C", 3, copy staff.controller),
+      ("M", 4, copy staff.shop),
+      ("A", 6, add_account("eve", "admin")),
+    )
+    revoke_or_replace = each("DELETE", "POST")
+
+    writes = callers.filter(((method, _, allowed)) => method != "GET" and allowed == role)
+    slow = client.with_slow_body(1s)
+    (answers, ended) = tasks.all(
+      () => tasks.map(writes, ((method, path, _)) => {
+        "{method} {path} {slow.call(method, path, `{        }`).status()}"
+      }),
+      () => {
+        _ = tasks.sleep(500ms)
+        admin().call(revoke_or_replace, "/accounts/{account_id}/token", "")
+      },
+    )
+
+    expect ended.status() < 300
+    expect answers == writes.map(((method, path, _)) => "{method} {path} 401")
   })
 }
 
