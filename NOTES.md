@@ -17,6 +17,7 @@ SPEC.md is silent on these. Each says what the service does until the owner deci
 5. A month opens at the value that the last one closed at, and its movements explain the difference.
 6. The departments' shares add up to the expense, to the cent.
 7. No transfer moves expense to a department until that department's manager has confirmed it.
+8. No write is let in once its token has been revoked or replaced, even if the request began before.
 
 ## Other rules
 - A month's expense is the value left above scrap, divided by the months left and rounded down. So the odd cents fall in the last months.

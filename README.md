@@ -99,5 +99,5 @@ It doesn't work out the expense again. The server checks, whenever it uses an as
 - Who gets the odd cents, and how a catch-up is divided among the departments that did hold the asset.
 - Loading and saving, a report's sums, which lines are left out as blank or listed as late, and which entries are refused. These, and the point above, are compared with a day-by-day model, on drawn histories that go through the server and seven closes. Their dates take in year ends, leap days and the 31st.
 - That a month has ended before it's closed, and the limits on amounts and entries.
-- Who may call each route, and what a manager sees. One scene is played with and without another department's asset, and a manager's replies have to be the same to the byte. That leaves out the gaps in ids, which count up across departments.
+- Who may call each route, even if a token ends during the request, and what a manager sees. One scene is played with and without another department's asset, and a manager's replies have to be the same to the byte. That leaves out the gaps in ids, which count up across departments.
 - A close that races another close, an improvement, a void, a corrected purchase or a confirmation. Also entries and confirmations that race, and retries after crashes and lost replies. Each tries only some of the possible orders and faults.

@@ -7,7 +7,7 @@ import keys
 import sql { Row }
 import server/auth
 import server/db { Tx }
-import server/http { MaybeStaff, SignedIn, Staff }
+import server/http { SignedIn, Staff }
 import server/row_ids { Id }
 import server/tables
 import server/verbs
@@ -20,53 +20,76 @@ pub type Role = manager | bookkeeper | controller | admin
 pub Role is Json
 pub Role is Row
 
-pub type Admin = Staff<Text>
-
 // The first migration adds this account.
-const admin_id: Str = "1"
+const admin_id = 1
+
+// Who signed in, and with which token. ADMIN_TOKEN is a setting, and so has no stored hash.
+pub type Bearer { account_id: Int, token_hash: [u8; 32]? }
+
+fn Bearer.name(self) -> Text { "{@account_id}" }
 
 data Account is Row { id: Int, role: Role, department_id: Int? }
 
-// The admin's token is a setting. Every other is stored, as its hash.
-pub fn sign_in(request: http.SignInRequest, admin_token: keys.Key) -> auth.SignIn<Text> {
+pub fn sign_in(request: http.SignInRequest, admin_token: keys.Key) -> auth.SignIn<Bearer> {
   proof = auth.verify_key("ADMIN_TOKEN", request.bearer(), admin_token) catch e {
     return auth.key_unavailable(e)
   }
 
   if proof is not none {
-    return auth.by_proof_lookup(proof, _ => :found(copy admin_id, Int(Role.admin)))
+    admin = Bearer { account_id: admin_id, token_hash: none }
+    return auth.by_proof_lookup_with_id(proof, _ => :found(admin, Int(Role.admin)), Bearer.name)
   }
 
-  auth.by_hash(request.bearer(), hash => {
-    owner = Accounts.whole().find_by_token<Account>("token_hash", hash) else return :unknown
-    :found("{owner.id}", Int(owner.role))
-  })
+  auth.by_hash_with_id(request.bearer(), find_bearer, Bearer.name)
 }
 
-fn account_with_role(edit tx: Tx, caller: SignedIn<Text>, roles: [Role]) -> Account {
+fn find_bearer(take hash: [u8; 32]) -> auth.LookupResult<Bearer> {
+  owner = Accounts.whole().find_by_token<Account>("token_hash", hash) else return :unknown
+  :found(Bearer { account_id: owner.id, token_hash: hash }, Int(owner.role))
+}
+
+// Their account, unless their token has been revoked or replaced since they signed in.
+fn Bearer.account(self) -> sql.Writable<Accounts, sql.Everyone> {
+  own = Accounts.rows().where("id = {@account_id}")
+  if @token_hash is some(hash) { own.where("token_hash = {hash}") } else { own }
+}
+
+fn token_has_ended() -> error.Error { error.new(401, "That token has been revoked or replaced.") }
+
+// Signing in comes before a request's body, so its transaction has to check the token again.
+fn account_with_role(edit tx: Tx, bearer: Bearer, roles: [Role]) -> Account {
   claim if succeeds { roles.has(result.role) }
 
-  id = caller.id.to_int() else panic("sign_in gives an account's id")
-  account = tx.find<Account>(Accounts.rows(), id) else panic("an account is never deleted")
+  account = tx.one<Account>("select * from {bearer.account()}") else fail token_has_ended()
   if not roles.has(account.role) { fail error.forbidden("Your role doesn't allow that.") }
   account
 }
 
+pub check Admin {}
+
+pub Admin is verbs.Caller<Bearer> {
+  checks = ["admin"]
+  fn admit(take by: Staff<Bearer>, _: (), edit tx: Tx) -> Admin {
+    _ = account_with_role(edit tx, by.id, [:admin])
+    Admin {}
+  }
+}
+
 pub check Bookkeeper { pub id: Int }
 
-pub Bookkeeper is verbs.Caller<Text> {
+pub Bookkeeper is verbs.Caller<Bearer> {
   checks = ["bookkeeper"]
-  fn admit(take by: SignedIn<Text>, _: (), edit tx: Tx) -> Bookkeeper {
-    Bookkeeper { id: account_with_role(edit tx, by, [:bookkeeper]).id }
+  fn admit(take by: SignedIn<Bearer>, _: (), edit tx: Tx) -> Bookkeeper {
+    Bookkeeper { id: account_with_role(edit tx, by.id, [:bookkeeper]).id }
   }
 }
 
 pub check Manager { pub id: Int, department_id: Int }
 
-pub Manager is verbs.Caller<Text> {
+pub Manager is verbs.Caller<Bearer> {
   checks = ["manager"]
-  fn admit(take by: SignedIn<Text>, _: (), edit tx: Tx) -> Manager {
-    account = account_with_role(edit tx, by, [:manager])
+  fn admit(take by: SignedIn<Bearer>, _: (), edit tx: Tx) -> Manager {
+    account = account_with_role(edit tx, by.id, [:manager])
     department_id = account.department_id else panic("a manager has a department")
     Manager { id: account.id, department_id }
   }
@@ -74,10 +97,10 @@ pub Manager is verbs.Caller<Text> {
 
 pub check Controller { pub id: Int }
 
-pub Controller is verbs.Caller<Text> {
+pub Controller is verbs.Caller<Bearer> {
   checks = ["controller"]
-  fn admit(take by: SignedIn<Text>, _: (), edit tx: Tx) -> Controller {
-    Controller { id: account_with_role(edit tx, by, [:controller]).id }
+  fn admit(take by: SignedIn<Bearer>, _: (), edit tx: Tx) -> Controller {
+    Controller { id: account_with_role(edit tx, by.id, [:controller]).id }
   }
 }
 
@@ -86,10 +109,10 @@ pub fn Controller.reader(self) -> Reader { Reader { department_id: none } }
 // A bookkeeper or a controller. They may see the whole company's figures.
 pub check Accountant {}
 
-pub Accountant is verbs.Caller<Text> {
+pub Accountant is verbs.Caller<Bearer> {
   checks = ["accountant"]
-  fn admit(take by: SignedIn<Text>, _: (), edit tx: Tx) -> Accountant {
-    _ = account_with_role(edit tx, by, [:bookkeeper, :controller])
+  fn admit(take by: SignedIn<Bearer>, _: (), edit tx: Tx) -> Accountant {
+    _ = account_with_role(edit tx, by.id, [:bookkeeper, :controller])
     Accountant {}
   }
 }
@@ -99,10 +122,10 @@ pub fn Accountant.reader(self) -> Reader { Reader { department_id: none } }
 // Anyone who may look at assets. Only a manager has a department, which limits what they see.
 pub check Reader { department_id: Int? }
 
-pub Reader is verbs.Caller<Text> {
+pub Reader is verbs.Caller<Bearer> {
   checks = ["reader"]
-  fn admit(take by: SignedIn<Text>, _: (), edit tx: Tx) -> Reader {
-    account = account_with_role(edit tx, by, [:manager, :bookkeeper, :controller])
+  fn admit(take by: SignedIn<Bearer>, _: (), edit tx: Tx) -> Reader {
+    account = account_with_role(edit tx, by.id, [:manager, :bookkeeper, :controller])
     Reader { department_id: account.department_id }
   }
 }

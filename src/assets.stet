@@ -6,7 +6,7 @@ import server/db { Page, Tx }
 import server/http { Created }
 import server/row_ids { Id }
 import server/verbs { Verbs }
-import ./access { Assets, Bookkeeper, Reader }
+import ./access { Assets, Bearer, Bookkeeper, Reader }
 import ./books
 import ./departments
 import ./history { Purchase }
@@ -14,7 +14,7 @@ import ./inputs { Name, Paging }
 import ./journal
 import ./ledger { Line, Totals }
 
-pub fn add_routes(edit router: http.Router<Text>) {
+pub fn add_routes(edit router: http.Router<Bearer>) {
   router.query("GET /assets", list_assets)
   router.change("POST /assets", add_asset)
   router.query("GET /assets/:id", show_asset)

@@ -3,13 +3,13 @@ import error
 import json { Json }
 import sql { Row }
 import server/db { Page, Tx }
-import server/http { Created, SignedIn, Staff }
+import server/http { Created, SignedIn }
 import server/row_ids { Id }
 import server/verbs { Verbs }
-import ./access { Admin, Departments }
+import ./access { Admin, Bearer, Departments }
 import ./inputs { Name, Paging }
 
-pub fn add_routes(edit router: http.Router<Text>) {
+pub fn add_routes(edit router: http.Router<Bearer>) {
   router.read("GET /departments", list_departments)
   router.change("POST /departments", add_department)
 }
@@ -25,7 +25,7 @@ fn add_department(admin: Admin, edit tx: Tx, new: NewDepartment) -> Created<Depa
   Created(added else fail error.conflict("A department has that name.", code: "name_taken"))
 }
 
-fn list_departments(_: SignedIn<Text>, paging: Paging) -> Page<Department> {
+fn list_departments(_: SignedIn<Bearer>, paging: Paging) -> Page<Department> {
   db.page<Department>(access.departments(), "id", paging.page())
 }
 

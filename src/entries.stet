@@ -4,14 +4,14 @@ import server/db { Page, Tx }
 import server/http { Created }
 import server/row
 import server/verbs { Verbs }
-import ./access { Bookkeeper, Reader }
+import ./access { Bearer, Bookkeeper, Reader }
 import ./assets
 import ./departments
 import ./history { Disposal, Entry, Improvement, Purchase, Revision }
 import ./inputs { Paging }
 import ./journal { Saved }
 
-pub fn add_routes(edit router: http.Router<Text>) {
+pub fn add_routes(edit router: http.Router<Bearer>) {
   router.query("GET /assets/:id/entries", list_entries)
   router.change("POST /assets/:id/improvements", improve)
   router.change("POST /assets/:id/revisions", revise)

@@ -6,9 +6,9 @@ import keys
 import settings
 import system
 import server/config
-import server/db { Db, Tx }
+import server/db { Db }
 import server/http
-import ./access { Role }
+import ./access { Bearer, Role }
 import ./accounts
 import ./assets
 import ./database
@@ -17,7 +17,7 @@ import ./entries
 import ./months
 import ./transfers
 
-fn add_routes(edit router: http.Router<Text>) {
+fn add_routes(edit router: http.Router<Bearer>) {
   accounts.add_routes(edit router)
   departments.add_routes(edit router)
   assets.add_routes(edit router)

@@ -7,13 +7,13 @@ import time { YearMonth }
 import server/db { Page, Tx }
 import server/http { Created }
 import server/verbs { Verbs }
-import ./access { Accountant, Controller, Reader }
+import ./access { Accountant, Bearer, Controller, Reader }
 import ./books { Summary }
 import ./closing
 import ./inputs { Paging }
 import ./ledger { Line }
 
-pub fn add_routes(edit router: http.Router<Text>) {
+pub fn add_routes(edit router: http.Router<Bearer>) {
   router.query("GET /months", list_months)
   router.query("GET /months/:month", show_report)
   router.query("GET /months/:month/lines", list_lines)

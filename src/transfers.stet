@@ -8,14 +8,14 @@ import server/db { Page, Tx }
 import server/http { Created }
 import server/row
 import server/verbs { Verbs }
-import ./access { Bookkeeper, Manager, Reader, Transfers }
+import ./access { Bearer, Bookkeeper, Manager, Reader, Transfers }
 import ./assets
 import ./departments
 import ./history { Transfer }
 import ./inputs { Paging }
 import ./journal
 
-pub fn add_routes(edit router: http.Router<Text>) {
+pub fn add_routes(edit router: http.Router<Bearer>) {
   router.query("GET /transfers", list_transfers)
   router.change("POST /assets/:id/transfers", ask)
   router.change("POST /transfers/:id/confirm", confirm)
