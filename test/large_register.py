@@ -5,8 +5,10 @@
 import http.client
 import json
 import os
+import shutil
 import socket
 import subprocess
+import sys
 import time
 from concurrent.futures import ThreadPoolExecutor
 from contextlib import contextmanager
@@ -18,9 +20,11 @@ ASSETS = 1000  # Several of a close's batches, and several pages of lines.
 MAX_AMOUNT = Decimal("9999999999.99")
 
 
-def call(token, method, path, body=None):
+def call(token, method, path, body=None, key=None):
     connection = http.client.HTTPConnection("127.0.0.1", PORT, timeout=120)
     headers = {"Content-Type": "application/json", "Authorization": f"Bearer {token}"}
+    if key:
+        headers["Idempotency-Key"] = key
     connection.request(method, path, body and json.dumps(body), headers)
     response = connection.getresponse()
     text = response.read()
@@ -47,6 +51,14 @@ def running_server():
     finally:
         server.terminate()
         server.wait()
+
+
+def run_sql(statements):
+    if not shutil.which("psql"):
+        with open(os.environ["SKIP_FILE"], "w") as reason:
+            reason.write("psql isn't installed")
+        sys.exit()
+    subprocess.run(["psql", os.environ["DATABASE_URL"], "-qc", statements], check=True)
 
 
 def add_account(role, **more):

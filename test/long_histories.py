@@ -1,13 +1,10 @@
 #!/usr/bin/env python3
 # Closes a month with whole batches of assets that are as old, and have as many entries, as the
 # limits allow. They're put straight into the database, since 400,000 requests would take too long.
-import os
-import shutil
-import subprocess
 import sys
 
 sys.dont_write_bytecode = True
-from large_register import ADMIN, add_account, call, check_adds_up, running_server
+from large_register import ADMIN, add_account, call, check_adds_up, run_sql, running_server
 
 # Account 2 is the manager of department 1.
 FILL = """
@@ -24,15 +21,10 @@ FILL = """
       select id, 'transfer', date, 1, 2 from dated;
 """
 
-if not shutil.which("psql"):
-    with open(os.environ["SKIP_FILE"], "w") as reason:
-        reason.write("psql isn't installed")
-    sys.exit()
-
 with running_server():
     call(ADMIN, "POST", "/departments", {"name": "Shop"})
     add_account("manager", department_id=1)
-    subprocess.run(["psql", os.environ["DATABASE_URL"], "-qc", FILL], check=True)
+    run_sql(FILL)
 
     report = call(add_account("controller"), "POST", "/months/2025-01/close")
     check_adds_up(report)
