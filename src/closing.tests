@@ -1,6 +1,8 @@
 import json
 import tasks
-import server/scenarios { Reply, kill, move_clock, start }
+import server/db
+import server/scenarios { Reply, TestClient, kill, move_clock, served_routes, start }
+import server/test_db
 import ./history { Entry }
 import ./ledger { Line }
 import ./model { Position }
@@ -229,6 +231,89 @@ test "a transfer that's confirmed during a close lands whole in that month or th
     _ = staff.keeper.post("/assets/1/transfers", `{"date":"2026-01-11","department_id":2}`)
     changed = [press(), moved("2026-01-11", 2)]
     race_close(staff, changed, () => staff.lab.post("/transfers/1/confirm", ""))
+  })
+}
+
+// Closes January under a key, and runs `meanwhile` while that's held up in its first batch. The
+// sequence `tries` counts how often the close began, since a rollback doesn't undo it.
+fn close_around(staff: Staff, meanwhile: concurrent fn()) -> Reply {
+  for statement in [
+    office.refusal_of("create sequence tries"),
+    office.refusal_of("alter table closed_month add column try bigint default nextval('tries')"),
+  ] {
+    expect statement == "it was accepted"
+  }
+
+  (january, _) = tasks.all(
+    () => {
+      _ = tasks.sleep(100ms)
+      staff.controller.with_header("idempotency-key", "close").post("/months/2026-01/close", "")
+    },
+    () => with db.Pool = db.new_pool(), db.Db = test_db.of_scene() {
+      db.transaction_no_retry(tx => {
+        _ = tx.execute_and_count("set local idle_in_transaction_session_timeout = 0")
+        _ = tx.execute_and_count("lock table closed_share in share mode")
+        _ = tasks.sleep(200ms)
+        meanwhile()
+      })
+    },
+  )
+
+  january
+}
+
+test "no write waits for a close, or makes it start over" {
+  with_press(staff => {
+    // When the writes come, the close has passed the first asset, and has yet to reach the last.
+    for at in 1..=batch_size { _ = staff.keeper.post("/assets", office.press("A-{at}")) }
+    id = each(1, batch_size + 1)
+    to_lab = `{"date":"2026-01-11","department_id":2}`
+    (kim, admin) = (staff.keeper, office.admin())
+    for _ in 0..2 {
+      expect kim.post("/assets/{id}/transfers", to_lab).status() == 201
+    }
+
+    writes: List<(TestClient, Str, Text, Text)> = [
+      (kim, "POST", "/assets", office.press("P-2")),
+      (kim, "PUT", "/assets/{id}", `{"tag":"P-3","name":"Saw"}`),
+      (kim, "POST", "/entries/{id}/void", ""),
+      (kim, "PUT", "/assets/{id}/purchase", office.press_purchase.replace("1300", "2500")),
+      (kim, "POST", "/assets/{id}/improvements", in_january),
+      (kim, "POST", "/assets/{id}/revisions", `{"date":"2026-01-10","life_months":6}`),
+      (kim, "POST", "/assets/{id}/transfers", to_lab),
+      (kim, "POST", "/transfers/1/cancel", ""),
+      (staff.lab, "POST", "/transfers/2/confirm", ""),
+      (staff.lab, "POST", "/transfers/3/reject", ""),
+      (kim, "POST", "/assets/{id}/disposal", `{"date":"2026-01-20"}`),
+      (admin, "POST", "/departments", `{"name":"Yard"}`),
+      (admin, "POST", "/accounts", `{"name":"max","role":"manager","department_id":1}`),
+      (admin, "POST", "/accounts/2/token", ""),
+      (admin, "DELETE", "/accounts/2/token", ""),
+    ]
+    expect writes.size
+      == served_routes().count(((method, path)) => method != "GET" and not path.ends_with("/close"))
+
+    january = close_around(staff, () => {
+      for at, (client, method, path, body) in writes {
+        keyed = client.with_header("idempotency-key", "write-{at}").with_timeout(1s)
+        expect keyed.call(method, path, body).end is :status(200 | 201 | 204)
+      }
+    })
+
+    // January is as it stood when the close began.
+    expect january.status() == 201 and january.json_at("closing") == "{1200 * (batch_size + 1)}.00"
+    expect test_db.rows("select try from closed_month") == [[some("1")]]
+  })
+}
+
+test "a controller who's revoked during a close loses access at once, and the month stays open" {
+  with_press(staff => {
+    january = close_around(staff, () => {
+      expect office.admin().with_timeout(1s).delete("/accounts/3/token").end is :status(204)
+    })
+
+    expect january.status() == 401
+    expect staff.keeper.get("/months/2026-01").status() == 404
   })
 }
 
