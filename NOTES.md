@@ -18,6 +18,7 @@ SPEC.md is silent on these. Each says what the service does until the owner deci
 6. The departments' shares add up to the expense, to the cent.
 7. No transfer moves expense to a department until that department's manager has confirmed it.
 8. No write is let in once its token has been revoked or replaced, even if the request began before.
+9. No other write waits for a close, or makes it fail.
 
 ## Other rules
 - A month's expense is the value left above scrap, divided by the months left and rounded down. So the odd cents fall in the last months.
@@ -30,6 +31,8 @@ SPEC.md is silent on these. Each says what the service does until the owner deci
 - The department that a purchase names is the bookkeeper's to set and to correct. No manager confirms it.
 - Voiding a purchase takes the whole asset off the books. Putting a purchase back restores it, with its other entries.
 - A month can be closed once it has ended in UTC. Pending transfers don't hold it up.
+- A close counts the entries that stood when it began. Other work goes on meanwhile, and what's entered then lands in the next month.
+- A close fails with 401, and leaves the month open, if its controller's token ends while it runs.
 - An asset has no line in a month in which it has no value and nothing moves.
 - A manager goes on seeing an asset that was ever bought for their department or offered to it, with all of its entries and its schedule.
 - An account's role never changes. Revoke its token and add another. `ADMIN_TOKEN` is revoked only by changing the setting.

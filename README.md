@@ -67,7 +67,7 @@ February's report has these figures. `closing` is `opening`, plus purchases and 
 
 Managers see only the assets that were bought for their department or offered to it. A list has up to 200 `items`, and a `next` to pass as `?after=`. Send an `Idempotency-Key` header with a write, and a retry won't enter it twice. A refusal has an `error` to read, and a conflict also has a `code`.
 
-Dates run from 1900 to 2199, a life to 1,200 months, and an asset's cost with its improvements to 9,999,999,999.99. An asset may have 1,000 each of improvements, revisions and transfers. On four cores, each of the first closes of 100,000 assets took about 15 seconds. A close sums all the closed months, so it slows as they pile up.
+Dates run from 1900 to 2199, a life to 1,200 months, and an asset's cost with its improvements to 9,999,999,999.99. An asset may have 1,000 each of improvements, revisions and transfers. On four cores, each of the first closes of 100,000 assets took 25 to 30 seconds. A close sums all the closed months, so it slows as they pile up: after ten years it takes nearly three times as long. Other requests go on while it runs.
 
 ## What's proved
 These are about the calculation of an asset's lines, for any history and any totals of its closed months.
@@ -89,7 +89,7 @@ The database refuses:
 - To update, delete or add to a closed month's rows, or to close any month but the next.
 - A line that's under scrap value or doesn't add up.
 - A close in which a line doesn't open where the asset closed the month before, or its shares don't add up to its expense and its catch-up.
-- A close that leaves out an asset which had value, or after which an asset's cost to date isn't what its purchase and improvements say.
+- A close that leaves out an asset which had value, or after which an asset's cost to date isn't what its purchase and improvements said as the close began.
 - A transfer that wasn't entered by a manager of the receiving department.
 - To delete an entry, or change it other than by voiding it once. A transfer can't be voided.
 
@@ -101,3 +101,4 @@ It doesn't work out the expense again. The server checks, whenever it uses an as
 - That a month has ended before it's closed, and the limits on amounts and entries.
 - Who may call each route, even if a token ends during the request, and what a manager sees. One scene is played with and without another department's asset, and a manager's replies have to be the same to the byte. That leaves out the gaps in ids, which count up across departments.
 - A close that races another close, an improvement, a void, a corrected purchase or a confirmation. Also entries and confirmations that race, and retries after crashes and lost replies. Each tries only some of the possible orders and faults.
+- That no write waits for a close or makes it start over. Each kind is made while a close is held up, and a script closes 25,000 assets beside entries, changes of tag and an import.

@@ -95,13 +95,18 @@ pub Manager is verbs.Caller<Bearer> {
   }
 }
 
-pub check Controller { pub id: Int }
+pub check Controller { pub id: Int, bearer: Bearer }
 
 pub Controller is verbs.Caller<Bearer> {
   checks = ["controller"]
   fn admit(take by: SignedIn<Bearer>, _: (), edit tx: Tx) -> Controller {
-    Controller { id: account_with_role(edit tx, by.id, [:controller]).id }
+    Controller { id: account_with_role(edit tx, by.id, [:controller]).id, bearer: by.id }
   }
+}
+
+// Fails if their token has ended, and otherwise keeps it from ending until the commit.
+pub fn Controller.hold_token(self, edit tx: Tx) {
+  _ = tx.one<Int>("select id from {@bearer.account()} for share") else fail token_has_ended()
 }
 
 pub fn Controller.reader(self) -> Reader { Reader { department_id: none } }
@@ -189,6 +194,17 @@ pub fn Reader.entries(self) -> sql.Rows<Entries> {
 // Those of the assets that have been offered to their department.
 pub fn Manager.entries(self) -> sql.Writable<Entries, sql.Everyone> {
   Entries.rows().restrict_to("asset_id in (select transfer.asset_id from {@transfers()})")
+}
+
+type CountedEntries {}
+CountedEntries is tables.Shared { name = "counted_entry" }
+
+// Those that stood when the latest close began, even if they've been voided since.
+pub fn Controller.counted_entries(self) -> sql.Rows<Entries> {
+  // With `in` or `exists`, Postgres may plan a join that reads the whole table for each batch.
+  Entries.rows()
+    .read_only()
+    .where("(select true from {CountedEntries.rows()} where counted_entry.entry_id = entry.id)")
 }
 
 pub type Transfers {}

@@ -17,6 +17,13 @@ test "a bookkeeper enters a purchase under a tag of its own" {
   })
 }
 
+test "the database refuses a second asset with the same tag" {
+  with_office(_ => {
+    expect office.refusal_of("insert into asset (tag, name) values ('P-1', 'a'), ('P-1', 'b')")
+      .contains("asset_by_tag")
+  })
+}
+
 test "a purchase that's out of range leaves nothing behind" {
   with_office(staff => {
     for (good, bad) in [

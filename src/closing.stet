@@ -1,4 +1,7 @@
 // Closing a month, which stores every asset's line for it in one transaction.
+//
+// That runs at read committed, and other writes go on beside it. So it reads only what can't change
+// under it: the entries that were counted as it began, and the closed months, which it has locked.
 import error
 import tasks
 import time { YearMonth }
@@ -12,6 +15,9 @@ import ./ledger { Totals }
 // How many assets are worked out between two statements. The database ends a transaction that's
 // idle for 3 s, and this many of the longest histories take about half a second.
 const batch_size = 25
+
+// Closes take turns at this advisory lock, on all copies of the server. Any number would do.
+const turn = 20_270_106
 
 type Refusal = already_closed | out_of_order | not_ended
 
@@ -27,6 +33,8 @@ fn refusal(month: YearMonth, first_open: YearMonth?, this_month: YearMonth) -> R
 }
 
 pub fn close(edit tx: Tx, controller: Controller, month: YearMonth) {
+  tx.execute("select pg_advisory_xact_lock({turn})")
+
   this_month = time.date(row.required(tx.one<Moment>("select now()"))).year_month()
   if refusal(month, books.first_open_month(edit tx), this_month) is some(why) {
     reason: error.Sentence = match why {
@@ -38,7 +46,7 @@ pub fn close(edit tx: Tx, controller: Controller, month: YearMonth) {
     fail error.conflict(reason, code: "{why}")
   }
 
-  // This comes first, so that a second close of the month waits here and not after its work.
+  // This has the database count the entries that stand at this moment.
   tx.execute(
     "insert into {controller.closed_months()} (month, closed_by) values ({month}, {controller.id})"
   )
@@ -53,6 +61,9 @@ pub fn close(edit tx: Tx, controller: Controller, month: YearMonth) {
     close_batch(edit tx, controller, month, ids)
     done_through = last
   }
+
+  // A close can take minutes. This comes last, so that a revocation needn't wait for it.
+  controller.hold_token(edit tx)
 }
 
 // `ids` is in order, and has every asset between its first and its last.
@@ -60,8 +71,10 @@ fn close_batch(edit tx: Tx, controller: Controller, month: YearMonth, ids: [Int]
   require not ids.is_empty()
 
   (first, last, reader) = (ids[0], ids[ids.size - 1], controller.reader())
-  histories =
-    journal.histories(edit tx, reader.entries().where("asset_id between {first} and {last}"))
+  histories = journal.histories(
+    edit tx,
+    controller.counted_entries().where("asset_id between {first} and {last}"),
+  )
   booked = books.totals(
     edit tx,
     reader.closed_lines().where("asset_id between {first} and {last}"),

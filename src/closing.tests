@@ -164,9 +164,28 @@ test "a close that loses its shares is the server's failure, and leaves the mont
 test "of two closes at once, of one month or with a gap between, only one is made" {
   with_press(staff => {
     months = ["2026-01", each("2026-01", "2026-03")]
-    statuses = simulate(only: [], () => tasks.map_index(2, at => staff.close(months[at]).status()))
-    expect statuses.sorted() == [201, 409]
+    replies = simulate(only: [], () => tasks.map_index(2, at => staff.close(months[at])))
+    expect replies.map(reply => reply.status()).sorted() == [201, 409]
+
+    lost = if replies[0].status() == 409 { 0 } else { 1 }
+    expect replies[lost].text_at("code")
+      == if months[lost] == "2026-03" { "out_of_order" } else { "already_closed" }
     expect staff.keeper.get("/assets/1/schedule").int_at("closed.size") == 1
+  })
+}
+
+test "a close's key gets the same report again, and serves no other request" {
+  with_press(staff => {
+    keyed = staff.controller.with_header("idempotency-key", "close")
+    january = keyed.post("/months/2026-01/close", "")
+    again = keyed.post("/months/2026-01/close", "")
+    expect (again.status(), again.body) == (201, january.body)
+    expect keyed.post("/months/2026-02/close", "").text_at("code") == "key_reused"
+
+    other = office.add_account("cole", "controller").with_header("idempotency-key", "close")
+    expect other.post("/months/2026-01/close", "").text_at("code") == "already_closed"
+    blank = staff.controller.with_header("idempotency-key", " ")
+    expect blank.post("/months/2026-02/close", "").status() == 400
   })
 }
 

@@ -223,5 +223,92 @@ pub Migrations is db.Schema {
         """,
     ).ignorable(),
     db_rules.on_delete("entry_is_kept", "entry", "false").ignorable(),
+
+    // A close's foreign keys lock every asset, and its controller's account, against a change of
+    // key. Postgres takes any unique column for a key, unless its index has a `where`. So give one
+    // to each unique column that's updated. With `1 = 1`, `on conflict (tag)` still finds it.
+    db.step(
+      "index_asset_by_tag",
+      "create unique index concurrently if not exists asset_by_tag on asset (tag) where 1 = 1",
+    ),
+    db.step("tag_is_no_key", "alter table asset drop constraint asset_tag_key").ignorable(),
+    db.step(
+      "index_account_by_token",
+      """
+        create unique index concurrently if not exists account_by_token on account (token_hash)
+          where token_hash is not null
+        """,
+    ),
+    db.step("token_is_no_key", "alter table account drop constraint account_token_hash_key")
+      .ignorable(),
+
+    // The entries that stood when the latest close began. One statement counts them, so it has all
+    // of a correction or none of it. Without `analyze`, a close that follows an import could keep a
+    // plan that reads the whole table for each batch.
+    db.step(
+      "create_counted_entry",
+      """
+        create table counted_entry (entry_id bigint primary key);
+        create function count_entries() returns trigger language plpgsql as $$
+        begin
+          with voided as (
+            delete from counted_entry
+            where entry_id in (select id from entry where voided_at is not null))
+          insert into counted_entry
+          select id from entry where voided_at is null on conflict do nothing;
+          analyze counted_entry;
+          return null;
+        end $$;
+        create trigger count_entries after insert on closed_month
+          for each row execute function count_entries()
+        """,
+    ).ignorable(),
+
+    // As check_closed_month, except that books_every_cost goes by the counted entries.
+    db.step(
+      "check_against_counted_entries",
+      """
+        create or replace function check_closed_month() returns trigger language plpgsql as $$
+        declare
+          previous text := (select max(month) from closed_month where month < new.month);
+          next_day date := to_date(new.month, 'YYYY-MM') + interval '1 month';
+          wrong_id bigint;
+        begin
+          select asset_id into wrong_id from (
+            select asset_id, opening as gap from closed_line where month = new.month
+            union all
+            select asset_id, -closing from closed_line where month = previous) sides
+          group by asset_id having sum(gap) <> 0;
+          if found then
+            raise sqlstate '23R01' using constraint = 'opens_at_last_close', detail = wrong_id;
+          end if;
+
+          select asset_id into wrong_id from (
+            select asset_id, expense, catch_up_expense from closed_line where month = new.month
+            union all
+            select asset_id, -expense, -catch_up from closed_share where month = new.month) sides
+          group by asset_id having sum(expense) <> 0 or sum(catch_up_expense) <> 0;
+          if found then
+            raise sqlstate '23R01' using constraint = 'shares_add_up', detail = wrong_id;
+          end if;
+
+          select asset_id into wrong_id from (
+            select asset_id, sum(coalesce(cost, amount)) as gap from entry
+            where id in (select entry_id from counted_entry) and date < next_day
+            group by asset_id having bool_or(kind = 'purchase')
+            union all
+            select id, -(
+              select cost_to_date from closed_line where asset_id = asset.id
+              order by month desc limit 1)
+            from asset) sides
+          group by asset_id having sum(gap) <> 0;
+          if found then
+            raise sqlstate '23R01' using constraint = 'books_every_cost', detail = wrong_id;
+          end if;
+
+          return null;
+        end $$
+        """,
+    ).ignorable(),
   ]
 }

@@ -57,16 +57,17 @@ pub fn record(
     returning *
     """))
 
-  standing = standing_entries(edit tx, entries.read_only().where("asset_id = {asset_id}"))
+  standing = in_order(edit tx, standing_for(entries.read_only(), asset_id))
   asset = History.of(standing.map(columns => columns.entry())) catch why { fail refusal(why) }
   if asset is none { fail purchase_is_void() }
   saved
 }
 
-// The history of each asset that these entries leave on the books, by its id.
+// The history of each asset that these entries leave on the books, by its id. All of them count, so
+// the caller has to leave out those that are void.
 pub fn histories(edit tx: Tx, entries: sql.Rows<Entries>) -> Map<Int, History> {
   var by_asset = Map<Int, List<Entry>>()
-  for columns in standing_entries(edit tx, entries) {
+  for columns in in_order(edit tx, entries) {
     by_asset.get_or_insert(columns.asset_id, []).push(columns.entry())
   }
 
@@ -80,7 +81,7 @@ pub fn histories(edit tx: Tx, entries: sql.Rows<Entries>) -> Map<Int, History> {
 }
 
 pub fn history_of(edit tx: Tx, entries: sql.Rows<Entries>, asset_id: Int) -> History? {
-  histories(edit tx, entries.where("asset_id = {asset_id}")).get(asset_id)
+  histories(edit tx, standing_for(entries, asset_id)).get(asset_id)
 }
 
 pub fn purchase_is_void() -> error.Error {
@@ -100,8 +101,12 @@ pub fn refusal(why: Refusal) -> error.Error {
   error.new(if why is :scrap_above_cost { 400 } else { 409 }, reason, code: "{why}")
 }
 
-fn standing_entries(edit tx: Tx, entries: sql.Rows<Entries>) -> List<Columns> {
-  tx.all<Columns>("select * from {entries} where voided_at is null order by asset_id, id")
+fn standing_for(entries: sql.Rows<Entries>, asset_id: Int) -> sql.Rows<Entries> {
+  entries.where("asset_id = {asset_id} and voided_at is null")
+}
+
+fn in_order(edit tx: Tx, entries: sql.Rows<Entries>) -> List<Columns> {
+  tx.all<Columns>("select * from {entries} order by asset_id, id")
 }
 
 fn columns_of(asset_id: Int, entry: Entry) -> Columns {

@@ -6,6 +6,7 @@ import sql { Row }
 import time { YearMonth }
 import server/db { Page, Tx }
 import server/http { Created }
+import server/repeats
 import server/verbs { Verbs }
 import ./access { Accountant, Bearer, Controller, Reader }
 import ./books { Summary }
@@ -20,7 +21,7 @@ pub fn add_routes(edit router: http.Router<Bearer>) {
 
   // A close visits every asset, and a batch of long histories needs more than the usual CPU time.
   router.with(http.Options { time_limit: 30m, cpu: 3s }, group => {
-    group.change("POST /months/:month/close", close)
+    group.write("POST /months/:month/close", close)
   })
 }
 
@@ -34,9 +35,31 @@ fn list_months(_: Accountant, edit tx: Tx, paging: Paging) -> Page<ClosedMonth> 
 // No entry is older, and a first close with a mistyped year couldn't be taken back.
 type MonthToClose = YearMonth where it.year >= 1900
 
-fn close(controller: Controller, edit tx: Tx, month: MonthToClose) -> Created<Report> {
-  closing.close(edit tx, controller, month)
-  Created(report(edit tx, controller.reader(), month))
+// Unlike every other write, this isn't serializable, since a long transaction that reads every
+// entry would keep losing to the short ones. So it can't be a `change`, and handles its own key.
+fn close(controller: Controller, request: http.Request, month: MonthToClose) -> Created<Report> {
+  key = key_of(controller, request, month)
+  db.read_committed(tx => {
+    outcome = tx.once(key, same => {
+      closing.close(edit same, controller, month)
+      month
+    })
+
+    match outcome {
+      :first(_) | :repeat(_) => Created(report(edit tx, controller.reader(), month))
+      :different => fail error.conflict("That key was for another request.", code: "key_reused")
+      :running => fail repeats.still_running()
+    }
+  })
+}
+
+fn key_of(controller: Controller, request: http.Request, month: YearMonth) -> repeats.Key? {
+  text = try request.header("idempotency-key")
+  if text.is_empty() {
+    fail error.bad_request("The idempotency-key is empty.", code: "odd_key")
+  }
+
+  repeats.key(request, whose: "{controller.id}", text, compared: month)
 }
 
 fn show_report(accountant: Accountant, edit tx: Tx, month: YearMonth) -> Report {
