@@ -161,6 +161,14 @@ test "a close that loses its shares is the server's failure, and leaves the mont
   })
 }
 
+test "a line that the database refuses is the server's failure, and leaves the month open" {
+  with_press(staff => {
+    expect office.refusal_of("alter table closed_line add check (closing = 0)") == "it was accepted"
+    expect staff.close("2026-01").status() == 500
+    expect staff.keeper.get("/months/2026-01").status() == 404
+  })
+}
+
 test "of two closes at once, of one month or with a gap between, only one is made" {
   with_press(staff => {
     months = ["2026-01", each("2026-01", "2026-03")]
