@@ -161,9 +161,19 @@ test "a close that loses its shares is the server's failure, and leaves the mont
   })
 }
 
-test "a line that the database refuses is the server's failure, and leaves the month open" {
+test "whatever the database refuses of a close is the server's failure, and leaves the month open" {
   with_press(staff => {
-    expect office.refusal_of("alter table closed_line add check (closing = 0)") == "it was accepted"
+    expect staff.keeper.post("/assets", office.press("P-2")).status() == 201
+    added = match each(0..4) {
+      0 => office.refusal_of("alter table closed_line add check (closing = 0)")
+      1 => office.refusal_of("alter table closed_share add unique (month)")
+      2 => office.refusal_of(
+        "alter table closed_month add foreign key (closed_by) references asset"
+      )
+      else => office.refusal_of("alter table closed_share add column note text not null")
+    }
+
+    expect added == "it was accepted"
     expect staff.close("2026-01").status() == 500
     expect staff.keeper.get("/months/2026-01").status() == 404
   })
