@@ -46,8 +46,18 @@ pub fn close(edit tx: Tx, controller: Controller, month: YearMonth) {
     fail error.conflict(reason, code: "{why}")
   }
 
+  // The month was all that the controller gave, so any other refusal is the server's fault.
+  store_month(edit tx, controller, month) catch e {
+    fail if e.status < 500 { error.other("a close was refused: {e.detail()}") } else { e }
+  }
+
+  // A close can take minutes. This comes last, so that a revocation needn't wait for it.
+  controller.hold_token(edit tx)
+}
+
+fn store_month(edit tx: Tx, controller: Controller, month: YearMonth) {
   // This has the database count the entries that stand at this moment.
-  tx.execute(
+  _ = tx.execute_and_count(
     "insert into {controller.closed_months()} (month, closed_by) values ({month}, {controller.id})"
   )
 
@@ -61,9 +71,6 @@ pub fn close(edit tx: Tx, controller: Controller, month: YearMonth) {
     close_batch(edit tx, controller, month, ids)
     done_through = last
   }
-
-  // A close can take minutes. This comes last, so that a revocation needn't wait for it.
-  controller.hold_token(edit tx)
 }
 
 // `ids` is in order, and has every asset between its first and its last.
