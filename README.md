@@ -77,9 +77,10 @@ These are about the calculation of an asset's lines, for any history and any tot
 - Expense to date plus remaining value equals cost plus improvements.
 - The catch-up of purchases, improvements, expense, disposals and proceeds is exactly what the closed months' totals lack, and later months have none. A voided purchase leaves no value or expense behind.
 - Each line reconciles its opening and closing values. The first open month opens at what the closed months add up to, and each later one where the last closed.
-- A schedule starts in the first open month, and skips none from the purchase on. It ends with every improvement counted, and the asset at scrap value or disposed of.
+- A schedule starts in the first open month, with the line that a close would store. It skips no month from the purchase on, though the route then leaves out blank lines. It ends with every improvement counted, and the asset at scrap value or disposed of.
 - The departments' shares add up to the expense, and their catch-ups to its catch-up.
 - A department's share of a month's own expense is less than a cent from its part by days held, and is nothing if it held the asset on no day of that month. If it held the asset in no earlier month, the catch-up gives back all that it was charged.
+- However late a transfer, the catch-up brings each department's total to its part of the earlier months by days held, give or take a cent for each month in which it shared the asset.
 
 The proofs stop at the database: they don't show that the right entries and totals are loaded, that only confirmed transfers are among them, or what's saved and sent. They cover calls that return, and don't rule out a panic, which fails the request and saves nothing.
 
@@ -96,7 +97,7 @@ The database refuses:
 It doesn't work out the expense again. The server checks, whenever it uses an asset's closed totals, that their shares add up to their expense.
 
 ## What's only tested
-- Who gets the odd cents, and how a catch-up is divided among the departments that did hold the asset.
+- Who gets the odd cents, and that a catch-up moves none of them unless something was late.
 - Loading and saving, a report's sums, which lines are left out as blank or listed as late, and which entries are refused. These, and the point above, are compared with a day-by-day model, on drawn histories that go through the server and seven closes. Their dates take in year ends, leap days and the 31st.
 - That a month has ended before it's closed, and the limits on amounts and entries.
 - Who may call each route, even if a token ends during the request, and what a manager sees. One scene is played with and without another department's asset, and a manager's replies have to be the same to the byte. That leaves out the gaps in ids, which count up across departments.

@@ -56,6 +56,33 @@ pub spec fn is_fair(
   -whole < share.units * whole - expense.units * held < whole
 }
 
+// The department's part of the expense by days held, in cents.
+pub spec fn part_of(
+  asset: History,
+  month: YearMonth,
+  expense: Money,
+  department_id: Int,
+  rounds_up: Bool,
+) -> Int {
+  held = days_in(asset, month, department_id)
+  whole = end_of(month) - start_of(asset, month)
+  if whole <= 0 { return 0 }
+  (expense.units * held + if rounds_up { whole - 1 } else { 0 }).floor_div(whole)
+}
+
+// A fair share is the department's part, rounded one way or the other.
+pub proof fn fair_is_rounded(
+  asset: History,
+  month: YearMonth,
+  expense: Money,
+  department_id: Int,
+  share: Money,
+) {
+  require is_fair(asset, month, expense, department_id, share)
+  claim part_of(asset, month, expense, department_id, false) <= share.units
+  claim share.units <= part_of(asset, month, expense, department_id, true)
+}
+
 pub spec fn charge_to(charges: Charges, department_id: Int) -> Money {
   charges.get(department_id) else 0
 }

@@ -92,6 +92,24 @@ spec fn charges_holders(asset: History, line: Line) -> Bool {
   }
 }
 
+// The department's parts of all the months before this age, in cents, with each rounded one way.
+spec fn parts_before(asset: History, age: Int, department_id: Int, rounds_up: Bool) -> Int {
+  decreases age
+
+  if age <= 0 { return 0 }
+  earlier = parts_before(asset, age - 1, department_id, rounds_up)
+  month = asset.purchase.date.year_month().plus_months(age - 1) else return earlier
+  expense = depreciation.expense_before(asset, age) - depreciation.expense_before(asset, age - 1)
+  earlier + allocation.part_of(asset, month, expense, department_id, rounds_up)
+}
+
+// Whether `borne` is what the department owes for the months before this age, give or take the odd
+// cent of each month in which it shared the asset.
+spec fn is_owed_before(asset: History, age: Int, department_id: Int, borne: Money) -> Bool {
+  parts_before(asset, age, department_id, false) <= borne.units
+    and borne.units <= parts_before(asset, age, department_id, true)
+}
+
 spec fn never_held_before(asset: History, age: Int, department_id: Int) -> Bool {
   every month: YearMonth {
     if asset.age_in(month) < age { allocation.days_in(asset, month, department_id) == 0 }
@@ -129,6 +147,14 @@ pub fn first_open_line(asset: History?, month: YearMonth, booked: Totals) -> Lin
 
   claim if asset is some(owned) { charges_holders(owned, result) }
 
+  // However late a transfer, the catch-up leaves each department paying for the days that it held.
+  claim if asset is some(owned) {
+    every id: Int {
+      caught_up = charge_to(booked.charges, id) + catch_up_of(result.departments, id)
+      is_owed_before(owned, owned.age_in(month), id, caught_up)
+    }
+  }
+
   // Whatever a department was charged for an asset that it never held, it gets back.
   claim every id: Int {
     if asset is none
@@ -141,6 +167,9 @@ pub fn first_open_line(asset: History?, month: YearMonth, booked: Totals) -> Lin
   claim if asset is none {
     booked.flows.plus(result.catch_up) == flows.zero
       and result.current == flows.zero
+      and result.cost_to_date == 0
+      and result.remaining_value == 0
+      and result.scrap_value == 0
       and every share in result.departments { share.expense == 0 }
   }
 
@@ -173,6 +202,9 @@ pub fn open_lines(asset: History?, first_open: YearMonth?, booked: Totals) -> Li
   claim if first_open is some(month) {
     result.size > 0 and result[0].month == month and result[0].opening == change_by(booked.flows)
   }
+
+  // Its first line is the one that a close would store.
+  claim if first_open is some(month) { result[0] == first_open_line(asset, month, booked) }
 
   claim if asset is some(owned) {
     result.size > 0
@@ -222,6 +254,10 @@ fn later_line(asset: History, age: Age, earlier: Flows) -> Line {
 fn due_before(asset: History, age: Age) -> Totals {
   claim is_due_before(asset, age, result.flows) and result.is_all_charged()
   claim every id: Int {
+    is_owed_before(asset, age, id, charge_to(result.charges, id))
+  }
+
+  claim every id: Int {
     if never_held_before(asset, age, id) { charge_to(result.charges, id) == 0 }
   }
 
@@ -235,6 +271,14 @@ fn due_in(asset: History, age: Age, earlier: Flows) -> Totals {
   proved require is_due_before(asset, age, earlier)
   claim is_due_before(asset, age + 1, earlier.plus(result.flows)) and result.is_all_charged()
   claim every id: Int {
+    if age >= 0 {
+      share = charge_to(result.charges, id).units
+      parts_before(asset, age + 1, id, false) <= parts_before(asset, age, id, false) + share
+        and parts_before(asset, age, id, true) + share <= parts_before(asset, age + 1, id, true)
+    }
+  }
+
+  claim every id: Int {
     allocation.is_fair(
       asset,
       asset.month_at(age),
@@ -245,7 +289,20 @@ fn due_in(asset: History, age: Age, earlier: Flows) -> Totals {
   }
 
   moved = depreciation.add_month(asset, age, earlier).minus(earlier)
-  Totals { flows: moved, charges: allocation.divide(asset, asset.month_at(age), moved.expense) }
+  month = asset.month_at(age)
+  charges = allocation.divide(asset, month, moved.expense)
+  prove every id: Int {
+    allocation.part_of(asset, month, moved.expense, id, false) <= charge_to(charges, id).units
+      and charge_to(charges, id).units <= allocation.part_of(asset, month, moved.expense, id, true)
+  } by {
+    allocation.fair_is_rounded(asset, month, moved.expense, id, charge_to(charges, id))
+  }
+
+  prove asset.purchase.date.year_month().plus_months(age) == month
+  prove moved.expense
+    == depreciation.expense_before(asset, age + 1) - depreciation.expense_before(asset, age)
+
+  Totals { flows: moved, charges }
 }
 
 fn line_of(
