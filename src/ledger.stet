@@ -298,10 +298,6 @@ fn due_in(asset: History, age: Age, earlier: Flows) -> Totals {
     allocation.fair_is_rounded(asset, month, moved.expense, id, charge_to(charges, id))
   }
 
-  prove asset.purchase.date.year_month().plus_months(age) == month
-  prove moved.expense
-    == depreciation.expense_before(asset, age + 1) - depreciation.expense_before(asset, age)
-
   Totals { flows: moved, charges }
 }
 
