@@ -5,8 +5,12 @@ SPEC.md is silent on these. Each says what the service does until the owner deci
 
 - **Which method of depreciation?** Straight line, by whole months. The month of purchase is charged in full, and the month of disposal isn't charged.
 - **Which manager confirms a transfer?** One from the receiving department, since it takes on the expense. A bookkeeper enters the transfer, and the sending department isn't asked.
-- **Where do the books begin?** The first close may name any month that has ended. All that's dated earlier is that month's catch-up, and earlier months can't be closed afterward. So to bring in old equipment, first close the month before the first one to be reported.
+- **Should a manager confirm a purchase's department?** None does. So after a manager rejects a transfer, a bookkeeper can correct the purchase to name that department, and it's charged from the start, with a catch-up for the closed months. The alternative is to have the manager confirm that too.
+- **Where do the books begin?** The first close may name any month that has ended. All that's dated earlier is that month's catch-up, and earlier months can't be closed afterward. So to bring in old equipment, first close the month before the first one to be reported. A mistyped year can't be taken back: after 1926-12, it takes 1,200 closes to reach 2026-12. The alternative is a setting that names the first month.
 - **What's the remaining value of a disposed asset?** What it was worth when it left. That amount leaves the books as a disposal, and isn't expense or charged to a department.
+- **Should a report list equipment that's worn down to zero?** An asset has no line in a month in which it has no value and nothing moves. So a month's lines don't add up to the cost of all that's owned, and scrapping such an asset for nothing shows in no report. The alternative is a line until it's disposed of.
+- **Should a manager's sight of an asset end?** They go on seeing one that was ever bought for their department or offered to it, with all of its entries and its schedule, even if that was a mistake and was canceled. The alternative is to count only transfers that are pending or confirmed.
+- **Are `P-1`, `p-1` and `P-1 ` one tag?** They're three, so the same machine can be entered under each. The alternative is to ignore case and outer spaces.
 - **May a manager know how busy other departments are?** Ids count up across the company, so their gaps show how many assets, entries and transfers others have. They show nothing else about them.
 
 ## Rules that must always hold
@@ -18,7 +22,7 @@ SPEC.md is silent on these. Each says what the service does until the owner deci
 6. The departments' shares add up to the expense, to the cent.
 7. No transfer moves expense to a department until that department's manager has confirmed it.
 8. No write is let in once its token has been revoked or replaced, even if the request began before.
-9. No other write waits for a close, or makes it fail.
+9. Entries and transfers don't wait for a close, or make it fail.
 
 ## Other rules
 - A month's expense is the value left above scrap, divided by the months left and rounded down. So the odd cents fall in the last months.
@@ -28,11 +32,9 @@ SPEC.md is silent on these. Each says what the service does until the owner deci
 - Of two revisions on one day, the one entered last stands. Of two transfers, it's the one confirmed last.
 - An entry's date has to fall between the purchase and the disposal, both included, and may be in the future. A disposal or a corrected purchase that would strand an improvement or a revision is refused until that's voided.
 - A confirmed transfer can't be voided: enter a transfer back, with the same date. If a correction leaves one dated after the disposal it has no effect, and if before the purchase it applies from the start.
-- The department that a purchase names is the bookkeeper's to set and to correct. No manager confirms it.
 - Voiding a purchase takes the whole asset off the books. Putting a purchase back restores it, with its other entries.
 - A month can be closed once it has ended in UTC. Pending transfers don't hold it up.
 - A close counts the entries that stood when it began. Other work goes on meanwhile, and what's entered then lands in the next month.
 - A close fails with 401, and leaves the month open, if its controller's token ends while it runs.
-- An asset has no line in a month in which it has no value and nothing moves.
-- A manager goes on seeing an asset that was ever bought for their department or offered to it, with all of its entries and its schedule.
-- An account's role never changes. Revoke its token and add another. `ADMIN_TOKEN` is revoked only by changing the setting.
+- An account's role never changes. Revoke its token and add another. `ADMIN_TOKEN` is revoked only by changing the setting, which leaves alone any token that was handed out, even for account 1.
+- Closes take turns, and each one that's waiting holds a database connection. So 16 at once make other requests wait until the first ends.

@@ -65,7 +65,7 @@ February's report has these figures. `closing` is `opening`, plus purchases and 
 | `GET /months/:month/lines`, one for each asset | bookkeeper, controller | `?only_late=true` |
 | `GET /healthz` | anyone | |
 
-Managers see only the assets that were bought for their department or offered to it. A list has up to 200 `items`, and a `next` to pass as `?after=`. Send an `Idempotency-Key` header with a write, and a retry won't enter it twice. A refusal has an `error` to read, and a conflict also has a `code`.
+Managers see only the assets that were bought for their department or offered to it. A list has up to 200 `items`, and a `next` to pass as `?after=`. Send an `Idempotency-Key` header with a write, and a retry within a day won't enter it twice. A refusal has an `error` to read, and a conflict also has a `code`.
 
 Dates run from 1900 to 2199, a life to 1,200 months, and an asset's cost with its improvements to 9,999,999,999.99. An asset may have 1,000 each of improvements, revisions and transfers. On four cores, each of the first closes of 100,000 assets took 25 to 30 seconds. A close sums all the closed months, so it slows as they pile up: after ten years it takes nearly three times as long. Other requests go on while it runs.
 
