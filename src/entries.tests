@@ -55,6 +55,32 @@ test "an asset whose purchase is voided takes no entries until it has another" {
   })
 }
 
+test "a correction can't charge a department that rejected the asset" {
+  with_press(staff => {
+    kim = staff.keeper
+    staff.close_all(["2026-01", "2026-02", "2026-03"])
+    _ = kim.post("/assets/1/transfers", `{"date":"2026-01-01","department_id":2}`)
+    expect staff.lab.post("/transfers/1/reject", "").status() == 200
+
+    listed = kim.get("/assets/1/entries")
+    refused = kim.put("/assets/1/purchase", purchase_for(2))
+    expect refused.status() == 409 and refused.text_at("code") == "needs_transfer"
+    expect kim.put("/assets/1/purchase", purchase_for(9)).status() == 400
+    expect kim.put("/assets/9/purchase", purchase_for(2)).status() == 404
+    expect kim.get("/assets/1/entries").body == listed.body
+
+    expect kim.post("/entries/1/void", "").status() == 200
+    expect kim.put("/assets/1/purchase", purchase_for(2)).text_at("code") == "needs_transfer"
+    expect kim.put("/assets/1/purchase", purchase_for(1)).status() == 200
+    expect staff.close("2026-04").json_at("departments")
+      == `[{"department_id":1,"expense":100.00,"catch_up":0.00}]`
+  })
+}
+
+fn purchase_for(department_id: Int) -> Text {
+  press_purchase.replace(`"department_id":1`, `"department_id":` + "{department_id}")
+}
+
 test "the database refuses to edit an entry, or to take back its void" {
   with_press(staff => {
     expect office.refusal_of("update entry set cost = 1400").contains("entry_is_only_voided")
