@@ -3,7 +3,7 @@
 import json
 import time { YearMonth }
 import server/scenarios { Reply, TestClient }
-import ./history { Entry, Transfer }
+import ./history { Entry, Purchase, Transfer }
 import ./model { Position, Season, Step, Terms }
 import ./office { Staff }
 
@@ -22,6 +22,7 @@ data Asked { id: Int, transfer: Transfer }
 // One asset, as the model has it. Each method that sends a request expects the model's answer.
 type Modeled {
   id: Int,
+  bought_for: Int,
   standing: List<Standing>,
   to_confirm: List<Asked> = [],
   booked: Position = Position {},
@@ -56,6 +57,22 @@ fn Modeled.enter(edit self, keeper: TestClient, new: Entry) {
   expect reply.status() == if new is :purchase(_) { 200 } else { 201 }
   if new is :purchase(_) { @standing.retain(each => each.entry is not :purchase(_)) }
   @standing.push(Standing { id: reply.int_at("id"), entry: new })
+}
+
+// One that names another department is refused, and is then entered for the right one.
+fn Modeled.correct(edit self, keeper: TestClient, new: Purchase) {
+  if new.department_id != @bought_for {
+    reply = keeper.put("/assets/{@id}/purchase", json.encode(new))
+    expect reply.status() == 409 and reply.text_at("code") == "needs_transfer"
+  }
+
+  @enter(keeper, :purchase(Purchase { ..new, department_id: @bought_for }))
+}
+
+// Whether the asset was bought for the department, or its manager has confirmed a transfer of it.
+fn Modeled.may_charge(self, department_id: Int) -> Bool {
+  department_id == @bought_for
+    or @entries().any(entry => entry is :transfer(to) and to.department_id == department_id)
 }
 
 fn Modeled.void(edit self, keeper: TestClient, pick: u8) {
@@ -95,6 +112,7 @@ fn Modeled.act(edit self, people: People, season: Season, action: Action) {
   if action.step is :void(pick) { return @void(people.staff.keeper, pick) }
   match action.step.entry(season) {
     some(:transfer(transfer)) => @ask(people, transfer, action.answer)
+    some(:purchase(purchase)) => @correct(people.staff.keeper, purchase)
     some(entry) => @enter(people.staff.keeper, entry)
     none => {}
   }
@@ -116,10 +134,9 @@ fn Modeled.close(edit self, season: Season, offset: Int) -> Line? {
 fn Modeled.expect_schedule(self, keeper: TestClient, season: Season, first_open: Int) {
   schedule = keeper.get("/assets/{@id}/schedule")
   expect schedule.json_at("closed") == json.encode(@closed)
-  model.expect_schedule(
-    json.decode<List<Line>>(schedule.json_at("open")),
-    model.lines_ahead(@entries(), @booked, season, first_open),
-  )
+  open = json.decode<List<Line>>(schedule.json_at("open"))
+  expect open.all(line => line.departments.all(share => @may_charge(share.department_id)))
+  model.expect_schedule(open, model.lines_ahead(@entries(), @booked, season, first_open))
 }
 
 // Managers are in order of department.
@@ -178,7 +195,11 @@ fn buy(keeper: TestClient, season: Season, terms: Terms, tag: Str) -> Modeled {
   body = json.object().put("tag", tag).put("name", tag).put("purchase", purchase).finish()
   id = keeper.post("/assets", body).int_at("id")
   entry_id = keeper.get("/assets/{id}/entries").int_at("items.0.id")
-  Modeled { id, standing: [Standing { id: entry_id, entry: :purchase(purchase) }] }
+  Modeled {
+    id,
+    bought_for: purchase.department_id,
+    standing: [Standing { id: entry_id, entry: :purchase(purchase) }],
+  }
 }
 
 // A month is closed after each round, and once more at the end.

@@ -310,5 +310,18 @@ pub Migrations is db.Schema {
         end $$
         """,
     ).ignorable(),
+
+    // It goes by the latest purchase, even a void one, since a correction could once change this.
+    db_rules.on_insert(
+      "purchase_keeps_department",
+      "entry",
+      """
+        new.kind <> 'purchase' or new.department_id = coalesce(
+          (select department_id from entry
+            where asset_id = new.asset_id and kind = 'purchase' and id < new.id
+            order by id desc limit 1),
+          new.department_id)
+        """,
+    ).ignorable(),
   ]
 }

@@ -81,6 +81,17 @@ fn purchase_for(department_id: Int) -> Text {
   press_purchase.replace(`"department_id":1`, `"department_id":` + "{department_id}")
 }
 
+test "the database refuses to put a purchase back for another department" {
+  with_press(staff => {
+    expect staff.keeper.post("/entries/1/void", "").status() == 200
+    expect office.refusal_of("""
+      insert into entry (asset_id, kind, date, cost, scrap_value, life_months, department_id, entered_by)
+      values (1, 'purchase', '2026-01-01', 1300, 100, 12, 2, 2)
+      """)
+      .contains("purchase_keeps_department")
+  })
+}
+
 test "the database refuses to edit an entry, or to take back its void" {
   with_press(staff => {
     expect office.refusal_of("update entry set cost = 1400").contains("entry_is_only_voided")
