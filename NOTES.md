@@ -5,7 +5,6 @@ SPEC.md is silent on these. Each says what the service does until the owner deci
 
 - **Which method of depreciation?** Straight line, by whole months. The month of purchase is charged in full, and the month of disposal isn't charged.
 - **Which manager confirms a transfer?** One from the receiving department, since it takes on the expense. A bookkeeper enters the transfer, and the sending department isn't asked.
-- **Should a manager confirm a purchase's department?** None does. So after a manager rejects a transfer, a bookkeeper can correct the purchase to name that department, and it's charged from the start, with a catch-up for the closed months. The alternative is to have the manager confirm that too.
 - **Where do the books begin?** The first close may name any month that has ended. All that's dated earlier is that month's catch-up, and earlier months can't be closed afterward. So to bring in old equipment, first close the month before the first one to be reported. A mistyped year can't be taken back: after 1926-12, it takes 1,200 closes to reach 2026-12. The alternative is a setting that names the first month.
 - **What's the remaining value of a disposed asset?** What it was worth when it left. That amount leaves the books as a disposal, and isn't expense or charged to a department.
 - **Should a report list equipment that's worn down to zero?** An asset has no line in a month in which it has no value and nothing moves. So a month's lines don't add up to the cost of all that's owned, and scrapping such an asset for nothing shows in no report. The alternative is a line until it's disposed of.
@@ -23,6 +22,7 @@ SPEC.md is silent on these. Each says what the service does until the owner deci
 7. No transfer moves expense to a department until that department's manager has confirmed it.
 8. No write is let in once its token has been revoked or replaced, even if the request began before.
 9. Entries and transfers don't wait for a close, or make it fail.
+10. No correction moves an asset's expense to a department that it wasn't bought for and whose manager confirmed no transfer of it.
 
 ## Other rules
 - A month's expense is the value left above scrap, divided by the months left and rounded down. So the odd cents fall in the last months.
@@ -32,6 +32,7 @@ SPEC.md is silent on these. Each says what the service does until the owner deci
 - Of two revisions on one day, the one entered last stands. Of two transfers, it's the one confirmed last.
 - An entry's date has to fall between the purchase and the disposal, both included, and may be in the future. A disposal or a corrected purchase that would strand an improvement or a revision is refused until that's voided.
 - A confirmed transfer can't be voided: enter a transfer back, with the same date. If a correction leaves one dated after the disposal it has no effect, and if before the purchase it applies from the start.
+- A purchase keeps its department. Correcting one, or putting back a voided one, gets 409 `needs_transfer` if it names another department than the asset's latest purchase did. That comes before any refusal of its dates or its scrap value. A wrong department is put right by a transfer dated on the day of purchase, and a new asset needs no confirmation.
 - Voiding a purchase takes the whole asset off the books. Putting a purchase back restores it, with its other entries.
 - A month can be closed once it has ended in UTC. Pending transfers don't hold it up.
 - A close counts the entries that stood when it began. Other work goes on meanwhile, and what's entered then lands in the next month.

@@ -49,7 +49,7 @@ February's report has these figures. `closing` is `opening`, plus purchases and 
 | `POST`, `DELETE /accounts/:id/token` | admin | |
 | `POST /assets` | bookkeeper | `tag`, `name`, `purchase` |
 | `PUT /assets/:id` | bookkeeper | `tag`, `name` |
-| `PUT /assets/:id/purchase`, to correct it | bookkeeper | `date`, `cost`, `scrap_value`, `life_months`, `department_id` |
+| `PUT /assets/:id/purchase`, to correct it | bookkeeper | `date`, `cost`, `scrap_value`, `life_months`, and the same `department_id` |
 | `POST /assets/:id/improvements` | bookkeeper | `date`, `amount` |
 | `POST /assets/:id/revisions` | bookkeeper | `date`, `life_months`, counted from the purchase |
 | `POST /assets/:id/disposal` | bookkeeper | `date`, and any `proceeds` |
@@ -92,6 +92,7 @@ The database refuses:
 - A close in which a line doesn't open where the asset closed the month before, or its shares don't add up to its expense and its catch-up.
 - A close that leaves out an asset which had value, or after which an asset's cost to date isn't what its purchase and improvements said as the close began.
 - A transfer that wasn't entered by a manager of the receiving department.
+- A purchase for another department than the asset's purchase before it.
 - To delete an entry, or change it other than by voiding it once. A transfer can't be voided.
 
 It doesn't work out the expense again. The server checks, whenever it uses an asset's closed totals, that their shares add up to their expense.

@@ -40,6 +40,16 @@ fn dispose(keeper: Bookkeeper, edit tx: Tx, id: Int, new: Disposal) -> Created<S
 // Voids the purchase that stands, if there is one, and enters this one in its place.
 fn correct_purchase(keeper: Bookkeeper, edit tx: Tx, id: Int, new: Purchase) -> Saved {
   departments.check_exists(edit tx, new.department_id)
+  bought_for = tx.one<Int>("""
+    select department_id from {keeper.entries()} where asset_id = {id} and kind = 'purchase'
+    order by id desc limit 1
+    """)
+
+  // Changing it would hand the expense to a department that wasn't asked.
+  if error.found(bought_for) != new.department_id {
+    fail error.conflict("Only a transfer changes an asset's department.", code: "needs_transfer")
+  }
+
   tx.execute("""
     update {keeper.entries()} set voided_by = {keeper.id}, voided_at = now()
     where asset_id = {id} and kind = 'purchase' and voided_at is null

@@ -1,3 +1,4 @@
+import sql
 import tasks
 import server/scenarios
 import ./office { press_purchase, with_press }
@@ -79,6 +80,22 @@ test "a correction can't charge a department that rejected the asset" {
 
 fn purchase_for(department_id: Int) -> Text {
   press_purchase.replace(`"department_id":1`, `"department_id":` + "{department_id}")
+}
+
+test "a correction of the department that was entered before the rule still stands" {
+  corrected: Sql = """
+    insert into entry
+      (asset_id, kind, date, cost, scrap_value, life_months, department_id, entered_by, voided_by,
+        voided_at)
+    values (1, 'purchase', '2026-01-01', 1300, 100, 12, 1, 1, 1, now()),
+      (1, 'purchase', '2026-01-01', 1300, 100, 12, 2, 1, null, null)
+    """
+  office.with_old_rows(steps: 26, [corrected], staff => {
+    expect staff.close("2026-01").int_at("departments.0.department_id") == 2
+    expect staff.keeper.put("/assets/1/purchase", purchase_for(1)).text_at("code")
+      == "needs_transfer"
+    expect staff.keeper.put("/assets/1/purchase", purchase_for(2)).status() == 200
+  })
 }
 
 test "the database refuses to put a purchase back for another department" {

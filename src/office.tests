@@ -40,16 +40,34 @@ pub fn Staff.close_all(self, months: [Str]) {
   for month in months { expect @close(month).status() == 201 }
 }
 
-pub fn add_staff() -> Staff {
+pub fn add_staff() -> Staff { staff_of(add_department("Shop"), add_department("Lab")) }
+
+fn staff_of(shop_id: Int, lab_id: Int) -> Staff {
   Staff {
     keeper: add_account("kim", "bookkeeper"),
     controller: add_account("cora", "controller"),
-    shop: add_account("sam", "manager", add_department("Shop")),
-    lab: add_account("lee", "manager", add_department("Lab")),
+    shop: add_account("sam", "manager", shop_id),
+    lab: add_account("lee", "manager", lab_id),
   }
 }
 
 pub fn with_office(scene: fn(Staff)) { with_server(() => scene(add_staff())) }
+
+// Starts on what a build with only the first `steps` migrations left: the two departments, one
+// asset, and `rows`.
+pub fn with_old_rows(steps: Int, rows: [Sql], scene: fn(Staff)) {
+  base: List<Sql> = [
+    "insert into department (name) values ('Shop'), ('Lab')",
+    "insert into asset (tag, name) values ('P-1', 'Press')",
+  ]
+  test_db.run(
+    main.main,
+    database.Migrations.steps[..steps],
+    settings: ["ADMIN_TOKEN={admin_token}"],
+    inserts: base + rows,
+    () => scene(staff_of(1, 2)),
+  )
+}
 
 // It costs the shop 100.00 in each month of 2026.
 pub const press_purchase: Str =
