@@ -1,5 +1,5 @@
 import server/scenarios { Reply }
-import ./office { press, with_press }
+import ./office { press, with_press, with_worn_laptop }
 
 with scenarios
 
@@ -103,5 +103,35 @@ test "an empty month has a report of zeros, and an open month has none" {
     expect figures(staff.close("2025-12"), "opening closing departments") == "0.00 0.00 []"
     expect staff.controller.get("/months/2026-01").status() == 404
     expect staff.controller.get("/months/2026-01/lines").status() == 404
+  })
+}
+
+test "an asset that's worn down to zero keeps its lines" {
+  with_worn_laptop(staff => {
+    staff.close_all(["2026-04"])
+    april = staff.keeper.get("/months/2026-04/lines")
+    expect april.int_at("items.size") == 1 and april.json_at("items.0.departments") == "[]"
+    expect figures(april, "items.0.opening items.0.closing") == "0.00 0.00"
+    expect figures(april, "items.0.cost_to_date items.0.expense_to_date") == "900.00 900.00"
+    expect staff.keeper.get("/months/2026-04/lines?only_late=true").int_at("items.size") == 0
+
+    schedule = staff.shop.get("/assets/1/schedule")
+    expect schedule.int_at("closed.size") == 4 and schedule.int_at("open.size") == 1
+    expect schedule.text_at("open.0.month") == "2026-05"
+  })
+}
+
+test "scrapping a worn-out asset for nothing shows once, and is late if its month was closed" {
+  with_worn_laptop(staff => {
+    kim = staff.keeper
+    (date, late) = each(("2026-04-30", 1), ("2026-05-01", 0))
+    staff.close_all(["2026-04"])
+    expect kim.post("/assets/1/disposal", "\{\"date\":\"{date}\"}").status() == 201
+    staff.close_all(["2026-05", "2026-06"])
+
+    expect kim.get("/months/2026-05/lines").text_at("items.0.disposed_on") == date
+    expect kim.get("/months/2026-05/lines?only_late=true").int_at("items.size") == late
+    expect kim.get("/months/2026-06/lines").int_at("items.size") == 0
+    expect not kim.get("/months/2026-04/lines").contains("disposed_on")
   })
 }

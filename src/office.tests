@@ -85,6 +85,19 @@ pub fn with_press(scene: fn(Staff)) {
   })
 }
 
+// It's worn down to zero by the end of March 2026.
+pub const laptop: Text = `{"tag":"L-1","name":"Laptop","purchase":`
+  + `{"date":"2026-01-01","cost":900,"scrap_value":0,"life_months":3,"department_id":1}}`
+
+// The laptop is asset 1, and its purchase is entry 1. January to March are closed.
+pub fn with_worn_laptop(scene: fn(Staff)) {
+  with_office(staff => {
+    expect staff.keeper.post("/assets", laptop).status() == 201
+    staff.close_all(["2026-01", "2026-02", "2026-03"])
+    scene(staff)
+  })
+}
+
 // Sends a statement behind the server's back, and returns why the database refused it.
 pub fn refusal_of(statement: sql.Statement) -> Text {
   with db.Pool = db.new_pool(), db.Db = test_db.of_scene() {
