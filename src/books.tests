@@ -4,7 +4,7 @@ import json
 import time { YearMonth }
 import server/scenarios { Reply, TestClient }
 import ./history { Entry, Purchase, Transfer }
-import ./model { Position, Season, Step, Terms }
+import ./model { Expected, Position, Season, Step, Terms }
 import ./office { Staff }
 
 with scenarios
@@ -118,17 +118,15 @@ fn Modeled.act(edit self, people: People, season: Season, action: Action) {
   }
 }
 
-// Closes the model's month, and returns its line unless that's blank.
-fn Modeled.close(edit self, season: Season, offset: Int) -> Line? {
+// Closes the model's month.
+fn Modeled.close(edit self, season: Season, offset: Int) -> Expected {
   month = season.month_at(offset)
   start = model.position_after(@entries(), season.month_at(offset - 1))
   end = model.position_after(@entries(), month)
-  line = model.line_between(month, @booked, start, end)
+  expected = model.line_between(month, @booked, start, end)
   @booked = end
-  if not model.is_listed(line) { return none }
-
-  @closed.push(line)
-  line
+  if expected.is_listed() { @closed.push(expected.line) }
+  expected
 }
 
 fn Modeled.expect_schedule(self, keeper: TestClient, season: Season, first_open: Int) {
@@ -182,12 +180,14 @@ fn lines_in(page: Reply) -> List<AssetLine> {
   })
 }
 
-fn expect_report(keeper: TestClient, month: YearMonth, lines: List<AssetLine>) {
+data Report { month: YearMonth, lines: List<AssetLine> = [], late: List<AssetLine> = [] }
+
+fn expect_report(keeper: TestClient, report: Report) {
+  Report { month, lines, late } = report
   expect json.decode<Summary>(keeper.get("/months/{month}").body)
     == summary_of(lines.map(each => each.line))
   expect lines_in(keeper.get("/months/{month}/lines")) == lines
-  expect lines_in(keeper.get("/months/{month}/lines?only_late=true"))
-    == lines.filter(each => model.is_late(each.line))
+  expect lines_in(keeper.get("/months/{month}/lines?only_late=true")) == late
 }
 
 fn buy(keeper: TestClient, season: Season, terms: Terms, tag: Str) -> Modeled {
@@ -215,7 +215,7 @@ test "the server's schedules and reports are the model's, close after close" (
     people = People { staff, managers: [staff.shop, staff.lab, yard] }
     keeper = staff.keeper
     var assets = List.filled_by(2, at => buy(keeper, season, bought[at], "A-{at}"))
-    var reports = List<(YearMonth, List<AssetLine>)>()
+    var reports = List<Report>()
 
     for done in 0..=rounds.size {
       if rounds.get(done) is some(round) {
@@ -230,19 +230,20 @@ test "the server's schedules and reports are the model's, close after close" (
 
       month = season.month_at(offset)
       expect staff.close("{month}").status() == 201
-      var lines = List<AssetLine>()
+      var report = Report { month }
       for edit asset in assets {
-        if asset.close(season, offset) is some(line) {
-          lines.push(AssetLine { asset_id: asset.id, line })
-        }
+        expected = asset.close(season, offset)
+        line = AssetLine { asset_id: asset.id, line: expected.line }
+        if expected.is_listed() { report.lines.push(line) }
+        if expected.is_late() { report.late.push(line) }
 
         for asked in replace(edit asset.to_confirm, []) { asset.confirm(people, asked) }
       }
 
-      reports.push((month, lines))
+      reports.push(report)
     }
 
     // These are read last, so that all the later entries have had their chance to change them.
-    for (month, lines) in reports { expect_report(keeper, month, lines) }
+    for report in reports { expect_report(keeper, report) }
   })
 }

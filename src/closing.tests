@@ -235,7 +235,7 @@ fn modeled_lines(at_first: [Entry], at_last: [Entry]) -> List<Line> {
   booked = model.position_after(at_first, YearMonth { year: 2026, month: 1 })
   january = model.lines_ahead(at_first, Position {}, :ordinary, 0)[0]
   february = model.lines_ahead(at_last, booked, :ordinary, 1)[0]
-  [january, february].filter(model.is_listed)
+  [january, february].filter(each => each.is_listed()).map(each => each.line)
 }
 
 // Closes January during `change`, which leaves the press with the entries in `changed`. January has

@@ -5,7 +5,7 @@
 // correction or void needs a rule of its own.
 import json { Json }
 import sql { Row }
-import time { YearMonth }
+import time { Date, YearMonth }
 import ./allocation { Charges, charge_to }
 import ./depreciation { is_due_before }
 import ./flows { Flows }
@@ -30,6 +30,7 @@ pub data Line is Json {
   remaining_value: Money,
   scrap_value: Money,
   departments: List<Share>,
+  disposed_on: Date? = none,  // It's none unless the asset was disposed of by the month's end.
 }
 
 // Whether the asset had no value in this month, and nothing moved.
@@ -69,6 +70,20 @@ pub spec fn is_caught_up(asset: History, line: Line) -> Bool {
     and line.scrap_value == asset.purchase.scrap_value
     and line.closing
       == if depreciation.is_gone_before(asset, age) { 0 } else { line.remaining_value }
+}
+
+// The date of the asset's disposal, if that's in this month or before.
+spec fn disposal_by(asset: History, month: YearMonth) -> Date? {
+  disposal = try asset.disposal
+  if disposal.date <= month.last_day() { disposal.date } else { none }
+}
+
+// Whether the line says when the asset left, and is listed if the asset is owned at the month's end.
+spec fn accounts_for(asset: History, line: Line) -> Bool {
+  line.disposed_on == disposal_by(asset, line.month)
+    and if asset.purchase.date <= line.month.last_day() and line.disposed_on is none {
+      not line.is_blank()
+    }
 }
 
 spec fn expense_of(shares: [Share], department_id: Int) -> Money {
@@ -146,6 +161,7 @@ pub fn first_open_line(asset: History?, month: YearMonth, booked: Totals) -> Lin
   }
 
   claim if asset is some(owned) { charges_holders(owned, result) }
+  claim if asset is some(owned) { accounts_for(owned, result) }
 
   // However late a transfer, the catch-up leaves each department paying for the days that it held.
   claim if asset is some(owned) {
@@ -170,6 +186,7 @@ pub fn first_open_line(asset: History?, month: YearMonth, booked: Totals) -> Lin
       and result.cost_to_date == 0
       and result.remaining_value == 0
       and result.scrap_value == 0
+      and result.disposed_on is none
       and every share in result.departments { share.expense == 0 }
   }
 
@@ -190,6 +207,8 @@ pub fn open_lines(asset: History?, first_open: YearMonth?, booked: Totals) -> Li
   claim if asset is some(owned) {
     every line in result { is_caught_up(owned, line) and charges_holders(owned, line) }
   }
+
+  claim if asset is some(owned) { every line in result { accounts_for(owned, line) } }
 
   claim every at in 1..result.size {
     result[at].opening == result[at - 1].closing
@@ -242,7 +261,7 @@ fn later_line(asset: History, age: Age, earlier: Flows) -> Line {
   claim result.opening == change_by(earlier) and result.catch_up == flows.zero
   claim result.expense_to_date == earlier.expense + result.current.expense
   claim adds_up(result) and is_caught_up(asset, result) and charges_holders(asset, result)
-  claim result.departments.all(share => share.catch_up == 0)
+  claim result.departments.all(share => share.catch_up == 0) and accounts_for(asset, result)
   claim is_due_before(asset, age + 1, earlier.plus(result.current))
 
   current = due_in(asset, age, earlier)

@@ -36,10 +36,11 @@ table Day | number: Int {
 
 data When { offset: Offset, day: Day }
 
+// A scrap value or proceeds of none is zero, so that it's drawn often.
 pub data Terms {
   when: When,
   above_scrap: Cents,
-  scrap: Cents,
+  scrap: Cents?,
   life: Months,
   department: Department,
 }
@@ -49,7 +50,7 @@ pub type Step =
   | improve(When, Cents)
   | revise(When, Months)
   | move(When, Department)
-  | sell(When, Cents)
+  | sell(When, Cents?)
   | void(u8)
   | close
 
@@ -58,10 +59,11 @@ fn When.date(self, season: Season) -> Date {
 }
 
 fn Terms.purchase(self, season: Season) -> Purchase {
+  scrap = @scrap else 0
   Purchase {
     date: @when.date(season),
-    cost: Money.units(@above_scrap + @scrap - 1),
-    scrap_value: Money.units(@scrap - 1),
+    cost: Money.units(@above_scrap + scrap),
+    scrap_value: Money.units(scrap),
     life_months: @life,
     department_id: @department,
   }
@@ -81,7 +83,7 @@ pub fn Step.entry(self, season: Season) -> Entry? {
     :revise(when, life_months) => :revision(Revision { date: when.date(season), life_months })
     :move(when, department_id) => :transfer(Transfer { date: when.date(season), department_id })
     :sell(when, cents) =>
-      :disposal(Disposal { date: when.date(season), proceeds: Money.units(cents) })
+      :disposal(Disposal { date: when.date(season), proceeds: Money.units(cents else 0) })
     :void(_) | :close => none
   }
 }
@@ -125,6 +127,7 @@ pub data Position {
   disposed: Int = 0,
   proceeds: Int = 0,
   scrap: Int = 0,
+  sold_on: Date? = none,
   borne: [Int; 4] = [0; 4],
 }
 
@@ -164,7 +167,7 @@ pub fn position_after(entries: [Entry], through: YearMonth) -> Position {
   var now = Position { cost: purchase.cost.units, scrap: purchase.scrap_value.units }
   var life = purchase.life_months
   for months_gone, month in purchase.date.year_month().through(through) {
-    var holders = List<Int>(), is_sold = false
+    var holders = List<Int>()
     for day in month.first_day().through(month.last_day()) {
       if day >= purchase.date { holders.push(holder_on(entries, purchase, day)) }
       for entry in entries {
@@ -174,13 +177,13 @@ pub fn position_after(entries: [Entry], through: YearMonth) -> Position {
         }
 
         if entry is :disposal(disposal) and disposal.date == day {
-          is_sold = true
+          now.sold_on = day
           now.proceeds = disposal.proceeds.units
         }
       }
     }
 
-    if is_sold { return Position { ..now, disposed: now.remaining() } }
+    if now.sold_on is not none { return Position { ..now, disposed: now.remaining() } }
     expense = (now.remaining() - now.scrap) / max(life - months_gone, 1)
     now.expense += expense
     share_out(edit now.borne, holders, expense)
@@ -199,16 +202,38 @@ fn flows_between(from: Position, to: Position) -> Flows {
   }
 }
 
-// The line of a month in which the books go from `booked` to `start` by catching up, and then to
-// `end`.
-pub fn line_between(month: YearMonth, booked: Position, start: Position, end: Position) -> Line {
+// A month's line, and what decides whether it's listed.
+pub data Expected { line: Line, is_owned: Bool, has_new_date: Bool }
+
+fn Expected.has_catch_up(self) -> Bool {
+  @line.catch_up != flows.zero or @line.departments.any(share => share.catch_up != 0)
+}
+
+pub fn Expected.is_late(self) -> Bool {
+  @has_catch_up()
+    or (@has_new_date and @line.disposed_on is some(day) and day < @line.month.first_day())
+}
+
+fn Expected.has_news(self) -> Bool {
+  @line.current != flows.zero or @has_catch_up() or @has_new_date
+}
+
+pub fn Expected.is_listed(self) -> Bool { @is_owned or @has_news() }
+
+// A month in which the books go from `booked` to `start` by catching up, and then to `end`.
+pub fn line_between(
+  month: YearMonth,
+  booked: Position,
+  start: Position,
+  end: Position,
+) -> Expected {
   shares = [1, 2, 3].map(id => Share {
     department_id: id,
     expense: Money.units(end.borne[id] - start.borne[id]),
     catch_up: Money.units(start.borne[id] - booked.borne[id]),
   })
 
-  Line {
+  line = Line {
     month,
     opening: Money.units(booked.remaining() - booked.disposed),
     current: flows_between(start, end),
@@ -219,13 +244,25 @@ pub fn line_between(month: YearMonth, booked: Position, start: Position, end: Po
     remaining_value: Money.units(end.remaining()),
     scrap_value: Money.units(end.scrap),
     departments: shares.filter(share => share.expense != 0 or share.catch_up != 0),
+    disposed_on: end.sold_on,
+  }
+
+  Expected {
+    line,
+    is_owned: end.cost > 0 and end.sold_on is none,
+    has_new_date: end.sold_on != booked.sold_on,
   }
 }
 
 // The lines of the open months, up to one by which every asset of the season has run its course.
 // `booked` is where the asset stood at the last close, going by the entries that there were then.
-pub fn lines_ahead(entries: [Entry], booked: Position, season: Season, first: Int) -> List<Line> {
-  var lines = List<Line>(), opening = booked
+pub fn lines_ahead(
+  entries: [Entry],
+  booked: Position,
+  season: Season,
+  first: Int,
+) -> List<Expected> {
+  var lines = List<Expected>(), opening = booked
   var start = position_after(entries, season.month_at(first - 1))
   for offset in first..=max(first, 13) {
     end = position_after(entries, season.month_at(offset))
@@ -237,18 +274,12 @@ pub fn lines_ahead(entries: [Entry], booked: Position, season: Season, first: In
   lines
 }
 
-pub fn is_late(line: Line) -> Bool {
-  line.catch_up != flows.zero or line.departments.any(share => share.catch_up != 0)
-}
-
-pub fn has_movement(line: Line) -> Bool { line.current != flows.zero or is_late(line) }
-pub fn is_listed(line: Line) -> Bool { line.opening != 0 or has_movement(line) }
-
-// A schedule may stop once nothing more moves, but no sooner.
-pub fn expect_schedule(found: [Line], modeled: [Line]) {
-  listed = modeled.filter(is_listed)
-  expect found == listed.first_items(found.size)
-  expect found.count(has_movement) == listed.count(has_movement)
+// A schedule may stop once nothing more happens, but no sooner, and not before its first line.
+pub fn expect_schedule(found: [Line], modeled: [Expected]) {
+  listed = modeled.filter(each => each.is_listed())
+  expect found == listed.first_items(found.size).map(each => each.line)
+  expect not listed[found.size..].any(each => each.has_news())
+  expect found.is_empty() == listed.is_empty()
 }
 
 // ## The calculation against the model
@@ -293,12 +324,12 @@ test "however late the entries, each line is the model's" (
     first_open = season.month_at(closed.size + 1)
     modeled = lines_ahead(entries, booked, season, closed.size + 1)
     ahead = ledger.open_lines(asset, first_open, total_of(closed))
-    expect ahead[0] == modeled[0]
+    expect ahead[0] == modeled[0].line
     expect_schedule(ahead.filter(line => not line.is_blank()), modeled)
 
     if step is :close and closed.size < 12 {
       closed.push(ledger.first_open_line(asset, first_open, total_of(closed)))
-      expect closed.last() == modeled[0]
+      expect closed.last() == modeled[0].line
       booked = position_after(entries, first_open)
     }
   }
