@@ -7,7 +7,6 @@ SPEC.md is silent on these. Each says what the service does until the owner deci
 - **Which manager confirms a transfer?** One from the receiving department, since it takes on the expense. A bookkeeper enters the transfer, and the sending department isn't asked.
 - **Where do the books begin?** The first close may name any month that has ended. All that's dated earlier is that month's catch-up, and earlier months can't be closed afterward. So to bring in old equipment, first close the month before the first one to be reported. A mistyped year can't be taken back: after 1926-12, it takes 1,200 closes to reach 2026-12. The alternative is a setting that names the first month.
 - **What's the remaining value of a disposed asset?** What it was worth when it left. That amount leaves the books as a disposal, and isn't expense or charged to a department.
-- **Should a report list equipment that's worn down to zero?** An asset has no line in a month in which it has no value and nothing moves. So a month's lines don't add up to the cost of all that's owned, and scrapping such an asset for nothing shows in no report. The alternative is a line until it's disposed of.
 - **Should a manager's sight of an asset end?** They go on seeing one that was ever bought for their department or offered to it, with all of its entries and its schedule, even if that was a mistake and was canceled. The alternative is to count only transfers that are pending or confirmed.
 - **Are `P-1`, `p-1` and `P-1 ` one tag?** They're three, so the same machine can be entered under each. The alternative is to ignore case and outer spaces.
 - **May a manager know how busy other departments are?** Ids count up across the company, so their gaps show how many assets, entries and transfers others have. They show nothing else about them.
@@ -23,6 +22,7 @@ SPEC.md is silent on these. Each says what the service does until the owner deci
 8. No write is let in once its token has been revoked or replaced, even if the request began before.
 9. Entries and transfers don't wait for a close, or make it fail.
 10. No correction moves an asset's expense to a department that it wasn't bought for and whose manager confirmed no transfer of it.
+11. Each month that's closed has a line for every asset that's owned at its end, and for every disposal that no report has shown yet. Months that were closed before lines had `disposed_on` stay as they are.
 
 ## Other rules
 - A month's expense is the value left above scrap, divided by the months left and rounded down. So the odd cents fall in the last months.
@@ -34,6 +34,7 @@ SPEC.md is silent on these. Each says what the service does until the owner deci
 - A confirmed transfer can't be voided: enter a transfer back, with the same date. If a correction leaves one dated after the disposal it has no effect, and if before the purchase it applies from the start.
 - A purchase keeps its department. Correcting one, or putting back a voided one, gets 409 `needs_transfer` if it names another department than the asset's latest purchase did. That comes before any refusal of its dates or its scrap value. A wrong department is put right by a transfer dated on the day of purchase, and a new asset needs no confirmation.
 - Voiding a purchase takes the whole asset off the books. Putting a purchase back restores it, with its other entries.
+- A line has `disposed_on` if the asset was disposed of by that month's end. Whenever that differs from the asset's line before, the asset has a line, even if no money moves. `only_late` lists that line if the date is in an earlier month.
 - A month can be closed once it has ended in UTC. Pending transfers don't hold it up.
 - A close counts the entries that stood when it began. Other work goes on meanwhile, and what's entered then lands in the next month.
 - A close fails with 401, and leaves the month open, if its controller's token ends while it runs.

@@ -7,12 +7,12 @@ import server/http { Created }
 import server/row_ids { Id }
 import server/verbs { Verbs }
 import ./access { Assets, Bearer, Bookkeeper, Reader }
-import ./books
+import ./books { Booked }
 import ./departments
 import ./history { Purchase }
 import ./inputs { Name, Paging }
 import ./journal
-import ./ledger { Line, Totals }
+import ./ledger { Line }
 
 pub fn add_routes(edit router: http.Router<Bearer>) {
   router.query("GET /assets", list_assets)
@@ -64,13 +64,11 @@ fn show_schedule(reader: Reader, edit tx: Tx, id: Int) -> Schedule {
   check_exists(edit tx, reader.assets(), id)
   lines = reader.closed_lines().where("asset_id = {id}")
   shares = reader.closed_shares().where("asset_id = {id}")
-  booked = books.totals(edit tx, lines, shares)
+  booked = books.booked(edit tx, lines, shares).get(id) else Booked {}
   asset = journal.history_of(edit tx, reader.entries(), id)
-  open = ledger.open_lines(asset, books.first_open_month(edit tx), booked.get(id) else Totals {})
-  Schedule {
-    closed: books.load(edit tx, lines, shares).map(each => each.line),
-    open: open.filter(line => not line.is_blank()),
-  }
+  var open = ledger.open_lines(asset, books.first_open_month(edit tx), booked.totals)
+  if open.first() is some(first) and first.is_blank(booked.shown_disposal) { _ = open.remove(0) }
+  Schedule { closed: books.load(edit tx, lines, shares).map(each => each.line), open }
 }
 
 // Fails with 404 unless the asset is among these.

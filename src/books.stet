@@ -1,7 +1,7 @@
 // The stored figures of the closed months. They're written once, and never worked out again.
 import json { Json }
 import sql { Row }
-import time { YearMonth }
+import time { Date, YearMonth }
 import server/db { Tx }
 import ./access { ClosedLines, ClosedShares, Controller }
 import ./flows { Flows }
@@ -30,6 +30,7 @@ data LineRow is Row {
   expense_to_date: Money,
   remaining_value: Money,
   scrap_value: Money,
+  disposed_on: Date?,
 }
 
 data ShareRow is Row { asset_id: Int, month: YearMonth, share: Share }
@@ -67,22 +68,26 @@ pub fn load(
   })
 }
 
-data BookedFlows is Row { asset_id: Int, flows: Flows }
+// What an asset's closed lines add up to, and the disposal that the last of them showed.
+pub data Booked { totals: Totals = Totals {}, shown_disposal: Date? = none }
+
+data BookedFlows is Row { asset_id: Int, flows: Flows, shown_disposal: Date? }
 data BookedCharge is Row { asset_id: Int, department_id: Int, amount: Money }
 
-// What each asset's lines add up to, by its id. One that has no lines is left out.
-pub fn totals(
+// By the asset's id. One that has no lines is left out.
+pub fn booked(
   edit tx: Tx,
   lines: sql.Rows<ClosedLines>,
   shares: sql.Rows<ClosedShares>,
-) -> Map<Int, Totals> {
+) -> Map<Int, Booked> {
   sums = tx.all<BookedFlows>("""
     select asset_id,
       sum(purchases + catch_up_purchases) as purchases,
       sum(improvements + catch_up_improvements) as improvements,
       sum(expense + catch_up_expense) as expense,
       sum(disposals + catch_up_disposals) as disposals,
-      sum(proceeds + catch_up_proceeds) as proceeds
+      sum(proceeds + catch_up_proceeds) as proceeds,
+      (array_agg(disposed_on order by month desc))[1] as shown_disposal
     from {lines} group by asset_id
     """)
   charges = tx.all<BookedCharge>("""
@@ -90,13 +95,19 @@ pub fn totals(
     from {shares} group by asset_id, department_id
     """)
 
-  var booked = Map.of(sums, row => (row.asset_id, Totals { flows: row.flows }))
+  var found = Map.of(sums, row => {
+    (
+      row.asset_id,
+      Booked { totals: Totals { flows: row.flows }, shown_disposal: row.shown_disposal },
+    )
+  })
+
   for charge in charges {
-    edit asset = booked.get(charge.asset_id) else panic("a share belongs to a line")
-    asset.charges[charge.department_id] = charge.amount
+    edit asset = found.get(charge.asset_id) else panic("a share belongs to a line")
+    asset.totals.charges[charge.department_id] = charge.amount
   }
 
-  booked
+  found
 }
 
 pub data Summary is Json {
@@ -169,6 +180,7 @@ fn row_of(asset_id: Int, line: Line) -> LineRow {
     expense_to_date: line.expense_to_date,
     remaining_value: line.remaining_value,
     scrap_value: line.scrap_value,
+    disposed_on: line.disposed_on,
   }
 }
 
@@ -184,6 +196,7 @@ fn LineRow.line(self, departments: [Share]) -> Line {
     remaining_value: @remaining_value,
     scrap_value: @scrap_value,
     departments,
+    disposed_on: @disposed_on,
   }
 }
 

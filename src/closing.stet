@@ -8,9 +8,9 @@ import time { YearMonth }
 import server/db { Tx }
 import server/row
 import ./access { Controller }
-import ./books { AssetLine }
+import ./books { AssetLine, Booked }
 import ./journal
-import ./ledger { Totals }
+import ./ledger
 
 // How many assets are worked out between two statements. The database ends a transaction that's
 // idle for 3 s, and this many of the longest histories take about half a second.
@@ -82,7 +82,7 @@ fn close_batch(edit tx: Tx, controller: Controller, month: YearMonth, ids: [Int]
     edit tx,
     controller.counted_entries().where("asset_id between {first} and {last}"),
   )
-  booked = books.totals(
+  booked = books.booked(
     edit tx,
     reader.closed_lines().where("asset_id between {first} and {last}"),
     reader.closed_shares().where("asset_id between {first} and {last}"),
@@ -90,9 +90,9 @@ fn close_batch(edit tx: Tx, controller: Controller, month: YearMonth, ids: [Int]
 
   var lines = List<AssetLine>()
   for asset_id in ids {
-    line =
-      ledger.first_open_line(histories.get(asset_id), month, booked.get(asset_id) else Totals {})
-    if not line.is_blank() { lines.push(AssetLine { asset_id, line }) }
+    so_far = booked.get(asset_id) else Booked {}
+    line = ledger.first_open_line(histories.get(asset_id), month, so_far.totals)
+    if not line.is_blank(so_far.shown_disposal) { lines.push(AssetLine { asset_id, line }) }
   }
 
   books.save(edit tx, controller, lines)

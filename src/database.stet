@@ -323,5 +323,7 @@ pub Migrations is db.Schema {
           new.department_id)
         """,
     ).ignorable(),
+
+    db.step("add_line_disposed_on", "alter table closed_line add column disposed_on date"),
   ]
 }

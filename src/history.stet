@@ -190,6 +190,12 @@ pub fn History.life_at(self, age: Int) -> Int {
   @revisions.last_where(each => @age_on(each.date) <= age)?.life_months else @purchase.life_months
 }
 
+// The date of its disposal, if that's in this month or before.
+pub fn History.disposed_by(self, age: Int) -> Date? {
+  disposal = try @disposal
+  if @age_on(disposal.date) <= age { disposal.date } else { none }
+}
+
 // The month after which nothing moves.
 pub fn History.last_age(self) -> Age {
   claim result >= 0 and every each in @improvements { @age_on(each.date) <= result }

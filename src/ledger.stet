@@ -30,14 +30,17 @@ pub data Line is Json {
   remaining_value: Money,
   scrap_value: Money,
   departments: List<Share>,
-  disposed_on: Date? = none,  // It's none unless the asset was disposed of by the month's end.
+  disposed_on: Date?,  // It's none unless the asset was disposed of by the month's end.
 }
 
-// Whether the asset had no value in this month, and nothing moved.
-pub fn Line.is_blank(self) -> Bool {
+// Whether the asset isn't owned at the month's end, and the line has nothing new to say.
+// `shown_disposal` is the `disposed_on` of the asset's line before.
+pub fn Line.is_blank(self, shown_disposal: Date?) -> Bool {
   claim if result and adds_up(self) { @opening == 0 and @closing == 0 }
 
-  @opening == 0 and @current == flows.zero and @catch_up == flows.zero and @departments.is_empty()
+  is_owned = @cost_to_date != 0 and @disposed_on is none
+  is_still = @current == flows.zero and @catch_up == flows.zero and @departments.is_empty()
+  not is_owned and is_still and @opening == 0 and @disposed_on == shown_disposal
 }
 
 // ## The rules
@@ -78,12 +81,14 @@ spec fn disposal_by(asset: History, month: YearMonth) -> Date? {
   if disposal.date <= month.last_day() { disposal.date } else { none }
 }
 
-// Whether the line says when the asset left, and is listed if the asset is owned at the month's end.
+// Whether the line says when the asset left, and is listed if the asset is owned at the month's
+// end, or if the line before said otherwise.
 spec fn accounts_for(asset: History, line: Line) -> Bool {
-  line.disposed_on == disposal_by(asset, line.month)
-    and if asset.purchase.date <= line.month.last_day() and line.disposed_on is none {
-      not line.is_blank()
-    }
+  left_on = disposal_by(asset, line.month)
+  is_owned = asset.purchase.date <= line.month.last_day() and left_on is none
+  line.disposed_on == left_on and every shown: Date? {
+    if is_owned or shown != left_on { not line.is_blank(shown) }
+  }
 }
 
 spec fn expense_of(shares: [Share], department_id: Int) -> Money {
@@ -190,25 +195,28 @@ pub fn first_open_line(asset: History?, month: YearMonth, booked: Totals) -> Lin
       and every share in result.departments { share.expense == 0 }
   }
 
-  owned = asset else return line_of(month, 0, booked.flows, Totals {}.minus(booked), Totals {})
+  owned =
+    asset else return line_of(month, 0, none, booked.flows, Totals {}.minus(booked), Totals {})
   age = owned.age_in(month)
   due = due_before(owned, age)
   current = due_in(owned, age, due.flows)
   scrap_value: Money = if age < 0 { 0 } else { owned.purchase.scrap_value }
-  line_of(month, scrap_value, booked.flows, due.minus(booked), current)
+  line_of(month, scrap_value, owned.disposed_by(age), booked.flows, due.minus(booked), current)
 }
 
 // ## The schedule
 
 // The lines that the open months will have if nothing more is entered, up to the last in which
-// anything moves. `first_open` is none if no month has been closed.
+// anything happens. `first_open` is none if no month has been closed.
 pub fn open_lines(asset: History?, first_open: YearMonth?, booked: Totals) -> List<Line> {
   claim every line in result { adds_up(line) }
   claim if asset is some(owned) {
     every line in result { is_caught_up(owned, line) and charges_holders(owned, line) }
   }
 
-  claim if asset is some(owned) { every line in result { accounts_for(owned, line) } }
+  claim if asset is some(owned) {
+    every line in result { accounts_for(owned, line) }
+  }
 
   claim every at in 1..result.size {
     result[at].opening == result[at - 1].closing
@@ -216,6 +224,9 @@ pub fn open_lines(asset: History?, first_open: YearMonth?, booked: Totals) -> Li
       and result[at].departments.all(share => share.catch_up == 0)
       and result[at].expense_to_date == result[at - 1].expense_to_date + result[at].current.expense
   }
+
+  // Only the first can be blank.
+  claim every at in 1..result.size { not result[at].is_blank(result[at - 1].disposed_on) }
 
   // It starts in the first open month, skips none from the purchase on, and doesn't stop early.
   claim if first_open is some(month) {
@@ -265,7 +276,8 @@ fn later_line(asset: History, age: Age, earlier: Flows) -> Line {
   claim is_due_before(asset, age + 1, earlier.plus(result.current))
 
   current = due_in(asset, age, earlier)
-  line_of(asset.month_at(age), asset.purchase.scrap_value, earlier, Totals {}, current)
+  scrap_value = asset.purchase.scrap_value
+  line_of(asset.month_at(age), scrap_value, asset.disposed_by(age), earlier, Totals {}, current)
 }
 
 // ## Helpers
@@ -323,6 +335,7 @@ fn due_in(asset: History, age: Age, earlier: Flows) -> Totals {
 fn line_of(
   month: YearMonth,
   scrap_value: Money,
+  disposed_on: Date?,
   booked: Flows,
   catch_up: Totals,
   current: Totals,
@@ -339,6 +352,7 @@ fn line_of(
     remaining_value: total.remaining_value(),
     scrap_value,
     departments: shares_of(current.charges, catch_up.charges),
+    disposed_on,
   }
 }
 

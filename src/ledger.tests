@@ -48,7 +48,7 @@ test "a scrap value that's corrected to above the booked value lifts the asset b
 test "a purchase that's voided, or moved to a later month, is taken back" {
   for line in [in_march([]), in_march([bought("2026-04-01", 1300, 100, 12)])] {
     expect line.catch_up == Flows { ..flows.zero, purchases: -1300, expense: -200 }
-    expect line.closing == 0 and line.scrap_value == 0 and not line.is_blank()
+    expect line.closing == 0 and line.scrap_value == 0 and not line.is_blank(none)
   }
 }
 

@@ -325,7 +325,8 @@ test "however late the entries, each line is the model's" (
     modeled = lines_ahead(entries, booked, season, closed.size + 1)
     ahead = ledger.open_lines(asset, first_open, total_of(closed))
     expect ahead[0] == modeled[0].line
-    expect_schedule(ahead.filter(line => not line.is_blank()), modeled)
+    is_blank = ahead[0].is_blank(closed.last()?.disposed_on)
+    expect_schedule(if is_blank { ahead[1..] } else { ahead[..] }, modeled)
 
     if step is :close and closed.size < 12 {
       closed.push(ledger.first_open_line(asset, first_open, total_of(closed)))

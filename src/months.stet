@@ -96,10 +96,10 @@ fn list_lines(
   shares = accountant.reader().closed_shares().where("month = {month}")
   var lines = accountant.reader().closed_lines().where("month = {month}")
   if filter.only_late {
-    // A late transfer shows only in the shares.
+    // A late transfer shows only in the shares, and a late disposal may move no money.
     lines = lines.where("""
       catch_up_purchases <> 0 or catch_up_improvements <> 0 or catch_up_expense <> 0
-        or catch_up_disposals <> 0 or catch_up_proceeds <> 0
+        or catch_up_disposals <> 0 or catch_up_proceeds <> 0 or disposed_on < {month.first_day()}
         or exists (
           select 1 from {shares}
           where closed_share.asset_id = closed_line.asset_id and closed_share.catch_up <> 0)
