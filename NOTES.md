@@ -35,6 +35,7 @@ SPEC.md is silent on these. Each says what the service does until the owner deci
 - A purchase keeps its department. Correcting one, or putting back a voided one, gets 409 `needs_transfer` if it names another department than the asset's latest purchase did. That comes before any refusal of its dates or its scrap value. A wrong department is put right by a transfer dated on the day of purchase, and a new asset needs no confirmation.
 - Voiding a purchase takes the whole asset off the books. Putting a purchase back restores it, with its other entries.
 - A line has `disposed_on` if the asset was disposed of by that month's end. Whenever that differs from the asset's line before, the asset has a line, even if no money moves. `only_late` lists that line if the date is in an earlier month.
+- Lines from before there was `disposed_on` don't have it. A disposal that they showed as an amount isn't shown again, unless it's changed. One for nothing, of an asset with no value, shows in the next close as late.
 - A month can be closed once it has ended in UTC. Pending transfers don't hold it up.
 - A close counts the entries that stood when it began. Other work goes on meanwhile, and what's entered then lands in the next month.
 - A close fails with 401, and leaves the month open, if its controller's token ends while it runs.

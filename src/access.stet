@@ -257,3 +257,11 @@ pub fn Reader.closed_shares(self) -> sql.Rows<ClosedShares> {
   if @department_id is none { return ClosedShares.rows().read_only() }
   ClosedShares.rows().where("asset_id in (select asset.id from {@assets()})").read_only()
 }
+
+pub type UndatedDisposals {}
+UndatedDisposals is tables.Shared { name = "undated_disposal" }
+
+pub fn Reader.undated_disposals(self) -> sql.Rows<UndatedDisposals> {
+  if @department_id is none { return UndatedDisposals.rows().read_only() }
+  UndatedDisposals.rows().where("asset_id in (select asset.id from {@assets()})").read_only()
+}

@@ -64,7 +64,8 @@ fn show_schedule(reader: Reader, edit tx: Tx, id: Int) -> Schedule {
   check_exists(edit tx, reader.assets(), id)
   lines = reader.closed_lines().where("asset_id = {id}")
   shares = reader.closed_shares().where("asset_id = {id}")
-  booked = books.booked(edit tx, lines, shares).get(id) else Booked {}
+  undated = reader.undated_disposals().where("asset_id = {id}")
+  booked = books.booked(edit tx, lines, shares, undated).get(id) else Booked {}
   asset = journal.history_of(edit tx, reader.entries(), id)
   var open = ledger.open_lines(asset, books.first_open_month(edit tx), booked.totals)
   if open.first() is some(first) and first.is_blank(booked.shown_disposal) { _ = open.remove(0) }

@@ -3,7 +3,7 @@ import json { Json }
 import sql { Row }
 import time { Date, YearMonth }
 import server/db { Tx }
-import ./access { ClosedLines, ClosedShares, Controller }
+import ./access { ClosedLines, ClosedShares, Controller, UndatedDisposals }
 import ./flows { Flows }
 import ./ledger { Line, Share, Totals }
 import ./money { Money }
@@ -79,6 +79,7 @@ pub fn booked(
   edit tx: Tx,
   lines: sql.Rows<ClosedLines>,
   shares: sql.Rows<ClosedShares>,
+  undated: sql.Rows<UndatedDisposals>,
 ) -> Map<Int, Booked> {
   sums = tx.all<BookedFlows>("""
     select asset_id,
@@ -87,8 +88,9 @@ pub fn booked(
       sum(expense + catch_up_expense) as expense,
       sum(disposals + catch_up_disposals) as disposals,
       sum(proceeds + catch_up_proceeds) as proceeds,
-      (array_agg(disposed_on order by month desc))[1] as shown_disposal
-    from {lines} group by asset_id
+      (array_agg(coalesce(disposed_on, undated_disposal.date) order by month desc))[1]
+        as shown_disposal
+    from {lines} left join {undated} using (asset_id, month) group by asset_id
     """)
   charges = tx.all<BookedCharge>("""
     select asset_id, department_id, sum(expense + catch_up) as amount

@@ -86,6 +86,7 @@ fn close_batch(edit tx: Tx, controller: Controller, month: YearMonth, ids: [Int]
     edit tx,
     reader.closed_lines().where("asset_id between {first} and {last}"),
     reader.closed_shares().where("asset_id between {first} and {last}"),
+    reader.undated_disposals().where("asset_id between {first} and {last}"),
   )
 
   var lines = List<AssetLine>()

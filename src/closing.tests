@@ -1,4 +1,5 @@
 import json
+import sql
 import tasks
 import server/db
 import server/scenarios { Reply, TestClient, kill, move_clock, served_routes, start }
@@ -369,5 +370,79 @@ test "whatever fails, retrying an entry and a close makes each exactly once" {
       == 201
     expect staff.close("2026-02").json_at("closing") == "1200.00"
     expect keeper.get("/assets/1/entries").int_at("items.size") == 2
+  })
+}
+
+// January and February, as a build from before `disposed_on` closed them. Each asset cost 900.00
+// over one month. 1 was disposed of at that value, and the others were worn down to zero. Then 2
+// was sold for 50.00, 3 was scrapped for nothing, and 4 was kept. The disposal of 1 is entry 5.
+const old_months: [Sql] = [
+  """
+    insert into asset (tag, name) select n, 'Laptop' from generate_series(2, 4) n;
+    insert into entry (asset_id, kind, date, cost, scrap_value, life_months, department_id, entered_by)
+      select id, 'purchase', '2026-01-01', 900, 0, 1, 1, 1 from asset order by id;
+    insert into entry (asset_id, kind, date, proceeds, entered_by)
+      values (1, 'disposal', '2026-01-20', 0, 1), (2, 'disposal', '2026-02-10', 50, 1),
+        (3, 'disposal', '2026-02-10', 0, 1)
+    """,
+  """
+    with closed as (insert into closed_month (month, closed_by) values ('2026-01', 1)),
+    lines as (
+      insert into closed_line values
+        (1, '2026-01', 0, 900,0,0,900,0, 0,0,0,0,0, 0, 900, 0, 900, 0),
+        (2, '2026-01', 0, 900,0,900,0,0, 0,0,0,0,0, 0, 900, 900, 0, 0),
+        (3, '2026-01', 0, 900,0,900,0,0, 0,0,0,0,0, 0, 900, 900, 0, 0),
+        (4, '2026-01', 0, 900,0,900,0,0, 0,0,0,0,0, 0, 900, 900, 0, 0))
+    insert into closed_share select n, '2026-01', 1, 900, 0 from generate_series(2, 4) n
+    """,
+  """
+    with closed as (insert into closed_month (month, closed_by) values ('2026-02', 1))
+    insert into closed_line values (2, '2026-02', 0, 0,0,0,0,50, 0,0,0,0,0, 0, 900, 900, 0, 0)
+    """,
+]
+
+// Each line's asset, and its `disposed_on` if it has one.
+fn listed_in(staff: Staff, month: Str) -> Text {
+  page = staff.keeper.get("/months/{month}/lines")
+  List
+    .filled_by(page.int_at("items.size"), at => {
+      id = page.text_at("items.{at}.asset_id")
+      line = json.decode<Line>(page.json_at("items.{at}"))
+      if line.disposed_on is some(date) { "{id} on {date}" } else { id }
+    })
+    .join(", ")
+}
+
+test "a disposal that an old month showed as an amount isn't shown again, and any other is" {
+  office.with_old_rows(steps: 26, old_months, staff => {
+    expect staff.keeper.get("/assets/1/schedule").int_at("open.size") == 0
+    expect staff.keeper.get("/assets/3/schedule").int_at("open.size") == 1
+    staff.close_all(["2026-03", "2026-04"])
+    expect listed_in(staff, "2026-01") == "1, 2, 3, 4" and listed_in(staff, "2026-02") == "2"
+    expect listed_in(staff, "2026-03") == "3 on 2026-02-10, 4"
+    expect listed_in(staff, "2026-04") == "4"
+
+    // Another date in the same month moves no money.
+    expect staff.keeper.post("/entries/5/void", "").status() == 200
+    expect staff.keeper.post("/assets/1/disposal", `{"date":"2026-01-21"}`).status() == 201
+    staff.close_all(["2026-05", "2026-06"])
+    expect listed_in(staff, "2026-05") == "1 on 2026-01-21, 4"
+    expect listed_in(staff, "2026-06") == "4"
+  })
+}
+
+test "a disposal that got another date after the last of the old months is shown" {
+  redated: Sql = """
+    update entry set voided_by = 1, voided_at = now() where id = 5;
+    insert into entry (asset_id, kind, date, proceeds, entered_by, entered_at)
+      values (1, 'disposal', '2026-01-21', 0, 1, now() + interval '1 minute')
+    """
+
+  // Still older builds didn't count a close's entries.
+  uncounted: Sql = "delete from counted_entry"
+  rows = old_months + if each(true, false) { [redated] } else { [redated, uncounted] }
+  office.with_old_rows(steps: 26, rows, staff => {
+    staff.close_all(["2026-03"])
+    expect listed_in(staff, "2026-03") == "1 on 2026-01-21, 3 on 2026-02-10, 4"
   })
 }

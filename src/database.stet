@@ -325,5 +325,29 @@ pub Migrations is db.Schema {
     ).ignorable(),
 
     db.step("add_line_disposed_on", "alter table closed_line add column disposed_on date"),
+
+    // Older lines have no disposed_on, and can't be given one. So if they showed a disposal as an
+    // amount, this has the date that goes with the asset's last line. It's that of the entry which
+    // the latest close counted, or if no close has counted any, of the last one made before it.
+    db.step(
+      "create_undated_disposal",
+      """
+        create table undated_disposal (
+          asset_id bigint primary key,
+          month text collate "C" not null,
+          date date not null);
+        insert into undated_disposal
+        select distinct on (asset_id) asset_id, shown.month, entry.date
+        from (
+          select asset_id, max(month) as month from closed_line group by asset_id
+          having sum(disposals + catch_up_disposals) <> 0 or sum(proceeds + catch_up_proceeds) <> 0
+        ) shown
+          join entry using (asset_id)
+          left join counted_entry on entry_id = entry.id
+        where kind = 'disposal'
+        order by asset_id, entry_id is null, entered_at > (select max(closed_at) from closed_month),
+          entry.id desc
+        """,
+    ),
   ]
 }
