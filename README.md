@@ -91,6 +91,7 @@ The database refuses:
 - A line that's under scrap value or doesn't add up.
 - A close in which a line doesn't open where the asset closed the month before, or its shares don't add up to its expense and its catch-up.
 - A close that leaves out an asset which had value, or after which an asset's cost to date isn't what its purchase and improvements said as the close began.
+- A close that leaves out an asset which is owned at the month's end, or after which an asset's last line doesn't have the date of its disposal, if it has one by then.
 - A transfer that wasn't entered by a manager of the receiving department.
 - A purchase for another department than the asset's purchase before it.
 - To delete an entry, or change it other than by voiding it once. A transfer can't be voided.

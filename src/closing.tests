@@ -147,6 +147,25 @@ test "the database refuses a month that leaves out a purchase, an improvement or
   })
 }
 
+test "the database refuses a month that leaves out a worn-out asset, or its disposal" {
+  office.with_worn_laptop(staff => {
+    if each(false, true) {
+      expect staff.keeper.post("/assets/1/disposal", `{"date":"2026-04-30"}`).status() == 201
+    }
+
+    expect close_by_hand(month: "2026-04", lines: 0).contains("lists_every_asset")
+    staff.close_all(["2026-04"])
+  })
+}
+
+test "the database refuses a line that lacks its disposal's date" {
+  with_press(staff => {
+    staff.close_all(["2026-01"])
+    expect staff.keeper.post("/assets/1/disposal", `{"date":"2026-02-28"}`).status() == 201
+    expect close_by_hand().contains("lists_every_asset")
+  })
+}
+
 test "a close that loses its shares is the server's failure, and leaves the month open" {
   with_press(staff => {
     expect office.refusal_of("create rule lose as on insert to closed_share do instead nothing")

@@ -349,5 +349,38 @@ pub Migrations is db.Schema {
           entry.id desc
         """,
     ),
+
+    // Like check_closed_month, this runs once, as a close commits.
+    db.step(
+      "check_listed_assets",
+      """
+        create function check_listed_assets() returns trigger language plpgsql as $$
+        declare
+          next_day date := to_date(new.month, 'YYYY-MM') + interval '1 month';
+          wrong_id bigint;
+        begin
+          select bought.asset_id into wrong_id
+          from (
+            select asset_id, max(date) filter (where kind = 'disposal') as disposed_on from entry
+            where id in (select entry_id from counted_entry) and date < next_day
+            group by asset_id having bool_or(kind = 'purchase')) bought
+          left join lateral (
+            select month, coalesce(disposed_on, (
+              select date from undated_disposal
+              where (asset_id, month) = (line.asset_id, line.month))) as disposed_on
+            from closed_line line where asset_id = bought.asset_id
+            order by month desc limit 1) latest on true
+          where latest.disposed_on is distinct from bought.disposed_on
+            or (bought.disposed_on is null and latest.month is distinct from new.month);
+          if found then
+            raise sqlstate '23R01' using constraint = 'lists_every_asset', detail = wrong_id;
+          end if;
+
+          return null;
+        end $$;
+        create constraint trigger check_listed_assets after insert on closed_month
+          deferrable initially deferred for each row execute function check_listed_assets()
+        """,
+    ),
   ]
 }
