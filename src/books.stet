@@ -82,15 +82,21 @@ pub fn booked(
   undated: sql.Rows<UndatedDisposals>,
 ) -> Map<Int, Booked> {
   sums = tx.all<BookedFlows>("""
-    select asset_id,
-      sum(purchases + catch_up_purchases) as purchases,
-      sum(improvements + catch_up_improvements) as improvements,
-      sum(expense + catch_up_expense) as expense,
-      sum(disposals + catch_up_disposals) as disposals,
-      sum(proceeds + catch_up_proceeds) as proceeds,
-      (array_agg(coalesce(disposed_on, undated_disposal.date) order by month desc))[1]
-        as shown_disposal
-    from {lines} left join {undated} using (asset_id, month) group by asset_id
+    select sums.*,
+      coalesce(
+        (select closed_line.disposed_on from {lines}
+          where closed_line.asset_id = sums.asset_id and closed_line.month = sums.last_month),
+        (select undated_disposal.date from {undated}
+          where undated_disposal.asset_id = sums.asset_id
+            and undated_disposal.month = sums.last_month)) as shown_disposal
+    from (
+      select asset_id, max(month) as last_month,
+        sum(purchases + catch_up_purchases) as purchases,
+        sum(improvements + catch_up_improvements) as improvements,
+        sum(expense + catch_up_expense) as expense,
+        sum(disposals + catch_up_disposals) as disposals,
+        sum(proceeds + catch_up_proceeds) as proceeds
+      from {lines} group by asset_id) sums
     """)
   charges = tx.all<BookedCharge>("""
     select asset_id, department_id, sum(expense + catch_up) as amount
