@@ -26,6 +26,25 @@ test "months close once each, in order, and only after they've ended" {
   })
 }
 
+test "a first close needs a standing purchase in or before its month, and a later one doesn't" {
+  with_press(staff => {
+    refused = staff.close("1926-01")
+    expect refused.status() == 409 and refused.text_at("code") == "nothing_to_close"
+    expect staff.close("2025-12").text_at("code") == "nothing_to_close"
+
+    expect staff.keeper.post("/entries/1/void", "").status() == 200
+    expect staff.close("2026-01").text_at("code") == "nothing_to_close"
+    expect staff.close("2027-03").text_at("code") == "not_ended"
+    expect staff.keeper.get("/months").int_at("items.size") == 0
+
+    on_last_day = office.press_purchase.replace("01-01", "01-31")
+    expect staff.keeper.put("/assets/1/purchase", on_last_day).int_at("id") == 2
+    staff.close_all(["2026-01"])
+    expect staff.keeper.post("/entries/2/void", "").status() == 200
+    staff.close_all(["2026-02", "2026-03"])
+  })
+}
+
 test "a schedule keeps its closed months, and shows a correction in the first open one" {
   with_press(staff => {
     planned = staff.shop.get("/assets/1/schedule")
