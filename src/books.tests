@@ -14,7 +14,7 @@ type Answer = confirms | confirms_after_close | rejects | ignores
 type Which = Int where 0 <= it <= 1
 type Action { asset: Which, step: Step, answer: Answer }
 type Round = [Action; 4]
-type FirstClose = Int where 0 <= it <= 2
+type FirstClose = Int where -1 <= it <= 2
 
 data Standing { id: Int, entry: Entry }
 data Asked { id: Int, transfer: Transfer }
@@ -34,6 +34,10 @@ fn Modeled.entries(self) -> List<Entry> { @standing.map(each => each.entry) }
 fn Modeled.accepts(self, new: Entry) -> Bool {
   proposed = model.with_entry(@entries(), new)
   model.purchase_in(proposed) is not none and model.fit_together(proposed)
+}
+
+fn Modeled.is_bought_by(self, month: YearMonth) -> Bool {
+  model.purchase_in(@entries()) is some(purchase) and purchase.date <= month.last_day()
 }
 
 fn Modeled.may_move(self, transfer: Transfer) -> Bool {
@@ -202,7 +206,8 @@ fn buy(keeper: TestClient, season: Season, terms: Terms, tag: Str) -> Modeled {
   }
 }
 
-// A month is closed after each round, and once more at the end.
+// A month is closed after each round, and once more at the end. The books can't begin with a month
+// that would have no lines.
 test "the server's schedules and reports are the model's, close after close" (
   season: Season,
   first_close: FirstClose,
@@ -225,11 +230,17 @@ test "the server's schedules and reports are the model's, close after close" (
       // Until the first close, a schedule starts at the purchase.
       offset = first_close + done
       for asset in assets {
-        asset.expect_schedule(keeper, season, if done == 0 { 0 } else { offset })
+        asset.expect_schedule(keeper, season, if reports.is_empty() { 0 } else { offset })
       }
 
       month = season.month_at(offset)
-      expect staff.close("{month}").status() == 201
+      reply = staff.close("{month}")
+      if reports.is_empty() and not assets.any(asset => asset.is_bought_by(month)) {
+        expect reply.status() == 409 and reply.text_at("code") == "nothing_to_close"
+        continue
+      }
+
+      expect reply.status() == 201
       var report = Report { month }
       for edit asset in assets {
         expected = asset.close(season, offset)

@@ -293,6 +293,22 @@ test "a void that's made during a close lands whole in that month or the next" {
   with_press(staff => race_close(staff, [], () => staff.keeper.post("/entries/1/void", "")))
 }
 
+test "the books never begin with an empty month, even if their only purchase is voided meanwhile" {
+  with_press(staff => {
+    (january, voided) = simulate(only: [], () => {
+      tasks.all(() => staff.close("2026-01"), () => staff.keeper.post("/entries/1/void", ""))
+    })
+
+    expect voided.status() == 200
+    if january.status() == 201 {
+      expect january.json_at("closing") == "1200.00"
+    } else {
+      expect january.text_at("code") == "nothing_to_close"
+      expect staff.keeper.get("/months").int_at("items.size") == 0
+    }
+  })
+}
+
 // A correction is a void and an entry, and a close must never see just the void.
 test "a purchase that's corrected during a close lands whole in that month or the next" {
   with_press(staff => {
