@@ -5,7 +5,6 @@ SPEC.md is silent on these. Each says what the service does until the owner deci
 
 - **Which method of depreciation?** Straight line, by whole months. The month of purchase is charged in full, and the month of disposal isn't charged.
 - **Which manager confirms a transfer?** One from the receiving department, since it takes on the expense. A bookkeeper enters the transfer, and the sending department isn't asked.
-- **Where do the books begin?** The first close may name any month that has ended. All that's dated earlier is that month's catch-up, and earlier months can't be closed afterward. So to bring in old equipment, first close the month before the first one to be reported. A mistyped year can't be taken back: after 1926-12, it takes 1,200 closes to reach 2026-12. The alternative is a setting that names the first month.
 - **What's the remaining value of a disposed asset?** What it was worth when it left. That amount leaves the books as a disposal, and isn't expense or charged to a department.
 - **Should a manager's sight of an asset end?** They go on seeing one that was ever bought for their department or offered to it, with all of its entries and its schedule, even if that was a mistake and was canceled. The alternative is to count only transfers that are pending or confirmed.
 - **Are `P-1`, `p-1` and `P-1 ` one tag?** They're three, so the same machine can be entered under each. The alternative is to ignore case and outer spaces.
@@ -37,6 +36,7 @@ SPEC.md is silent on these. Each says what the service does until the owner deci
 - A line has `disposed_on` if the asset was disposed of by that month's end. Whenever that differs from the asset's line before, the asset has a line, even if no money moves. `only_late` lists that line if the date is in an earlier month.
 - Lines from before there was `disposed_on` don't have it. A disposal that they showed as an amount isn't shown again, unless it's changed. One for nothing, of an asset with no value, shows in the next close as late.
 - A month can be closed once it has ended in UTC. Pending transfers don't hold it up.
+- The first close may name any month that has ended, if a standing purchase is dated in or before it. Otherwise it gets 409 `nothing_to_close`, after any other refusal. All that's dated earlier is that month's catch-up, and earlier months can't be closed afterward. So to bring in old equipment, first close the month before the first one to be reported.
 - A close counts the entries that stood when it began. Other work goes on meanwhile, and what's entered then lands in the next month.
 - A close fails with 401, and leaves the month open, if its controller's token ends while it runs.
 - An account's role never changes. Revoke its token and add another. `ADMIN_TOKEN` is revoked only by changing the setting, which leaves alone any token that was handed out, even for account 1.

@@ -40,6 +40,8 @@ February's report has these figures. `closing` is `opening`, plus purchases and 
 }
 ```
 
+**Check the month of your first close.** It's refused unless a standing purchase is dated in or before that month, but a wrong month which passes this check still can't be taken back. No earlier month can be closed afterward, and every later one has to be closed in turn.
+
 ## Routes
 | Route | Who | Takes |
 |-|-|-|

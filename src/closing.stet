@@ -19,7 +19,7 @@ const batch_size = 25
 // Closes take turns at this advisory lock, on all copies of the server. Any number would do.
 const turn = 20_270_106
 
-type Refusal = already_closed | out_of_order | not_ended
+type Refusal = already_closed | out_of_order | not_ended | nothing_to_close
 
 fn refusal(month: YearMonth, first_open: YearMonth?, this_month: YearMonth) -> Refusal? {
   claim (result is none) == (month < this_month and (first_open is none or first_open == month))
@@ -36,31 +36,49 @@ pub fn close(edit tx: Tx, controller: Controller, month: YearMonth) {
   tx.execute("select pg_advisory_xact_lock({turn})")
 
   this_month = time.date(row.required(tx.one<Moment>("select now()"))).year_month()
-  if refusal(month, books.first_open_month(edit tx), this_month) is some(why) {
-    reason: error.Sentence = match why {
-      :already_closed => "That month, or a later one, has already been closed."
-      :out_of_order => "An earlier month has to be closed first."
-      :not_ended => "That month hasn't ended."
-    }
+  first_open = books.first_open_month(edit tx)
+  if refusal(month, first_open, this_month) is some(why) { fail conflict(why) }
 
-    fail error.conflict(reason, code: "{why}")
+  // This has the database count the entries that stand at this moment.
+  _ = tx.execute_and_count(
+    "insert into {controller.closed_months()} (month, closed_by) values ({month}, {controller.id})"
+  ) catch e {
+    fail as_server_fault(e)
   }
 
-  // The month was all that the controller gave, so any other refusal is the server's fault.
-  store_month(edit tx, controller, month) catch e {
-    fail if e.status < 500 { error.other("a close was refused: {e.detail()}") } else { e }
+  if first_open is none and not counts_purchase_by(edit tx, controller, month) {
+    fail conflict(:nothing_to_close)
   }
+
+  store_lines(edit tx, controller, month) catch e { fail as_server_fault(e) }
 
   // A close can take minutes. This comes last, so that a revocation needn't wait for it.
   controller.hold_token(edit tx)
 }
 
-fn store_month(edit tx: Tx, controller: Controller, month: YearMonth) {
-  // This has the database count the entries that stand at this moment.
-  _ = tx.execute_and_count(
-    "insert into {controller.closed_months()} (month, closed_by) values ({month}, {controller.id})"
-  )
+fn conflict(why: Refusal) -> error.Error {
+  reason: error.Sentence = match why {
+    :already_closed => "That month, or a later one, has already been closed."
+    :out_of_order => "An earlier month has to be closed first."
+    :not_ended => "That month hasn't ended."
+    :nothing_to_close => "The first close needs a purchase that's dated in or before its month."
+  }
 
+  error.conflict(reason, code: "{why}")
+}
+
+// The month was all that the controller gave, so they're not to blame for what the database
+// refuses.
+fn as_server_fault(take e: error.Error) -> error.Error {
+  if e.status < 500 { error.other("a close was refused: {e.detail()}") } else { e }
+}
+
+fn counts_purchase_by(edit tx: Tx, controller: Controller, month: YearMonth) -> Bool {
+  purchases = controller.counted_entries().where("kind = 'purchase' and date <= {month.last_day()}")
+  tx.one<Int>("select id from {purchases} limit 1") is not none
+}
+
+fn store_lines(edit tx: Tx, controller: Controller, month: YearMonth) {
   var done_through = 0
   loop {
     ids = tx.all<Int>("""

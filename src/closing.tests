@@ -88,18 +88,18 @@ test "the database refuses any change to a closed month" {
 // Otherwise a foreign key would refuse these first.
 test "the database keeps a month that has no lines, and a line that has no shares" {
   with_press(staff => {
-    staff.close_all(["2025-12"])
-    expect office.refusal_of("delete from closed_month").contains("month_is_kept")
-
     _ = staff.keeper.post("/assets/1/disposal", `{"date":"2026-01-02"}`)
-    staff.close_all(["2026-01"])
+    staff.close_all(["2026-01", "2026-02"])
+    expect office.refusal_of("delete from closed_month where month = '2026-02'")
+      .contains("month_is_kept")
     expect office.refusal_of("delete from closed_line").contains("line_is_kept")
   })
 }
 
 test "the database refuses a line that's under scrap value, or doesn't add up" {
   with_press(staff => {
-    staff.close_all(["2025-12"])
+    staff.close_all(["2026-01"])
+    _ = staff.keeper.post("/assets", office.press("P-2"))
     for (closing, remaining, scrap, rule) in [
       (9, 9, 10, "stays_above_scrap"),
       (9, 8, 0, "keeps_every_cent"),
@@ -107,7 +107,7 @@ test "the database refuses a line that's under scrap value, or doesn't add up" {
     ] {
       why = office.refusal_of("""
         insert into closed_line
-        values (1, '2025-12', 0, 10,0,1,0,0, 0,0,0,0,0, {closing}, 10, 1, {remaining}, {scrap})
+        values (2, '2026-01', 0, 10,0,1,0,0, 0,0,0,0,0, {closing}, 10, 1, {remaining}, {scrap})
         """)
       expect why.contains(rule)
     }
@@ -145,10 +145,12 @@ test "the database refuses a month that doesn't follow on from the last" {
   })
 }
 
+// An older build could begin with an empty month. After any other, another rule would refuse first.
 test "the database refuses a month before the first, even if there's nothing in it" {
-  with_press(staff => {
-    staff.close_all(["2025-12"])
+  empty: Sql = "insert into closed_month (month, closed_by) values ('2025-12', 1)"
+  office.with_old_rows(steps: 26, [empty], staff => {
     expect close_by_hand(month: "2025-11", lines: 0).contains("month_is_next")
+    staff.close_all(["2026-01"])
   })
 }
 
@@ -290,7 +292,10 @@ fn race_close(staff: Staff, changed: [Entry], change: concurrent fn() -> Reply) 
 }
 
 test "a void that's made during a close lands whole in that month or the next" {
-  with_press(staff => race_close(staff, [], () => staff.keeper.post("/entries/1/void", "")))
+  with_press(staff => {
+    _ = staff.keeper.post("/assets", office.press("P-2"))  // so that there's something to close
+    race_close(staff, [], () => staff.keeper.post("/entries/1/void", ""))
+  })
 }
 
 test "the books never begin with an empty month, even if their only purchase is voided meanwhile" {

@@ -100,9 +100,11 @@ test "the first close catches up on earlier months, and a voided purchase is tak
 
 test "an empty month has a report of zeros, and an open month has none" {
   with_press(staff => {
-    expect figures(staff.close("2025-12"), "opening closing departments") == "0.00 0.00 []"
-    expect staff.controller.get("/months/2026-01").status() == 404
-    expect staff.controller.get("/months/2026-01/lines").status() == 404
+    _ = staff.keeper.post("/assets/1/disposal", `{"date":"2026-01-02"}`)
+    staff.close_all(["2026-01"])
+    expect figures(staff.close("2026-02"), "opening closing departments") == "0.00 0.00 []"
+    expect staff.controller.get("/months/2026-03").status() == 404
+    expect staff.controller.get("/months/2026-03/lines").status() == 404
   })
 }
 
