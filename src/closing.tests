@@ -403,6 +403,29 @@ test "no write waits for a close, or makes it start over" {
   })
 }
 
+test "closes that are sent during another are refused at once, and hold up no entry" {
+  with_press(staff => {
+    january = close_around(staff, () => {
+      (codes, entered) = tasks.all(
+        () => tasks.map_index(20, _ => {
+          refused = staff.controller.with_timeout(1s).post("/months/2026-01/close", "")
+          if refused.end is :status(409) { refused.text_at("code") } else { "{refused.end}" }
+        }),
+        () => {
+          _ = tasks.sleep(100ms)
+          staff.keeper.with_timeout(1s).post("/assets/1/improvements", in_january)
+        },
+      )
+
+      expect entered.end is :status(201)
+      expect codes.all(code => code == "close_running")
+    })
+
+    expect january.json_at("closing") == "1200.00"
+    expect staff.close("2026-01").text_at("code") == "already_closed"
+  })
+}
+
 test "a controller who's revoked during a close loses access at once, and the month stays open" {
   with_press(staff => {
     january = close_around(staff, () => {
