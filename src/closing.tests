@@ -426,6 +426,48 @@ test "closes that are sent during another are refused at once, and hold up no en
   })
 }
 
+test "any other close is refused while one runs, whatever its month, sender or key" {
+  with_press(staff => {
+    cole = office.add_account("cole", "controller")
+    senders: List<TestClient> = [
+      staff.controller,
+      staff.controller.with_header("idempotency-key", "another"),
+      cole.with_header("idempotency-key", "close"),
+    ]
+
+    january = close_around(staff, () => {
+      for sender in senders {
+        for month in ["1926-01", "2026-01", "2026-02", "2026-05", "2027-03"] {
+          refused = sender.with_timeout(100ms).post("/months/{month}/close", "")
+          expect refused.end is :status(409) and refused.text_at("code") == "close_running"
+        }
+      }
+    })
+
+    // A refusal doesn't use up its key.
+    expect january.status() == 201 and senders[1].post("/months/2026-02/close", "").status() == 201
+  })
+}
+
+test "retries of a close that's running wait for its report, and hold up no entry" {
+  with_press(staff => {
+    keyed = staff.controller.with_header("idempotency-key", "close")
+    (january, retries) = tasks.all(
+      () => close_around(staff, () => {
+        _ = tasks.sleep(2s)
+        entered = staff.keeper.with_timeout(1s).post("/assets/1/improvements", in_january)
+        expect entered.end is :status(201)
+      }),
+      () => {
+        _ = tasks.sleep(1s)
+        tasks.map_index(20, _ => keyed.post("/months/2026-01/close", ""))
+      },
+    )
+
+    expect retries.all(retry => (retry.status(), retry.body) == (201, january.body))
+  })
+}
+
 test "a controller who's revoked during a close loses access at once, and the month stays open" {
   with_press(staff => {
     january = close_around(staff, () => {

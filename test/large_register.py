@@ -20,8 +20,8 @@ ASSETS = 1000  # Several of a close's batches, and several pages of lines.
 MAX_AMOUNT = Decimal("9999999999.99")
 
 
-def call(token, method, path, body=None, key=None):
-    connection = http.client.HTTPConnection("127.0.0.1", PORT, timeout=120)
+def send(token, method, path, body=None, key=None, port=PORT):
+    connection = http.client.HTTPConnection("127.0.0.1", port, timeout=120)
     headers = {"Content-Type": "application/json", "Authorization": f"Bearer {token}"}
     if key:
         headers["Idempotency-Key"] = key
@@ -29,24 +29,30 @@ def call(token, method, path, body=None, key=None):
     response = connection.getresponse()
     text = response.read()
     connection.close()
-    assert response.status in (200, 201), (method, path, response.status, text)
-    return json.loads(text, parse_float=Decimal)
+    return response.status, json.loads(text, parse_float=Decimal)
 
 
-def wait_until_listening(server):
+def call(token, method, path, body=None, key=None):
+    status, reply = send(token, method, path, body, key)
+    assert status in (200, 201), (method, path, status, reply)
+    return reply
+
+
+def wait_until_listening(server, port):
     while server.poll() is None:
         try:
-            return socket.create_connection(("127.0.0.1", PORT)).close()
+            return socket.create_connection(("127.0.0.1", port)).close()
         except ConnectionRefusedError:
             time.sleep(0.05)
     raise AssertionError("the server didn't start")
 
 
 @contextmanager
-def running_server():
-    server = subprocess.Popen([os.environ["PROGRAM"]], env={**os.environ, "ADMIN_TOKEN": ADMIN})
+def running_server(port=PORT):
+    settings = {**os.environ, "ADMIN_TOKEN": ADMIN, "PORT": str(port)}
+    server = subprocess.Popen([os.environ["PROGRAM"]], env=settings)
     try:
-        wait_until_listening(server)
+        wait_until_listening(server, port)
         yield
     finally:
         server.terminate()
