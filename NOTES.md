@@ -40,4 +40,4 @@ SPEC.md is silent on these. Each says what the service does until the owner deci
 - A close counts the entries that stood when it began. Other work goes on meanwhile, and what's entered then lands in the next month.
 - A close fails with 401, and leaves the month open, if its controller's token ends while it runs.
 - An account's role never changes. Revoke its token and add another. `ADMIN_TOKEN` is revoked only by changing the setting, which leaves alone any token that was handed out, even for account 1.
-- Closes take turns, and each one that's waiting holds a database connection. So 16 at once make other requests wait until the first ends.
+- While a close runs, on any copy of the server, another gets 409 `close_running` at once, whichever month it names. A close that ends up refused counts as running for that moment. A request under the running close's own idempotency key waits up to ten seconds for it, and then gets 503.

@@ -16,10 +16,11 @@ import ./ledger
 // idle for 3 s, and this many of the longest histories take about half a second.
 const batch_size = 25
 
-// Closes take turns at this advisory lock, on all copies of the server. Any number would do.
-const turn = 20_270_106
+// The close that's running holds this advisory lock, which all copies of the server share. Any
+// number would do.
+const close_lock = 20_270_106
 
-type Refusal = already_closed | out_of_order | not_ended | nothing_to_close
+type Refusal = close_running | already_closed | out_of_order | not_ended | nothing_to_close
 
 fn refusal(month: YearMonth, first_open: YearMonth?, this_month: YearMonth) -> Refusal? {
   claim (result is none) == (month < this_month and (first_open is none or first_open == month))
@@ -33,7 +34,9 @@ fn refusal(month: YearMonth, first_open: YearMonth?, this_month: YearMonth) -> R
 }
 
 pub fn close(edit tx: Tx, controller: Controller, month: YearMonth) {
-  tx.execute("select pg_advisory_xact_lock({turn})")
+  // Waiting for it would hold one of the connections that entries need.
+  has_lock = row.required(tx.execute_one<Bool>("select pg_try_advisory_xact_lock({close_lock})"))
+  if not has_lock { fail conflict(:close_running) }
 
   this_month = time.date(row.required(tx.one<Moment>("select now()"))).year_month()
   first_open = books.first_open_month(edit tx)
@@ -58,6 +61,7 @@ pub fn close(edit tx: Tx, controller: Controller, month: YearMonth) {
 
 fn conflict(why: Refusal) -> error.Error {
   reason: error.Sentence = match why {
+    :close_running => "Another close is running."
     :already_closed => "That month, or a later one, has already been closed."
     :out_of_order => "An earlier month has to be closed first."
     :not_ended => "That month hasn't ended."

@@ -227,8 +227,10 @@ test "of two closes at once, of one month or with a gap between, only one is mad
     expect replies.map(reply => reply.status()).sorted() == [201, 409]
 
     lost = if replies[0].status() == 409 { 0 } else { 1 }
-    expect replies[lost].text_at("code")
-      == if months[lost] == "2026-03" { "out_of_order" } else { "already_closed" }
+    afterward = if months[lost] == "2026-03" { "out_of_order" } else { "already_closed" }
+    expect replies[lost].text_at("code") == afterward
+      or replies[lost].text_at("code") == "close_running"
+    expect staff.close(months[lost]).text_at("code") == afterward
     expect staff.keeper.get("/assets/1/schedule").int_at("closed.size") == 1
   })
 }
