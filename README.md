@@ -65,7 +65,7 @@ February's report has these figures. `closing` is `opening`, plus purchases and 
 | `POST /months/:month/close` | controller | |
 | `GET /months`, `GET /months/:month` | bookkeeper, controller | |
 | `GET /months/:month/lines`, one for each asset | bookkeeper, controller | `?only_late=true` |
-| `GET /healthz` | anyone | |
+| `GET /healthz`, which is 503 while the database is lost | anyone | |
 
 Managers see only the assets that were bought for their department or offered to it. A list has up to 200 `items`, and a `next` to pass as `?after=`. Send an `Idempotency-Key` header with a write, and a retry within a day won't enter it twice. A refusal has an `error` to read, and a conflict also has a `code`.
 

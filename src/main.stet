@@ -24,7 +24,12 @@ fn add_routes(edit router: http.Router<Bearer>) {
   entries.add_routes(edit router)
   transfers.add_routes(edit router)
   months.add_routes(edit router)
-  router.health("/healthz", () => true)
+  router.health("/healthz", reaches_database)
+}
+
+fn reaches_database() -> Bool {
+  _ = db.one<Int>("select 1") catch _ { return false }
+  true
 }
 
 // HOSTS lists the names that the server answers to, and DATABASE_URL names the database.
