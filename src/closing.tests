@@ -1,7 +1,6 @@
 import json
 import sql
 import tasks
-import server/db
 import server/scenarios { Reply, TestClient, kill, move_clock, served_routes, start }
 import server/test_db
 import ./history { Entry }
@@ -333,34 +332,6 @@ test "a transfer that's confirmed during a close lands whole in that month or th
   })
 }
 
-// Closes January under a key, and runs `meanwhile` while that's held up in its first batch. The
-// sequence `tries` counts how often the close began, since a rollback doesn't undo it.
-fn close_around(staff: Staff, meanwhile: concurrent fn()) -> Reply {
-  for statement in [
-    office.refusal_of("create sequence tries"),
-    office.refusal_of("alter table closed_month add column try bigint default nextval('tries')"),
-  ] {
-    expect statement == "it was accepted"
-  }
-
-  (january, _) = tasks.all(
-    () => {
-      _ = tasks.sleep(100ms)
-      staff.controller.with_header("idempotency-key", "close").post("/months/2026-01/close", "")
-    },
-    () => with db.Pool = db.new_pool(), db.Db = test_db.of_scene() {
-      db.transaction_no_retry(tx => {
-        _ = tx.execute_and_count("set local idle_in_transaction_session_timeout = 0")
-        _ = tx.execute_and_count("lock table closed_share in share mode")
-        _ = tasks.sleep(200ms)
-        meanwhile()
-      })
-    },
-  )
-
-  january
-}
-
 test "no write waits for a close, or makes it start over" {
   with_press(staff => {
     // When the writes come, the close has passed the first asset, and has yet to reach the last.
@@ -392,7 +363,7 @@ test "no write waits for a close, or makes it start over" {
     expect writes.size
       == served_routes().count(((method, path)) => method != "GET" and not path.ends_with("/close"))
 
-    january = close_around(staff, () => {
+    january = staff.close_around("2026-01", () => {
       for at, (client, method, path, body) in writes {
         keyed = client.with_header("idempotency-key", "write-{at}").with_timeout(1s)
         expect keyed.call(method, path, body).end is :status(200 | 201 | 204)
@@ -407,7 +378,7 @@ test "no write waits for a close, or makes it start over" {
 
 test "closes that are sent during another are refused at once, and hold up no entry" {
   with_press(staff => {
-    january = close_around(staff, () => {
+    january = staff.close_around("2026-01", () => {
       (codes, entered) = tasks.all(
         () => tasks.map_index(20, _ => {
           refused = staff.controller.with_timeout(1s).post("/months/2026-01/close", "")
@@ -437,7 +408,7 @@ test "any other close is refused while one runs, whatever its month, sender or k
       cole.with_header("idempotency-key", "close"),
     ]
 
-    january = close_around(staff, () => {
+    january = staff.close_around("2026-01", () => {
       for sender in senders {
         for month in ["1926-01", "2026-01", "2026-02", "2026-05", "2027-03"] {
           refused = sender.with_timeout(100ms).post("/months/{month}/close", "")
@@ -455,7 +426,7 @@ test "retries of a close that's running wait for its report, and hold up no entr
   with_press(staff => {
     keyed = staff.controller.with_header("idempotency-key", "close")
     (january, retries) = tasks.all(
-      () => close_around(staff, () => {
+      () => staff.close_around("2026-01", () => {
         _ = tasks.sleep(2s)
         entered = staff.keeper.with_timeout(1s).post("/assets/1/improvements", in_january)
         expect entered.end is :status(201)
@@ -472,7 +443,7 @@ test "retries of a close that's running wait for its report, and hold up no entr
 
 test "a controller who's revoked during a close loses access at once, and the month stays open" {
   with_press(staff => {
-    january = close_around(staff, () => {
+    january = staff.close_around("2026-01", () => {
       expect office.admin().with_timeout(1s).delete("/accounts/3/token").end is :status(204)
     })
 
@@ -527,33 +498,21 @@ const old_months: [Sql] = [
     """,
 ]
 
-// Each line's asset, and its `disposed_on` if it has one.
-fn listed_in(staff: Staff, month: Str) -> Text {
-  page = staff.keeper.get("/months/{month}/lines")
-  List
-    .filled_by(page.int_at("items.size"), at => {
-      id = page.text_at("items.{at}.asset_id")
-      line = json.decode<Line>(page.json_at("items.{at}"))
-      if line.disposed_on is some(date) { "{id} on {date}" } else { id }
-    })
-    .join(", ")
-}
-
 test "a disposal that an old month showed as an amount isn't shown again, and any other is" {
   office.with_old_rows(steps: 26, old_months, staff => {
     expect staff.keeper.get("/assets/1/schedule").int_at("open.size") == 0
     expect staff.keeper.get("/assets/3/schedule").int_at("open.size") == 1
     staff.close_all(["2026-03", "2026-04"])
-    expect listed_in(staff, "2026-01") == "1, 2, 3, 4" and listed_in(staff, "2026-02") == "2"
-    expect listed_in(staff, "2026-03") == "3 on 2026-02-10, 4"
-    expect listed_in(staff, "2026-04") == "4"
+    expect staff.listed("2026-01") == "1, 2, 3, 4" and staff.listed("2026-02") == "2"
+    expect staff.listed("2026-03") == "3 on 2026-02-10, 4"
+    expect staff.listed("2026-04") == "4"
 
     // Another date in the same month moves no money.
     expect staff.keeper.post("/entries/5/void", "").status() == 200
     expect staff.keeper.post("/assets/1/disposal", `{"date":"2026-01-21"}`).status() == 201
     staff.close_all(["2026-05", "2026-06"])
-    expect listed_in(staff, "2026-05") == "1 on 2026-01-21, 4"
-    expect listed_in(staff, "2026-06") == "4"
+    expect staff.listed("2026-05") == "1 on 2026-01-21, 4"
+    expect staff.listed("2026-06") == "4"
   })
 }
 
@@ -569,6 +528,6 @@ test "a disposal that got another date after the last of the old months is shown
   rows = old_months + if each(true, false) { [redated] } else { [redated, uncounted] }
   office.with_old_rows(steps: 26, rows, staff => {
     staff.close_all(["2026-03"])
-    expect listed_in(staff, "2026-03") == "1 on 2026-01-21, 3 on 2026-02-10, 4"
+    expect staff.listed("2026-03") == "1 on 2026-01-21, 3 on 2026-02-10, 4"
   })
 }

@@ -2,10 +2,12 @@
 // network, and on a clock that starts on 2027-03-01.
 import json
 import sql
+import tasks
 import server/db { Schema }
 import server/scenarios { Reply, TestClient, as_user }
 import server/test_db
 import ./database
+import ./ledger { Line }
 import ./main
 
 const admin_token: Str = "the-admin-token-for-tests"
@@ -38,6 +40,18 @@ pub fn Staff.close(self, month: Str) -> Reply { @controller.post("/months/{month
 
 pub fn Staff.close_all(self, months: [Str]) {
   for month in months { expect @close(month).status() == 201 }
+}
+
+// Each of the month's lines by its asset, with its `disposed_on` if it has one.
+pub fn Staff.listed(self, month: Str, only_late: Bool = false) -> Text {
+  page = @keeper.get("/months/{month}/lines?only_late={only_late}")
+  lines = List.filled_by(page.int_at("items.size"), at => {
+    id = page.text_at("items.{at}.asset_id")
+    line = json.decode<Line>(page.json_at("items.{at}"))
+    if line.disposed_on is some(date) { "{id} on {date}" } else { id }
+  })
+
+  lines.join(", ")
 }
 
 pub fn add_staff() -> Staff { staff_of(add_department("Shop"), add_department("Lab")) }
@@ -105,4 +119,32 @@ pub fn refusal_of(statement: sql.Statement) -> Text {
   }
 
   "it was accepted"
+}
+
+// Closes a month under a key, and runs `meanwhile` while that's held up in its first batch. The
+// sequence `tries` counts how often the close began, since a rollback doesn't undo it.
+pub fn Staff.close_around(self, month: Str, meanwhile: concurrent fn()) -> Reply {
+  for statement in [
+    refusal_of("create sequence tries"),
+    refusal_of("alter table closed_month add column try bigint default nextval('tries')"),
+  ] {
+    expect statement == "it was accepted"
+  }
+
+  (report, _) = tasks.all(
+    () => {
+      _ = tasks.sleep(100ms)
+      @controller.with_header("idempotency-key", "close").post("/months/{month}/close", "")
+    },
+    () => with db.Pool = db.new_pool(), db.Db = test_db.of_scene() {
+      db.transaction_no_retry(tx => {
+        _ = tx.execute_and_count("set local idle_in_transaction_session_timeout = 0")
+        _ = tx.execute_and_count("lock table closed_share in share mode")
+        _ = tasks.sleep(200ms)
+        meanwhile()
+      })
+    },
+  )
+
+  report
 }
