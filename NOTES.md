@@ -1,14 +1,10 @@
 # Notes
 
 ## Open questions
-SPEC.md is silent on these. Each says what the service does until the owner decides.
+Each says what the service does until the owner decides.
 
-- **Which method of depreciation?** Straight line, by whole months. The month of purchase is charged in full, and the month of disposal isn't charged.
-- **Which manager confirms a transfer?** One from the receiving department, since it takes on the expense. A bookkeeper enters the transfer, and the sending department isn't asked.
-- **What's the remaining value of a disposed asset?** What it was worth when it left. That amount leaves the books as a disposal, and isn't expense or charged to a department.
-- **Should a manager's sight of an asset end?** They go on seeing one that was ever bought for their department or offered to it, with all of its entries and its schedule, even if that was a mistake and was canceled. The alternative is to count only transfers that are pending or confirmed.
-- **Are `P-1`, `p-1` and `P-1 ` one tag?** They're three, so the same machine can be entered under each. The alternative is to ignore case and outer spaces.
-- **May a manager know how busy other departments are?** Ids count up across the company, so their gaps show how many assets, entries and transfers others have. They show nothing else about them.
+- **Should `only_late` list a disposal that's taken back, if no money moves?** It doesn't. The asset gets a line again, but that has no `disposed_on`, and so no date in an earlier month. The alternative is to list it, since it corrects a closed month.
+- **How is a wrong department put right if the purchase's date is wrong too?** Correct the date first. A transfer keeps its own date, so if the purchase is moved earlier afterward, the department that it was bought for pays for the days in between, until another transfer covers them.
 
 ## Rules that must always hold
 1. A closed month's figures never change.
@@ -24,6 +20,17 @@ SPEC.md is silent on these. Each says what the service does until the owner deci
 11. Each month that's closed has a line for every asset that's owned at its end, and for every disposal that no report has shown yet. Months that were closed before lines had `disposed_on` stay as they are.
 
 ## Other rules
+The owner has settled these:
+
+- Depreciation is straight line, by whole months. The month of purchase is charged in full, and the month of disposal isn't charged.
+- A manager of the receiving department confirms a transfer. A bookkeeper enters it, and the sending department isn't asked.
+- A disposal isn't expense, and isn't charged to a department. What the asset was worth when it left goes off the books, and stays its remaining value.
+- A manager keeps sight of an asset that was once bought for their department or offered to it, with all of its entries and its schedule, even if the offer was canceled.
+- Tags are compared exactly, so `P-1`, `p-1` and `P-1 ` are three.
+- Ids may show gaps. They count up across the company, so a manager can tell how many assets, entries and transfers others have.
+
+And the rest:
+
 - A month's expense is the value left above scrap, divided by the months left and rounded down. So the odd cents fall in the last months.
 - An improvement or a revised life counts from the start of its own month, and leaves earlier months alone. A corrected purchase counts from the month of purchase, and is the only way to change a scrap value.
 - Once the life is over, any value above scrap is charged at once. That covers an improvement to a worn-out asset, and a life that's revised to less than the asset's age.
@@ -41,3 +48,4 @@ SPEC.md is silent on these. Each says what the service does until the owner deci
 - A close fails with 401, and leaves the month open, if its controller's token ends while it runs.
 - An account's role never changes. Revoke its token and add another. `ADMIN_TOKEN` is revoked only by changing the setting, which leaves alone any token that was handed out, even for account 1.
 - While a close runs, on any copy of the server, another gets 409 `close_running` at once, whichever month it names. A close that ends up refused counts as running for that moment. A request under the running close's own idempotency key waits up to ten seconds for it, and then gets 503.
+- `/healthz` reuses its answer for a quarter of a second. If the database has gone silent, the 503 takes about five seconds.

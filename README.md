@@ -64,12 +64,14 @@ February's report has these figures. `closing` is `opening`, plus purchases and 
 | `GET /transfers` | any but admin | `?status=pending`, `?department_id=` |
 | `POST /months/:month/close` | controller | |
 | `GET /months`, `GET /months/:month` | bookkeeper, controller | |
-| `GET /months/:month/lines`, one for each asset | bookkeeper, controller | `?only_late=true` |
+| `GET /months/:month/lines`, one for each asset that's owned or has changed | bookkeeper, controller | `?only_late=true` |
 | `GET /healthz`, which is 503 while the database is lost | anyone | |
 
 Managers see only the assets that were bought for their department or offered to it. A list has up to 200 `items`, and a `next` to pass as `?after=`. Send an `Idempotency-Key` header with a write, and a retry within a day won't enter it twice. A refusal has an `error` to read, and a conflict also has a `code`.
 
-Dates run from 1900 to 2199, a life to 1,200 months, and an asset's cost with its improvements to 9,999,999,999.99. An asset may have 1,000 each of improvements, revisions and transfers. On four cores, each of the first closes of 100,000 assets took 25 to 30 seconds. A close sums all the closed months, so it slows as they pile up: after ten years it takes nearly three times as long. Other requests go on while it runs.
+Dates run from 1900 to 2199, a life to 1,200 months, and an asset's cost with its improvements to 9,999,999,999.99. An asset may have 1,000 each of improvements, revisions and transfers. On four cores, each of the first closes of 100,000 assets took 25 to 30 seconds. A close sums all the closed months, so it slows as they pile up: after ten years it takes nearly three times as long. Other requests go on while it runs, but another close gets 409 `close_running`.
+
+When you upgrade from a build whose lines had no `disposed_on`, stop its copies before the next close. The database refuses a close of theirs that lacks a line or a date.
 
 ## What's proved
 These are about the calculation of an asset's lines, for any history and any totals of its closed months.
@@ -79,7 +81,8 @@ These are about the calculation of an asset's lines, for any history and any tot
 - Expense to date plus remaining value equals cost plus improvements.
 - The catch-up of purchases, improvements, expense, disposals and proceeds is exactly what the closed months' totals lack, and later months have none. A voided purchase leaves no value or expense behind.
 - Each line reconciles its opening and closing values. The first open month opens at what the closed months add up to, and each later one where the last closed.
-- A schedule starts in the first open month, with the line that a close would store. It skips no month from the purchase on, though the route then leaves out blank lines. It ends with every improvement counted, and the asset at scrap value or disposed of.
+- A schedule starts in the first open month, with the line that a close would store. It skips no month from the purchase on, and only its first line can be blank, which the route then leaves out. It ends with every improvement counted, and the asset at scrap value or disposed of.
+- A line has the disposal's date exactly if that's in its month or before. It never counts as blank if the asset is owned at the month's end, or if that date differs from the one that it's compared with. Finding the date on the line before is only tested.
 - The departments' shares add up to the expense, and their catch-ups to its catch-up.
 - A department's share of a month's own expense is less than a cent from its part by days held, and is nothing if it held the asset on no day of that month. If it held the asset in no earlier month, the catch-up gives back all that it was charged.
 - However late a transfer, the catch-up brings each department's total to its part of the earlier months by days held, give or take a cent for each month in which it shared the asset.
@@ -93,7 +96,7 @@ The database refuses:
 - A line that's under scrap value or doesn't add up.
 - A close in which a line doesn't open where the asset closed the month before, or its shares don't add up to its expense and its catch-up.
 - A close that leaves out an asset which had value, or after which an asset's cost to date isn't what its purchase and improvements said as the close began.
-- A close that leaves out an asset which is owned at the month's end, or after which an asset's last line doesn't have the date of its disposal, if it has one by then.
+- A close that leaves out an asset which is owned at the month's end, or a disposal that no line has shown yet.
 - A transfer that wasn't entered by a manager of the receiving department.
 - A purchase for another department than the asset's purchase before it.
 - To delete an entry, or change it other than by voiding it once. A transfer can't be voided.
@@ -103,7 +106,10 @@ It doesn't work out the expense again. The server checks, whenever it uses an as
 ## What's only tested
 - Who gets the odd cents, and that a catch-up moves none of them unless something was late.
 - Loading and saving, a report's sums, which lines are left out as blank or listed as late, and which entries are refused. These, and the point above, are compared with a day-by-day model, on drawn histories that go through the server and seven closes. Their dates take in year ends, leap days and the 31st.
-- That a month has ended before it's closed, and the limits on amounts and entries.
+- That a month has ended before it's closed, that a first close has a purchase to report, and the limits on amounts and entries.
+- What's shown of the disposals from before lines had `disposed_on`.
 - Who may call each route, even if a token ends during the request, and what a manager sees. One scene is played with and without another department's asset, and a manager's replies have to be the same to the byte. That leaves out the gaps in ids, which count up across departments.
 - A close that races another close, an improvement, a void, a corrected purchase or a confirmation. Also entries and confirmations that race, and retries after crashes and lost replies. Each tries only some of the possible orders and faults.
 - That no write waits for a close or makes it start over. Each kind is made while a close is held up, and a script closes 25,000 assets beside entries, changes of tag and an import.
+- That a close is refused at once while another runs. A script sends 40 to two copies of the server.
+- That `/healthz` fails while the database refuses connections, drops them or is silent, and recovers.
