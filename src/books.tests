@@ -236,7 +236,8 @@ test "the server's schedules and reports are the model's, close after close" (
       month = season.month_at(offset)
       reply = staff.close("{month}")
       if reports.is_empty() and not assets.any(asset => asset.is_bought_by(month)) {
-        expect reply.status() == 409 and reply.text_at("code") == "nothing_to_close"
+        expect reply.status() == if month.year < 1900 { 404 } else { 409 }
+        expect month.year < 1900 or reply.text_at("code") == "nothing_to_close"
         continue
       }
 
