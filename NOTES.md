@@ -3,11 +3,11 @@
 ## Open questions
 Each says what the service does until the owner decides.
 
-- **Should `only_late` list a disposal that's taken back, if no money moves?** It doesn't. The asset gets a line again, but that has no `disposed_on`, and so no date in an earlier month. The alternative is to list it, since it corrects a closed month.
-- **How is a wrong department put right if the purchase's date is wrong too?** Correct the date first. A transfer keeps its own date, so if the purchase is moved earlier afterward, the department that it was bought for pays for the days in between, until another transfer covers them.
+- **Is an old disposal taken back if a correction brought its amounts to zero?** It counts that way. Before lines had `disposed_on`, a correction that left a disposal with no value and no proceeds made the same line as a void. So the asset's balances come back in that month, and leave again in the one that shows the date. Net values are the same either way. The alternative is to guess from when the entries were made.
+- **How is a class's name or code put right?** It can't be changed, since closed journals show the codes. Add a class under another name, and move the assets to it.
 
 ## Rules that must always hold
-1. A closed month's figures never change.
+1. A closed month's figures never change, and nor do its journal and roll-forward.
 2. A late entry or correction lands, whole and once, in the first open month, as a catch-up amount.
 3. An asset never depreciates below its scrap value.
 4. Expense to date plus remaining value equals cost plus improvements, to the cent.
@@ -15,9 +15,11 @@ Each says what the service does until the owner decides.
 6. The departments' shares add up to the expense, to the cent.
 7. No transfer moves expense to a department until that department's manager has confirmed it.
 8. No write is let in once its token has been revoked or replaced, even if the request began before.
-9. Entries and transfers don't wait for a close, or make it fail.
+9. Entries, transfers and changes of class don't wait for a close, or make it fail.
 10. No correction moves an asset's expense to a department that it wasn't bought for and whose manager confirmed no transfer of it.
 11. Each month that's closed has a line for every asset that's owned at its end, and for every disposal that no report has shown yet. Months that were closed before lines had `disposed_on` stay as they are.
+12. Each event's postings add up to zero, and a class's postings to `cost` and `accumulated` explain the change in its balances, to the cent.
+13. Each class opens where it last closed, and the total net value is the month's reported closing value.
 
 ## Other rules
 The owner has settled these:
@@ -28,6 +30,11 @@ The owner has settled these:
 - A manager keeps sight of an asset that was once bought for their department or offered to it, with all of its entries and its schedule, even if the offer was canceled.
 - Tags are compared exactly, so `P-1`, `p-1` and `P-1 ` are three.
 - Ids may show gaps. They count up across the company, so a manager can tell how many assets, entries and transfers others have.
+- If a purchase's department and date are both wrong, correct the date first. A transfer keeps its own date, so if the purchase is moved earlier afterward, the department that it was bought for pays for the days in between, until another transfer covers them.
+- `only_late` lists a line that takes back or changes a disposal which an earlier month showed, even if no money moves. That goes for months that are already closed too.
+- An asset's balances are the cost and expense to date on its latest line, or zero while it's disposed of. A disposal from before `disposed_on` counts from the month that showed it, by amount or by date.
+- A change of class has no date. It lands in the first open month, where the asset's opening balances move from the old class to the new as `reclassified`. All of that month's movements belong to the new class, catch-up included. Months that were closed before there were classes have none.
+- A roll-forward's `disposals` is what left that balance, and is negative when a disposal is taken back. A late correction to an asset that stays disposed of passes through it.
 
 And the rest:
 
@@ -42,9 +49,11 @@ And the rest:
 - Voiding a purchase takes the whole asset off the books. Putting a purchase back restores it, with its other entries.
 - A line has `disposed_on` if the asset was disposed of by that month's end. Whenever that differs from the asset's line before, the asset has a line, even if no money moves. `only_late` lists that line if the date is in an earlier month.
 - Lines from before there was `disposed_on` don't have it. A disposal that they showed as an amount isn't shown again, unless it's changed. One for nothing, of an asset with no value, shows in the next close as late.
+- Any asset can be put in a class, even if it's disposed of or its purchase is void. That alone gives it no line. An asset can't go back to having no class.
+- Class names are compared exactly, as tags are. Filtering lines by a class that doesn't exist gives an empty list.
 - A month can be closed once it has ended in UTC. Pending transfers don't hold it up.
 - The first close may name any month that has ended, if a standing purchase is dated in or before it. Otherwise it gets 409 `nothing_to_close`, after any other refusal. All that's dated earlier is that month's catch-up, and earlier months can't be closed afterward. So to bring in old equipment, first close the month before the first one to be reported.
-- A close counts the entries that stood when it began. Other work goes on meanwhile, and what's entered then lands in the next month.
+- A close counts the entries and the assets' classes that stood when it began. Other work goes on meanwhile, and what's entered then lands in the next month.
 - A close fails with 401, and leaves the month open, if its controller's token ends while it runs.
 - An account's role never changes. Revoke its token and add another. `ADMIN_TOKEN` is revoked only by changing the setting, which leaves alone any token that was handed out, even for account 1.
 - While a close runs, on any copy of the server, another gets 409 `close_running` at once, whichever month it names. A close that ends up refused counts as running for that moment. A request under the running close's own idempotency key waits up to ten seconds for it, and then gets 503.
