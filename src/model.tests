@@ -203,7 +203,7 @@ fn flows_between(from: Position, to: Position) -> Flows {
 }
 
 // A month's line, and what decides whether it's listed.
-pub data Expected { line: Line, is_owned: Bool, has_new_date: Bool }
+pub data Expected { line: Line, is_owned: Bool, was_disposed: Bool, has_new_date: Bool }
 
 fn Expected.has_catch_up(self) -> Bool {
   @line.catch_up != flows.zero or @line.departments.any(share => share.catch_up != 0)
@@ -211,6 +211,7 @@ fn Expected.has_catch_up(self) -> Bool {
 
 pub fn Expected.is_late(self) -> Bool {
   @has_catch_up()
+    or (@has_new_date and @was_disposed)
     or (@has_new_date and @line.disposed_on is some(day) and day < @line.month.first_day())
 }
 
@@ -250,6 +251,7 @@ pub fn line_between(
   Expected {
     line,
     is_owned: end.cost > 0 and end.sold_on is none,
+    was_disposed: booked.sold_on is not none,
     has_new_date: end.sold_on != booked.sold_on,
   }
 }

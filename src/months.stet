@@ -96,13 +96,18 @@ fn list_lines(
   shares = accountant.reader().closed_shares().where("month = {month}")
   var lines = accountant.reader().closed_lines().where("month = {month}")
   if filter.only_late {
-    // A late transfer shows only in the shares, and a late disposal may move no money.
+    // A late transfer shows only in the shares, and a late disposal may move no money. Nor may a
+    // line that takes back or changes one, which follows a line that has a date, and so opens at 0.
     lines = lines.where("""
       catch_up_purchases <> 0 or catch_up_improvements <> 0 or catch_up_expense <> 0
         or catch_up_disposals <> 0 or catch_up_proceeds <> 0 or disposed_on < {month.first_day()}
         or exists (
           select 1 from {shares}
           where closed_share.asset_id = closed_line.asset_id and closed_share.catch_up <> 0)
+        or (opening = 0 and (
+          select earlier.disposed_on is not null from {accountant.reader().closed_lines()} earlier
+          where earlier.asset_id = closed_line.asset_id and earlier.month < closed_line.month
+          order by earlier.month desc limit 1))
       """)
   }
 

@@ -137,3 +137,21 @@ test "scrapping a worn-out asset for nothing shows once, and is late if its mont
     expect not kim.get("/months/2026-04/lines").contains("disposed_on")
   })
 }
+
+test "a line that takes back or changes a shown disposal is late, even if no money moves" {
+  with_worn_laptop(staff => {
+    kim = staff.keeper
+    expect kim.post("/assets/1/disposal", `{"date":"2026-04-20"}`).int_at("id") == 2
+    staff.close_all(["2026-04", "2026-05"])
+    expect kim.post("/entries/2/void", "").status() == 200
+    is_redated = each(false, true)
+    if is_redated {
+      expect kim.post("/assets/1/disposal", `{"date":"2026-06-05"}`).status() == 201
+    }
+
+    staff.close_all(["2026-06", "2026-07"])
+
+    expect ["04", "05", "06", "07"].map(month => staff.listed("2026-{month}", only_late: true))
+      == ["", "", if is_redated { "1 on 2026-06-05" } else { "1" }, ""]
+  })
+}
