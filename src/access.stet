@@ -161,6 +161,18 @@ pub fn departments_for_admin(_: Admin) -> sql.Writable<Departments, sql.Everyone
   Departments.rows()
 }
 
+pub type Classes {}
+Classes is tables.Shared { name = "asset_class" }
+
+pub Classes is row_ids.Table {
+  Key = Int
+  fn column() -> row_ids.Column { Classes.whole().ids_in("id") }
+}
+
+pub fn classes() -> sql.Rows<Classes> { Classes.rows().read_only() }
+
+pub fn Controller.classes(self) -> sql.Writable<Classes, sql.Everyone> { Classes.rows() }
+
 pub type Assets {}
 Assets is tables.Shared { name = "asset" }
 

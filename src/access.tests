@@ -14,6 +14,8 @@ const callers: [(Str, Str, Str)] = [
   ("DELETE", "/accounts/99/token", "A"),
   ("GET", "/departments", "ABCM"),
   ("POST", "/departments", "A"),
+  ("GET", "/classes", "ABCM"),
+  ("POST", "/classes", "C"),
   ("GET", "/assets", "BCM"),
   ("POST", "/assets", "B"),
   ("GET", "/assets/1", "BCM"),
@@ -96,7 +98,7 @@ fn set_up_department(name: Str) -> Customer {
     ],
     staff_only: [
       "/accounts/*", "/months/*", "/entries/*", "/transfers/:id/cancel", "POST PUT /assets/*",
-      "POST /departments",
+      "POST /departments", "POST /classes",
     ],
   }
 }
@@ -104,7 +106,10 @@ fn set_up_department(name: Str) -> Customer {
 // This finds each route by itself, including any that are added later.
 test "no route shows a manager another department's assets" {
   set_time_limit(5m)
-  access_test.run(with_server, set_up_department, [:shared("GET /departments")])
+  access_test.run(with_server, set_up_department, [
+    :shared("GET /departments"),
+    :shared("GET /classes"),
+  ])
 }
 
 // The test above knows a leak by a name, and a schedule has only numbers. This one compares every
@@ -118,6 +123,7 @@ test "a manager can't tell that another department has an asset, or any of its f
     "POST /accounts/:id/token",
     "DELETE /accounts/:id/token",
     "POST /departments",
+    "POST /classes",
     "POST /assets",
     "PUT /assets/:id",
     "PUT /assets/:id/purchase",

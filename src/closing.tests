@@ -344,6 +344,7 @@ test "no write waits for a close, or makes it start over" {
     }
 
     writes: List<(TestClient, Str, Text, Text)> = [
+      (staff.controller, "POST", "/classes", office.machines),
       (kim, "POST", "/assets", office.press("P-2")),
       (kim, "PUT", "/assets/{id}", `{"tag":"P-3","name":"Saw"}`),
       (kim, "POST", "/entries/{id}/void", ""),

@@ -382,5 +382,22 @@ pub Migrations is db.Schema {
           deferrable initially deferred for each row execute function check_listed_assets()
         """,
     ),
+
+    // The last five columns are account codes. Closed journals show them, so they can't change.
+    db.step(
+      "create_asset_class",
+      """
+        create table asset_class (
+          id bigserial primary key,
+          name text not null unique,
+          cost text not null,
+          accumulated text not null,
+          expense text not null,
+          clearing text not null,
+          gain text not null)
+        """,
+    ),
+    db_rules.on_update("class_is_final", "asset_class", "false"),
+    db_rules.on_delete("class_is_kept", "asset_class", "false"),
   ]
 }

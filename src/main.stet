@@ -11,6 +11,7 @@ import server/http
 import ./access { Bearer, Role }
 import ./accounts
 import ./assets
+import ./classes
 import ./database
 import ./departments
 import ./entries
@@ -20,6 +21,7 @@ import ./transfers
 fn add_routes(edit router: http.Router<Bearer>) {
   accounts.add_routes(edit router)
   departments.add_routes(edit router)
+  classes.add_routes(edit router)
   assets.add_routes(edit router)
   entries.add_routes(edit router)
   transfers.add_routes(edit router)

@@ -112,6 +112,9 @@ pub fn with_worn_laptop(scene: fn(Staff)) {
   })
 }
 
+pub const machines: Text = `{"name":"Machines","accounts":`
+  + `{"cost":"1500","accumulated":"1590","expense":"6100","clearing":"2100","gain":"7100"}}`
+
 // Sends a statement behind the server's back, and returns why the database refused it.
 pub fn refusal_of(statement: sql.Statement) -> Text {
   with db.Pool = db.new_pool(), db.Db = test_db.of_scene() {
