@@ -20,6 +20,7 @@ const callers: [(Str, Str, Str)] = [
   ("POST", "/assets", "B"),
   ("GET", "/assets/1", "BCM"),
   ("PUT", "/assets/1", "B"),
+  ("PUT", "/assets/1/class", "B"),
   ("GET", "/assets/1/schedule", "BCM"),
   ("GET", "/assets/1/entries", "BCM"),
   ("PUT", "/assets/1/purchase", "B"),
@@ -126,6 +127,7 @@ test "a manager can't tell that another department has an asset, or any of its f
     "POST /classes",
     "POST /assets",
     "PUT /assets/:id",
+    "PUT /assets/:id/class",
     "PUT /assets/:id/purchase",
     "POST /assets/:id/improvements",
     "POST /assets/:id/revisions",

@@ -8,6 +8,7 @@ import server/row_ids { Id }
 import server/verbs { Verbs }
 import ./access { Assets, Bearer, Bookkeeper, Reader }
 import ./books { Booked }
+import ./classes
 import ./departments
 import ./history { Purchase }
 import ./inputs { Name, Paging }
@@ -19,12 +20,14 @@ pub fn add_routes(edit router: http.Router<Bearer>) {
   router.change("POST /assets", add_asset)
   router.query("GET /assets/:id", show_asset)
   router.change("PUT /assets/:id", relabel)
+  router.change("PUT /assets/:id/class", reclassify)
   router.query("GET /assets/:id/schedule", show_schedule)
 }
 
-data NewAsset is Json { tag: Name, name: Name, purchase: Purchase }
+data NewAsset is Json { tag: Name, name: Name, purchase: Purchase, class_id: Int? = none }
 data Label is Json { tag: Name, name: Name }
-data Asset is Json, Row { id: Id<Assets>, tag: Text, name: Text }
+data ChosenClass is Json { class_id: Int }
+data Asset is Json, Row { id: Id<Assets>, tag: Text, name: Text, class_id: Int? }
 data Filter is http.Query { tag: Text? = none }
 
 fn list_assets(reader: Reader, edit tx: Tx, filter: Filter, paging: Paging) -> Page<Asset> {
@@ -39,8 +42,10 @@ fn show_asset(reader: Reader, edit tx: Tx, id: Int) -> Asset {
 
 fn add_asset(keeper: Bookkeeper, edit tx: Tx, new: NewAsset) -> Created<Asset> {
   departments.check_exists(edit tx, new.purchase.department_id)
+  if new.class_id is some(class_id) { classes.check_exists(edit tx, class_id) }
   added = tx.execute_one<Asset>("""
-    insert into {keeper.assets()} (tag, name) values ({new.tag}, {new.name})
+    insert into {keeper.assets()} (tag, name, class_id)
+    values ({new.tag}, {new.name}, {new.class_id})
     on conflict (tag) do nothing returning *
     """)
   asset = added else fail tag_is_taken()
@@ -53,6 +58,14 @@ fn relabel(keeper: Bookkeeper, edit tx: Tx, id: Int, label: Label) -> Asset {
   if other is not none { fail tag_is_taken() }
   error.found(tx.execute_one<Asset>("""
     update {keeper.assets()} set tag = {label.tag}, name = {label.name} where id = {id} returning *
+    """))
+}
+
+// Nothing here looks at which months are closed. The next close finds that the class has changed.
+fn reclassify(keeper: Bookkeeper, edit tx: Tx, id: Int, chosen: ChosenClass) -> Asset {
+  classes.check_exists(edit tx, chosen.class_id)
+  error.found(tx.execute_one<Asset>("""
+    update {keeper.assets()} set class_id = {chosen.class_id} where id = {id} returning *
     """))
 }
 

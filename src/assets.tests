@@ -54,3 +54,37 @@ test "a manager doesn't see another department's assets" {
     expect staff.lab.get("/assets").int_at("items.size") == 0
   })
 }
+
+test "an asset gets a class when it's bought or later, and nothing else changes that" {
+  with_office(staff => {
+    kim = staff.keeper
+    staff.add_classes()
+    expect kim.post("/assets", office.in_class(press(), 1)).body
+      == `{"id":1,"tag":"P-1","name":"Press","class_id":1}`
+    expect kim.put("/assets/1/class", `{"class_id":2}`).body
+      == `{"id":1,"tag":"P-1","name":"Press","class_id":2}`
+
+    expect kim.put("/assets/1", `{"tag":"P-2","name":"Saw","class_id":1}`).status() == 400
+    expect kim.put("/assets/1", `{"tag":"P-2","name":"Saw"}`).int_at("class_id") == 2
+    expect kim.post("/entries/1/void", "").status() == 200
+    expect kim.put("/assets/1/purchase", office.press_purchase).status() == 200
+    expect staff.shop.get("/assets/1").int_at("class_id") == 2
+    expect staff.shop.get("/assets").int_at("items.0.class_id") == 2
+  })
+}
+
+test "a class that's unknown or missing is refused, and changes nothing" {
+  with_office(staff => {
+    kim = staff.keeper
+    staff.add_classes()
+    expect kim.post("/assets", office.in_class(press(), 99)).status() == 400
+    expect kim.put("/assets/1/class", `{"class_id":1}`).status() == 404
+
+    expect kim.post("/assets", office.in_class(press(), 1)).status() == 201
+    for body in [`{"class_id":99}`, `{"class_id":0}`, `{"class_id":null}`, `{}`] {
+      expect kim.put("/assets/1/class", body).status() == 400
+    }
+
+    expect kim.get("/assets/1").int_at("class_id") == 1
+  })
+}

@@ -39,3 +39,8 @@ fn add_class(controller: Controller, edit tx: Tx, new: NewClass) -> Created<Clas
 fn list_classes(_: SignedIn<Bearer>, paging: Paging) -> Page<Class> {
   db.page<Class>(access.classes(), "id", paging.page())
 }
+
+// Refuses a request whose class_id names no class.
+pub fn check_exists(edit tx: Tx, id: Int) {
+  _ = error.check_field("class_id", tx.find<Class>(access.classes(), id), "isn't a class")
+}

@@ -347,6 +347,7 @@ test "no write waits for a close, or makes it start over" {
       (staff.controller, "POST", "/classes", office.machines),
       (kim, "POST", "/assets", office.press("P-2")),
       (kim, "PUT", "/assets/{id}", `{"tag":"P-3","name":"Saw"}`),
+      (kim, "PUT", "/assets/{id}/class", `{"class_id":1}`),
       (kim, "POST", "/entries/{id}/void", ""),
       (kim, "PUT", "/assets/{id}/purchase", office.press_purchase.replace("1300", "2500")),
       (kim, "POST", "/assets/{id}/improvements", in_january),

@@ -399,5 +399,9 @@ pub Migrations is db.Schema {
     ),
     db_rules.on_update("class_is_final", "asset_class", "false"),
     db_rules.on_delete("class_is_kept", "asset_class", "false"),
+    db.step(
+      "add_asset_class_id",
+      "alter table asset add column class_id bigint references asset_class",
+    ),
   ]
 }

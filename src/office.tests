@@ -115,6 +115,23 @@ pub fn with_worn_laptop(scene: fn(Staff)) {
 pub const machines: Text = `{"name":"Machines","accounts":`
   + `{"cost":"1500","accumulated":"1590","expense":"6100","clearing":"2100","gain":"7100"}}`
 
+const computers: Text = `{"name":"Computers","accounts":`
+  + `{"cost":"1600","accumulated":"1690","expense":"6200","clearing":"2100","gain":"7100"}}`
+
+// Machines is class 1, and Computers is class 2.
+pub fn Staff.add_classes(self) {
+  expect @controller.post("/classes", machines).int_at("id") == 1
+  expect @controller.post("/classes", computers).int_at("id") == 2
+}
+
+// Adds a class to the body of a new asset.
+pub fn in_class(asset: Str, class_id: Int) -> Text { "\{\"class_id\":{class_id},{asset[1..]}" }
+
+pub fn Staff.reclassify(self, asset_id: Int, class_id: Int) {
+  body = json.object().put("class_id", class_id).finish()
+  expect @keeper.put("/assets/{asset_id}/class", body).status() == 200
+}
+
 // Sends a statement behind the server's back, and returns why the database refused it.
 pub fn refusal_of(statement: sql.Statement) -> Text {
   with db.Pool = db.new_pool(), db.Db = test_db.of_scene() {
