@@ -219,6 +219,14 @@ pub fn Controller.counted_entries(self) -> sql.Rows<Entries> {
     .where("(select true from {CountedEntries.rows()} where counted_entry.entry_id = entry.id)")
 }
 
+pub type CountedClasses {}
+CountedClasses is tables.Shared { name = "counted_class" }
+
+// The assets' classes when the latest close began, even if they've been changed since.
+pub fn Controller.counted_classes(self) -> sql.Rows<CountedClasses> {
+  CountedClasses.rows().read_only()
+}
+
 pub type Transfers {}
 
 Transfers is tables.Shared {

@@ -8,7 +8,7 @@ import ./flows { Flows }
 import ./ledger { Line, Share, Totals }
 import ./money { Money }
 
-pub data AssetLine { asset_id: Int, line: Line }
+pub data AssetLine { asset_id: Int, class_id: Int?, line: Line }
 
 // A line's second Flows, under other names.
 data CatchUpColumns is Row {
@@ -21,6 +21,7 @@ data CatchUpColumns is Row {
 
 data LineRow is Row {
   asset_id: Int,
+  class_id: Int?,
   month: YearMonth,
   opening: Money,
   current: Flows,
@@ -47,7 +48,8 @@ pub fn save(edit tx: Tx, controller: Controller, lines: [AssetLine]) {
     ShareRow { asset_id: each.asset_id, month: each.line.month, share }
   }))
 
-  _ = tx.insert_all(controller.closed_lines(), lines.map(each => row_of(each.asset_id, each.line)))
+  rows = lines.map(each => row_of(each.asset_id, each.class_id, each.line))
+  _ = tx.insert_all(controller.closed_lines(), rows)
   _ = tx.insert_all(controller.closed_shares(), shares)
 }
 
@@ -64,7 +66,7 @@ pub fn load(
 
   tx.all<LineRow>("select * from {lines} order by asset_id, month").map(row => {
     departments = by_line.get((row.asset_id, row.month)) else []
-    AssetLine { asset_id: row.asset_id, line: row.line(departments) }
+    AssetLine { asset_id: row.asset_id, class_id: row.class_id, line: row.line(departments) }
   })
 }
 
@@ -168,11 +170,12 @@ pub fn summary(
   }
 }
 
-fn row_of(asset_id: Int, line: Line) -> LineRow {
+fn row_of(asset_id: Int, class_id: Int?, line: Line) -> LineRow {
   claim result.line(line.departments) == line
 
   LineRow {
     asset_id,
+    class_id,
     month: line.month,
     opening: line.opening,
     current: line.current,

@@ -12,7 +12,8 @@ with scenarios
 // What the receiving manager does about a step that's a transfer.
 type Answer = confirms | confirms_after_close | rejects | ignores
 type Which = Int where 0 <= it <= 1
-type Action { asset: Which, step: Step, answer: Answer }
+type ClassId = Int where 1 <= it <= 2
+type Action { asset: Which, step: Step, answer: Answer, new_class: ClassId? }
 type Round = [Action; 4]
 type FirstClose = Int where -1 <= it <= 2
 
@@ -24,6 +25,7 @@ type Modeled {
   id: Int,
   bought_for: Int,
   standing: List<Standing>,
+  class_id: Int? = none,
   to_confirm: List<Asked> = [],
   booked: Position = Position {},
   closed: List<Line> = [],
@@ -113,6 +115,11 @@ fn Modeled.confirm(edit self, people: People, asked: Asked) {
 }
 
 fn Modeled.act(edit self, people: People, season: Season, action: Action) {
+  if action.new_class is some(class_id) {
+    people.staff.reclassify(@id, class_id)
+    @class_id = class_id
+  }
+
   if action.step is :void(pick) { return @void(people.staff.keeper, pick) }
   match action.step.entry(season) {
     some(:transfer(transfer)) => @ask(people, transfer, action.answer)
@@ -177,9 +184,12 @@ fn summary_of(lines: [Line]) -> Summary {
   }
 }
 
+data InClass is Json { class_id: Int? }
+
 fn lines_in(page: Reply) -> List<AssetLine> {
   List.filled_by(page.int_at("items.size"), at => AssetLine {
     asset_id: page.int_at("items.{at}.asset_id"),
+    class_id: json.decode<InClass>(page.json_at("items.{at}")).class_id,
     line: json.decode<Line>(page.json_at("items.{at}")),
   })
 }
@@ -192,6 +202,8 @@ fn expect_report(keeper: TestClient, report: Report) {
     == summary_of(lines.map(each => each.line))
   expect lines_in(keeper.get("/months/{month}/lines")) == lines
   expect lines_in(keeper.get("/months/{month}/lines?only_late=true")) == late
+  expect lines_in(keeper.get("/months/{month}/lines?class_id=1"))
+    == lines.filter(each => each.class_id == 1)
 }
 
 fn buy(keeper: TestClient, season: Season, terms: Terms, tag: Str) -> Modeled {
@@ -219,6 +231,7 @@ test "the server's schedules and reports are the model's, close after close" (
     yard = office.add_account("max", "manager", office.add_department("Yard"))
     people = People { staff, managers: [staff.shop, staff.lab, yard] }
     keeper = staff.keeper
+    staff.add_classes()
     var assets = List.filled_by(2, at => buy(keeper, season, bought[at], "A-{at}"))
     var reports = List<Report>()
 
@@ -245,7 +258,7 @@ test "the server's schedules and reports are the model's, close after close" (
       var report = Report { month }
       for edit asset in assets {
         expected = asset.close(season, offset)
-        line = AssetLine { asset_id: asset.id, line: expected.line }
+        line = AssetLine { asset_id: asset.id, class_id: asset.class_id, line: expected.line }
         if expected.is_listed() { report.lines.push(line) }
         if expected.is_late() { report.late.push(line) }
 

@@ -1,8 +1,10 @@
 // Closing a month, which stores every asset's line for it in one transaction.
 //
 // That runs at read committed, and other writes go on beside it. So it reads only what can't change
-// under it: the entries that were counted as it began, and the closed months, which it has locked.
+// under it: the entries and classes that were counted as it began, and the closed months, which it
+// has locked.
 import error
+import sql { Row }
 import tasks
 import time { YearMonth }
 import server/db { Tx }
@@ -95,6 +97,8 @@ fn store_lines(edit tx: Tx, controller: Controller, month: YearMonth) {
   }
 }
 
+data CountedClass is Row { asset_id: Int, class_id: Int }
+
 // `ids` is in order, and has every asset between its first and its last.
 fn close_batch(edit tx: Tx, controller: Controller, month: YearMonth, ids: [Int]) {
   require not ids.is_empty()
@@ -110,12 +114,18 @@ fn close_batch(edit tx: Tx, controller: Controller, month: YearMonth, ids: [Int]
     reader.closed_shares().where("asset_id between {first} and {last}"),
     reader.undated_disposals().where("asset_id between {first} and {last}"),
   )
+  classes = tx.all<CountedClass>(
+    "select * from {controller.counted_classes()} where asset_id between {first} and {last}"
+  )
 
   var lines = List<AssetLine>()
   for asset_id in ids {
     so_far = booked.get(asset_id) else Booked {}
     line = ledger.first_open_line(histories.get(asset_id), month, so_far.totals)
-    if not line.is_blank(so_far.shown_disposal) { lines.push(AssetLine { asset_id, line }) }
+    if line.is_blank(so_far.shown_disposal) { continue }
+
+    class_id = classes.first_where(each => each.asset_id == asset_id)?.class_id
+    lines.push(AssetLine { asset_id, class_id, line })
   }
 
   books.save(edit tx, controller, lines)

@@ -374,6 +374,7 @@ test "no write waits for a close, or makes it start over" {
 
     // January is as it stood when the close began.
     expect january.status() == 201 and january.json_at("closing") == "{1200 * (batch_size + 1)}.00"
+    expect not staff.controller.get("/months/2026-01/lines").contains("class_id")
     expect test_db.rows("select try from closed_month") == [[some("1")]]
   })
 }

@@ -403,5 +403,30 @@ pub Migrations is db.Schema {
       "add_asset_class_id",
       "alter table asset add column class_id bigint references asset_class",
     ),
+    db.step("add_line_class_id", "alter table closed_line add column class_id bigint"),
+
+    // The class that each asset had when the latest close began. It's counted by the same statement
+    // as the entries, so that both are of one moment. An asset never loses its class.
+    db.step(
+      "create_counted_class",
+      """
+        create table counted_class (asset_id bigint primary key, class_id bigint not null);
+        create or replace function count_entries() returns trigger language plpgsql as $$
+        begin
+          with voided as (
+            delete from counted_entry
+            where entry_id in (select id from entry where voided_at is not null)),
+          reclassified as (
+            insert into counted_class
+            select id, class_id from asset where class_id is not null
+            except select asset_id, class_id from counted_class
+            on conflict (asset_id) do update set class_id = excluded.class_id)
+          insert into counted_entry
+          select id from entry where voided_at is null on conflict do nothing;
+          analyze counted_entry, counted_class;
+          return null;
+        end $$
+        """,
+    ),
   ]
 }

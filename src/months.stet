@@ -81,9 +81,9 @@ fn closed_month(edit tx: Tx, month: YearMonth) -> ClosedMonth {
     else fail error.not_found("That month hasn't been closed.")
 }
 
-data Filter is http.Query { only_late: Bool = false }
+data Filter is http.Query { only_late: Bool = false, class_id: Int? = none }
 data LineKey is Row { asset_id: Int }
-data ReportLine is Json { asset_id: Int, line: Flat<Line> }
+data ReportLine is Json { asset_id: Int, class_id: Int?, line: Flat<Line> }
 
 fn list_lines(
   accountant: Accountant,
@@ -95,6 +95,7 @@ fn list_lines(
   _ = closed_month(edit tx, month)
   shares = accountant.reader().closed_shares().where("month = {month}")
   var lines = accountant.reader().closed_lines().where("month = {month}")
+  if filter.class_id is some(class_id) { lines = lines.where("class_id = {class_id}") }
   if filter.only_late {
     // A late transfer shows only in the shares, and a late disposal may move no money. Nor may a
     // line that takes back or changes one, which follows a line that has a date, and so opens at 0.
@@ -116,7 +117,11 @@ fn list_lines(
   found =
     books.load(edit tx, lines.where("asset_id = any({ids})"), shares.where("asset_id = any({ids})"))
   Page {
-    items: found.map(each => ReportLine { asset_id: each.asset_id, line: Flat(each.line) }),
+    items: found.map(each => ReportLine {
+      asset_id: each.asset_id,
+      class_id: each.class_id,
+      line: Flat(each.line),
+    }),
     next: page.next,
   }
 }

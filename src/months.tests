@@ -155,3 +155,30 @@ test "a line that takes back or changes a shown disposal is late, even if no mon
       == ["", "", if is_redated { "1 on 2026-06-05" } else { "1" }, ""]
   })
 }
+
+test "a month's lines keep the classes that they were closed with, and can be filtered by one" {
+  with_press(staff => {
+    kim = staff.keeper
+    staff.add_classes()
+    for tag in ["P-2", "P-3"] { _ = kim.post("/assets", office.in_class(press(tag), 1)) }
+    staff.close_all(["2026-01"])
+    january = kim.get("/months/2026-01/lines")
+    expect not january.json_at("items.0").contains("class_id")
+    expect figures(january, "items.1.class_id items.2.class_id") == "1 1"
+
+    staff.reclassify(1, 1)
+    staff.reclassify(2, 2)
+    _ = kim.post("/assets/2/improvements", `{"date":"2026-01-10","amount":120}`)
+    staff.close_all(["2026-02"])
+    expect kim.get("/months/2026-01/lines").body == january.body
+    expect not kim.get("/assets/2/schedule").contains("class_id")
+
+    first = kim.get("/months/2026-02/lines?class_id=1&limit=1")
+    rest = kim.get("/months/2026-02/lines?class_id=1&after={first.text_at("next")}")
+    expect first.int_at("items.0.asset_id") == 1
+    expect figures(rest, "items.0.asset_id items.0.class_id") == "3 1"
+    expect [1, 2, 99].map(id => {
+      kim.get("/months/2026-02/lines?only_late=true&class_id={id}").int_at("items.size")
+    }) == [0, 1, 0]
+  })
+}
