@@ -254,6 +254,9 @@ ClosedLines is tables.Shared { name = "closed_line" }
 pub type ClosedShares {}
 ClosedShares is tables.Shared { name = "closed_share" }
 
+pub type ClosedMovements {}
+ClosedMovements is tables.Shared { name = "closed_movement" }
+
 pub fn closed_months() -> sql.Rows<ClosedMonths> { ClosedMonths.rows().read_only() }
 
 pub fn Controller.closed_months(self) -> sql.Writable<ClosedMonths, sql.Everyone> {
@@ -266,6 +269,10 @@ pub fn Controller.closed_lines(self) -> sql.Writable<ClosedLines, sql.Everyone> 
 
 pub fn Controller.closed_shares(self) -> sql.Writable<ClosedShares, sql.Everyone> {
   ClosedShares.rows()
+}
+
+pub fn Controller.closed_movements(self) -> sql.Writable<ClosedMovements, sql.Everyone> {
+  ClosedMovements.rows()
 }
 
 pub fn Reader.closed_lines(self) -> sql.Rows<ClosedLines> {

@@ -4,6 +4,7 @@ import sql { Row }
 import time { Date, YearMonth }
 import server/db { Tx }
 import ./access { ClosedLines, ClosedShares, Controller, UndatedDisposals }
+import ./balances { Movement, Movements }
 import ./flows { Flows }
 import ./ledger { Line, Share, Totals }
 import ./money { Money }
@@ -35,6 +36,7 @@ data LineRow is Row {
 }
 
 data ShareRow is Row { asset_id: Int, month: YearMonth, share: Share }
+data MovementRow is Row { month: YearMonth, class_id: Int?, movement: Movement }
 
 // It's none until the first close, which may name any month.
 pub fn first_open_month(edit tx: Tx) -> YearMonth? {
@@ -51,6 +53,11 @@ pub fn save(edit tx: Tx, controller: Controller, lines: [AssetLine]) {
   rows = lines.map(each => row_of(each.asset_id, each.class_id, each.line))
   _ = tx.insert_all(controller.closed_lines(), rows)
   _ = tx.insert_all(controller.closed_shares(), shares)
+}
+
+pub fn save_movements(edit tx: Tx, controller: Controller, month: YearMonth, moved: Movements) {
+  rows = moved.map((class_id, movement) => MovementRow { month, class_id, movement })
+  _ = tx.insert_all(controller.closed_movements(), rows)
 }
 
 // In order of asset, and then of month. `shares` has to cover the same lines.
@@ -70,10 +77,10 @@ pub fn load(
   })
 }
 
-// What an asset's closed lines add up to, and the disposal that the last of them showed.
-pub data Booked { totals: Totals = Totals {}, shown_disposal: Date? = none }
+// What an asset's closed lines add up to, and the disposal and class that the last of them showed.
+pub data Booked { totals: Totals = Totals {}, shown_disposal: Date? = none, class_id: Int? = none }
 
-data BookedFlows is Row { asset_id: Int, flows: Flows, shown_disposal: Date? }
+data BookedFlows is Row { asset_id: Int, flows: Flows, shown_disposal: Date?, class_id: Int? }
 data BookedCharge is Row { asset_id: Int, department_id: Int, amount: Money }
 
 // By the asset's id. One that has no lines is left out.
@@ -90,7 +97,9 @@ pub fn booked(
           where closed_line.asset_id = sums.asset_id and closed_line.month = sums.last_month),
         (select undated_disposal.date from {undated}
           where undated_disposal.asset_id = sums.asset_id
-            and undated_disposal.month = sums.last_month)) as shown_disposal
+            and undated_disposal.month = sums.last_month)) as shown_disposal,
+      (select closed_line.class_id from {lines}
+        where closed_line.asset_id = sums.asset_id and closed_line.month = sums.last_month)
     from (
       select asset_id, max(month) as last_month,
         sum(purchases + catch_up_purchases) as purchases,
@@ -106,10 +115,8 @@ pub fn booked(
     """)
 
   var found = Map.of(sums, row => {
-    (
-      row.asset_id,
-      Booked { totals: Totals { flows: row.flows }, shown_disposal: row.shown_disposal },
-    )
+    totals = Totals { flows: row.flows }
+    (row.asset_id, Booked { totals, shown_disposal: row.shown_disposal, class_id: row.class_id })
   })
 
   for charge in charges {

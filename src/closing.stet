@@ -1,4 +1,4 @@
-// Closing a month, which stores every asset's line for it in one transaction.
+// Closing a month, which stores every asset's line and every class's movement in one transaction.
 //
 // That runs at read committed, and other writes go on beside it. So it reads only what can't change
 // under it: the entries and classes that were counted as it began, and the closed months, which it
@@ -10,6 +10,7 @@ import time { YearMonth }
 import server/db { Tx }
 import server/row
 import ./access { Controller }
+import ./balances { Movements }
 import ./books { AssetLine, Booked }
 import ./journal
 import ./ledger
@@ -85,22 +86,30 @@ fn counts_purchase_by(edit tx: Tx, controller: Controller, month: YearMonth) -> 
 }
 
 fn store_lines(edit tx: Tx, controller: Controller, month: YearMonth) {
-  var done_through = 0
+  var done_through = 0, moved = Movements()
   loop {
     ids = tx.all<Int>("""
       select id from {controller.reader().assets()} where id > {done_through}
       order by id limit {batch_size}
       """)
     last = ids.last() else break
-    close_batch(edit tx, controller, month, ids)
+    close_batch(edit tx, controller, month, ids, edit moved)
     done_through = last
   }
+
+  books.save_movements(edit tx, controller, month, moved)
 }
 
 data CountedClass is Row { asset_id: Int, class_id: Int }
 
 // `ids` is in order, and has every asset between its first and its last.
-fn close_batch(edit tx: Tx, controller: Controller, month: YearMonth, ids: [Int]) {
+fn close_batch(
+  edit tx: Tx,
+  controller: Controller,
+  month: YearMonth,
+  ids: [Int],
+  edit moved: Movements,
+) {
   require not ids.is_empty()
 
   (first, last, reader) = (ids[0], ids[ids.size - 1], controller.reader())
@@ -125,6 +134,8 @@ fn close_batch(edit tx: Tx, controller: Controller, month: YearMonth, ids: [Int]
     if line.is_blank(so_far.shown_disposal) { continue }
 
     class_id = classes.first_where(each => each.asset_id == asset_id)?.class_id
+    was_disposed = so_far.shown_disposal is not none
+    balances.add_line(edit moved, line, was_disposed, so_far.class_id, class_id)
     lines.push(AssetLine { asset_id, class_id, line })
   }
 

@@ -8,6 +8,7 @@ import ./ledger { Line }
 import ./model { Position }
 import ./office { Staff, with_press }
 import ./samples { bought, moved }
+import ./money
 
 with scenarios
 
@@ -61,6 +62,20 @@ test "a schedule keeps its closed months, and shows a correction in the first op
       == `[{"department_id":1,"expense":200.00,"catch_up":200.00}]`
     expect now.json_at("open.9.closing") == "100.00"
     expect staff.lab.get("/assets/1/schedule").status() == 404
+  })
+}
+
+test "a close stores one movement for each class, however large, over all of its batches" {
+  with_press(staff => {
+    staff.add_classes()
+    for at in 0..=batch_size {
+      largest = office.press("A-{at}").replace("1300", "9999999999.99")
+      expect staff.keeper.post("/assets", office.in_class(largest, 2)).status() == 201
+    }
+
+    staff.close_all(["2026-01"])
+    expect test_db.rows("select class_id, purchases from closed_movement order by class_id")
+      == [[some("2"), some("{money.max_amount * (batch_size + 1)}")], [none, some("1300.00")]]
   })
 }
 

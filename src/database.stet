@@ -428,5 +428,25 @@ pub Migrations is db.Schema {
         end $$
         """,
     ),
+
+    // What each closed month did to each class's balances. A null class_id is for the assets that
+    // have no class. These are sums over many assets, and so are wider than a line's columns.
+    db.step(
+      "create_closed_movement",
+      """
+        create table closed_movement (
+          month text collate "C" not null references closed_month,
+          class_id bigint references asset_class,
+          purchases numeric(19, 2) not null,
+          improvements numeric(19, 2) not null,
+          cost_disposals numeric(19, 2) not null,
+          cost_reclassified numeric(19, 2) not null,
+          expense numeric(19, 2) not null,
+          accumulated_disposals numeric(19, 2) not null,
+          accumulated_reclassified numeric(19, 2) not null,
+          proceeds numeric(19, 2) not null);
+        create unique index one_movement on closed_movement (month, coalesce(class_id, 0))
+        """,
+    ),
   ]
 }

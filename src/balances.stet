@@ -1,0 +1,68 @@
+// The general ledger's view of the lines. It keeps cost and accumulated depreciation apart, and
+// keeps them by class.
+import sql { Row }
+import ./ledger { Line }
+import ./money { Money }
+
+// What moved a class's two balances over some months.
+pub data Movement is Row {
+  purchases: Money = 0,
+  improvements: Money = 0,
+  cost_disposals: Money = 0,
+  cost_reclassified: Money = 0,
+  expense: Money = 0,
+  accumulated_disposals: Money = 0,
+  accumulated_reclassified: Money = 0,
+  proceeds: Money = 0,  // These affect neither balance.
+}
+
+// By the class's id, which is none for the assets that have no class.
+pub type Movements = Map<Int?, Movement>
+
+// How much it adds to the balance of cost.
+pub fn Movement.cost(self) -> Money {
+  @purchases + @improvements - @cost_disposals + @cost_reclassified
+}
+
+// How much it adds to the balance of accumulated depreciation.
+pub fn Movement.accumulated(self) -> Money {
+  @expense - @accumulated_disposals + @accumulated_reclassified
+}
+
+// An asset's balances, which are zero while it's disposed of.
+data Balances { cost: Money = 0, accumulated: Money = 0 }
+
+// Adds an asset's line to its month's movements. `was_disposed` and `old_class` are as its line
+// before left them.
+pub fn add_line(
+  edit moved: Movements,
+  line: Line,
+  was_disposed: Bool,
+  old_class: Int?,
+  new_class: Int?,
+) {
+  flows = line.current.plus(line.catch_up)
+  to_date = Balances { cost: line.cost_to_date, accumulated: line.expense_to_date }
+  earlier = Balances {
+    cost: to_date.cost - flows.cost(),
+    accumulated: to_date.accumulated - flows.expense,
+  }
+
+  opening = if was_disposed { Balances {} } else { earlier }
+  closing = if line.disposed_on is none { to_date } else { Balances {} }
+
+  // These cancel out if the class is the same.
+  edit from = moved.get_or_insert(old_class, Movement {})
+  from.cost_reclassified -= opening.cost
+  from.accumulated_reclassified -= opening.accumulated
+  edit to = moved.get_or_insert(new_class, Movement {})
+  to.cost_reclassified += opening.cost
+  to.accumulated_reclassified += opening.accumulated
+
+  to.purchases += flows.purchases
+  to.improvements += flows.improvements
+  to.expense += flows.expense
+  to.proceeds += flows.proceeds
+  to.cost_disposals += opening.cost + flows.cost() - closing.cost
+  to.accumulated_disposals += opening.accumulated + flows.expense - closing.accumulated
+}
