@@ -275,6 +275,10 @@ pub fn Controller.closed_movements(self) -> sql.Writable<ClosedMovements, sql.Ev
   ClosedMovements.rows()
 }
 
+pub fn Accountant.closed_movements(self) -> sql.Rows<ClosedMovements> {
+  ClosedMovements.rows().read_only()
+}
+
 pub fn Reader.closed_lines(self) -> sql.Rows<ClosedLines> {
   if @department_id is none { return ClosedLines.rows().read_only() }
   ClosedLines.rows().where("asset_id in (select asset.id from {@assets()})").read_only()

@@ -37,6 +37,7 @@ const callers: [(Str, Str, Str)] = [
   ("GET", "/months/2026-01", "BC"),
   ("GET", "/months/2026-01/lines", "BC"),
   ("POST", "/months/2026-01/close", "C"),
+  ("GET", "/rollforward", "BC"),
 ]
 
 test "each route admits its own roles, and no others" {
@@ -99,7 +100,7 @@ fn set_up_department(name: Str) -> Customer {
     ],
     staff_only: [
       "/accounts/*", "/months/*", "/entries/*", "/transfers/:id/cancel", "POST PUT /assets/*",
-      "POST /departments", "POST /classes",
+      "POST /departments", "POST /classes", "/rollforward",
     ],
   }
 }
@@ -161,7 +162,7 @@ test "a manager can't tell that another department has an asset, or any of its f
     worlds.also_get([
       "/assets/1/schedule", "/assets/2/schedule", "/assets?tag=P-1", "/assets?limit=1",
       "/transfers?department_id=1", "/transfers?status=pending&limit=1", "/months/2026-01",
-      "/months/2026-01/lines",
+      "/months/2026-01/lines", "/rollforward?from=2026-01&to=2026-01",
     ])
   })
 }

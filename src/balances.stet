@@ -29,6 +29,19 @@ pub fn Movement.accumulated(self) -> Money {
   @expense - @accumulated_disposals + @accumulated_reclassified
 }
 
+pub fn Movement.plus(self, other: Movement) -> Movement {
+  Movement {
+    purchases: @purchases + other.purchases,
+    improvements: @improvements + other.improvements,
+    cost_disposals: @cost_disposals + other.cost_disposals,
+    cost_reclassified: @cost_reclassified + other.cost_reclassified,
+    expense: @expense + other.expense,
+    accumulated_disposals: @accumulated_disposals + other.accumulated_disposals,
+    accumulated_reclassified: @accumulated_reclassified + other.accumulated_reclassified,
+    proceeds: @proceeds + other.proceeds,
+  }
+}
+
 // An asset's balances, which are zero while it's disposed of.
 data Balances { cost: Money = 0, accumulated: Money = 0 }
 

@@ -3,7 +3,7 @@ import json { Json }
 import sql { Row }
 import time { Date, YearMonth }
 import server/db { Tx }
-import ./access { ClosedLines, ClosedShares, Controller, UndatedDisposals }
+import ./access { ClosedLines, ClosedMovements, ClosedShares, Controller, UndatedDisposals }
 import ./balances { Movement, Movements }
 import ./flows { Flows }
 import ./ledger { Line, Share, Totals }
@@ -175,6 +175,25 @@ pub fn summary(
     gain_on_disposals: moved.proceeds - moved.disposals,
     departments,
   }
+}
+
+data SummedMovement is Row { class_id: Int?, movement: Movement }
+
+// What these add up to for each class. They're in order of id, after the assets with no class.
+pub fn movements(edit tx: Tx, rows: sql.Rows<ClosedMovements>) -> Movements {
+  sums = tx.all<SummedMovement>("""
+    select class_id,
+      sum(purchases) as purchases,
+      sum(improvements) as improvements,
+      sum(cost_disposals) as cost_disposals,
+      sum(cost_reclassified) as cost_reclassified,
+      sum(expense) as expense,
+      sum(accumulated_disposals) as accumulated_disposals,
+      sum(accumulated_reclassified) as accumulated_reclassified,
+      sum(proceeds) as proceeds
+    from {rows} group by class_id order by class_id nulls first
+    """)
+  Map.of(sums, row => (row.class_id, row.movement))
 }
 
 fn row_of(asset_id: Int, class_id: Int?, line: Line) -> LineRow {

@@ -9,15 +9,18 @@ import server/http { Created }
 import server/repeats
 import server/verbs { Verbs }
 import ./access { Accountant, Bearer, Controller, Reader }
+import ./balances { Movement }
 import ./books { Summary }
 import ./closing
 import ./inputs { Paging }
 import ./ledger { Line }
+import ./rollforward { ClassPeriod, RollForward }
 
 pub fn add_routes(edit router: http.Router<Bearer>) {
   router.query("GET /months", list_months)
   router.query("GET /months/:month", show_report)
   router.query("GET /months/:month/lines", list_lines)
+  router.query("GET /rollforward", show_rollforward)
 
   // A close visits every asset, and a batch of long histories needs more than the usual CPU time.
   router.with(http.Options { time_limit: 30m, cpu: 3s }, group => {
@@ -124,4 +127,27 @@ fn list_lines(
     }),
     next: page.next,
   }
+}
+
+data Period is http.Query { from: YearMonth, to: YearMonth }
+
+fn show_rollforward(accountant: Accountant, edit tx: Tx, period: Period) -> RollForward {
+  Period { from, to } = period
+  if from > to {
+    fail error.bad_request("The period can't end before it begins.")
+  }
+
+  // Months close in order, so those between these are closed too.
+  for month in [from, to] { _ = closed_month(edit tx, month) }
+  stored = accountant.closed_movements()
+  earlier = books.movements(edit tx, stored.where("month < {from}"))
+  during = books.movements(edit tx, stored.where("month between {from} and {to}"))
+
+  // Ids count from 1.
+  ids = Set.of(earlier.keys() + during.keys()).keys().sorted_by(id => id else 0)
+  rollforward.of(ids.map(class_id => ClassPeriod {
+    class_id,
+    earlier: earlier.get(class_id) else Movement {},
+    during: during.get(class_id) else Movement {},
+  }))
 }

@@ -9,6 +9,8 @@ import server/test_db
 import ./database
 import ./ledger { Line }
 import ./main
+import ./money { Money }
+import ./rollforward { RollForward }
 
 const admin_token: Str = "the-admin-token-for-tests"
 
@@ -52,6 +54,38 @@ pub fn Staff.listed(self, month: Str, only_late: Bool = false) -> Text {
   })
 
   lines.join(", ")
+}
+
+fn amounts(values: [Money]) -> Text {
+  values.map(value => value.text().without_trailing_zeros()).join(" ")
+}
+
+fn group(class_id: Int?) -> Text {
+  if class_id is some(id) { "class {id}" } else { "no class" }
+}
+
+// In the order of their sums.
+fn figures(row: rollforward.Row) -> Text {
+  (cost, worn) = (row.cost, row.accumulated)
+  [
+    amounts([
+      cost.opening,
+      cost.purchases,
+      cost.improvements,
+      cost.disposals,
+      cost.reclassified,
+      cost.closing,
+    ]),
+    amounts([worn.opening, worn.expense, worn.disposals, worn.reclassified, worn.closing]),
+    amounts([row.net_value]),
+  ].join(" | ")
+}
+
+// Each row's cost, accumulated depreciation and net value.
+pub fn Staff.rollforward(self, from: Str, to: Str) -> List<Text> {
+  found = json.decode_strict<RollForward>(@keeper.get("/rollforward?from={from}&to={to}").body)
+  found.classes.map(row => "{group(row.class_id)}: {figures(row)}")
+    + ["total: {figures(found.total)}"]
 }
 
 pub fn add_staff() -> Staff { staff_of(add_department("Shop"), add_department("Lab")) }
