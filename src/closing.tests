@@ -549,3 +549,54 @@ test "a disposal that got another date after the last of the old months is shown
     expect staff.listed("2026-03") == "1 on 2026-01-21, 3 on 2026-02-10, 4"
   })
 }
+
+// The month's total, which is also its only row.
+fn total_in(staff: Staff, month: Str) -> Text {
+  [row, total] = staff.rollforward(month, month) else panic("the old months have no classes")
+  expect row == total.replace("total", "no class")
+  total.trim_prefix("total: ")
+}
+
+test "an old disposal counts from the month that showed it, and a worn-out asset keeps its balances" {
+  office.with_old_rows(steps: 26, old_months, staff => {
+    staff.add_classes()
+    for asset_id in 1..=4 { staff.reclassify(asset_id, 1) }
+    staff.close_all(["2026-03"])
+
+    expect total_in(staff, "2026-01") == "0 3600 0 900 0 2700 | 0 2700 0 0 2700 | 0"
+    expect total_in(staff, "2026-02") == "2700 0 0 900 0 1800 | 2700 0 900 0 1800 | 0"
+    expect staff.rollforward("2026-03", "2026-03") == [
+      "no class: 1800 0 0 0 -1800 0 | 1800 0 0 -1800 0 | 0",
+      "class 1: 0 0 0 900 1800 900 | 0 0 900 1800 900 | 0",
+      "total: 1800 0 0 900 0 900 | 1800 0 900 0 900 | 0",
+    ]
+  })
+}
+
+// The same build's March. Asset 1 got a late improvement, and the sale of 2 was voided.
+const old_march: [Sql] = [
+  """
+    insert into entry (asset_id, kind, date, amount, entered_by)
+      values (1, 'improvement', '2026-01-10', 60, 1);
+    update entry set voided_by = 1, voided_at = now() where id = 6
+    """,
+  """
+    with closed as (insert into closed_month (month, closed_by) values ('2026-03', 1))
+    insert into closed_line values
+      (1, '2026-03', 0, 0,0,0,0,0, 0,60,0,60,0, 0, 960, 0, 960, 0),
+      (2, '2026-03', 0, 0,0,0,0,0, 0,0,0,0,-50, 0, 900, 900, 0, 0)
+    """,
+]
+
+test "an old disposal may be corrected or taken back, in an old month or a new one" {
+  office.with_old_rows(steps: 26, old_months + old_march, staff => {
+    expect staff.keeper.post("/entries/5/void", "").status() == 200
+    staff.close_all(["2026-04"])
+
+    expect total_in(staff, "2026-01") == "0 3600 0 900 0 2700 | 0 2700 0 0 2700 | 0"
+    expect total_in(staff, "2026-03") == "1800 0 60 -840 0 2700 | 1800 0 -900 0 2700 | 0"
+    expect total_in(staff, "2026-04") == "2700 0 0 -60 0 2760 | 2700 960 900 0 2760 | 0"
+    expect staff.listed("2026-03", only_late: true) == "1, 2"
+    expect staff.listed("2026-04", only_late: true) == "1, 3 on 2026-02-10"
+  })
+}

@@ -448,5 +448,34 @@ pub Migrations is db.Schema {
         create unique index one_movement on closed_movement (month, coalesce(class_id, 0))
         """,
     ),
+
+    // The months that are already closed have no classes. A line from before disposed_on leaves its
+    // asset disposed of if the disposals or the proceeds up to it aren't zero, as undated_disposal
+    // has it. That table only knows the last such line, which may be a later correction.
+    db.step(
+      "fill_closed_movement",
+      """
+        with line as (
+          select asset_id, month, cost_to_date, expense_to_date,
+            purchases + catch_up_purchases as purchases,
+            improvements + catch_up_improvements as improvements,
+            expense + catch_up_expense as expense,
+            proceeds + catch_up_proceeds as proceeds,
+            (disposed_on is not null
+              or sum(disposals + catch_up_disposals) over so_far <> 0
+              or sum(proceeds + catch_up_proceeds) over so_far <> 0)::int as gone
+          from closed_line window so_far as (partition by asset_id order by month)),
+        moved as (
+          select month, purchases, improvements, expense, proceeds,
+            gone * cost_to_date - lag(gone * cost_to_date, 1, 0.0) over so_far as cost_disposals,
+            gone * expense_to_date - lag(gone * expense_to_date, 1, 0.0) over so_far
+              as accumulated_disposals
+          from line window so_far as (partition by asset_id order by month))
+        insert into closed_movement
+        select month, null, sum(purchases), sum(improvements), sum(cost_disposals), 0,
+          sum(expense), sum(accumulated_disposals), 0, sum(proceeds)
+        from moved group by month
+        """,
+    ),
   ]
 }
