@@ -3,6 +3,7 @@ import sql
 import tasks
 import server/scenarios { Reply, TestClient, kill, move_clock, served_routes, start }
 import server/test_db
+import ./balances { Movement }
 import ./history { Entry }
 import ./ledger { Line }
 import ./model { Position }
@@ -96,6 +97,12 @@ test "the database refuses any change to a closed month" {
       "insert into closed_line values (2, '2026-01', 0,0,0,0,0,0,0,0,0,0,0,0,0,0,0,0)"
     )
     expect late_line.contains("line_is_on_time")
+
+    staff.add_classes()
+    expect office.refusal_of("update closed_movement set expense = 1").contains("movement_is_final")
+    expect office.refusal_of("delete from closed_movement").contains("movement_is_kept")
+    expect office.refusal_of("insert into closed_movement values ('2026-01', 1, 0,0,0,0, 0,0,0, 0)")
+      .contains("movement_is_on_time")
   })
 }
 
@@ -136,13 +143,20 @@ fn close_by_hand(
   opening: Int = 1200,
   share: Int = 100,
   share_of_catch_up: Int = 0,
+  class_id: Int? = none,
+  movement: Movement = Movement { expense: 100 },
 ) -> Text {
   office.refusal_of("""
     with closed as (insert into closed_month (month, closed_by) values ({month}, 1)),
     line as (
       insert into closed_line
       select 1, {month}, {opening}, 0,0,100,0,0, 0,0,0,0,0, {opening - 100}, 1300, 200, 1100, 100
-      limit {lines} returning asset_id, month)
+      limit {lines} returning asset_id, month),
+    moved as (
+      insert into closed_movement
+      select month, {class_id}::bigint, 0, 0, {movement.cost_disposals}, {movement.cost_reclassified},
+        {movement.expense}, {movement.accumulated_disposals}, 0, {movement.proceeds}
+      from line)
     insert into closed_share select asset_id, month, 1, {share}, {share_of_catch_up} from line
     """)
 }
@@ -156,6 +170,28 @@ test "the database refuses a month that doesn't follow on from the last" {
     expect close_by_hand(share: 99).contains("shares_add_up")
     expect close_by_hand(share_of_catch_up: 1).contains("shares_add_up")
     expect close_by_hand() == "it was accepted"
+  })
+}
+
+test "the database refuses a month whose classes or movements don't match its lines" {
+  with_press(staff => {
+    staff.add_classes()
+    staff.close_all(["2026-01"])
+    right = Movement { expense: 100 }
+    for (movement, rule) in [
+      (Movement {}, "moves_as_lines_do"),
+      (Movement { ..right, proceeds: 1 }, "moves_as_lines_do"),
+      (Movement { ..right, cost_disposals: 1 }, "moves_as_lines_do"),
+      (Movement { ..right, cost_reclassified: 1 }, "reclassified_cancels"),
+      (Movement { ..right, cost_disposals: 1, accumulated_disposals: 1 }, "explains_balances"),
+    ] {
+      expect close_by_hand(movement: movement).contains(rule)
+    }
+
+    expect close_by_hand(class_id: 1).contains("moves_as_lines_do")
+    staff.reclassify(1, 1)
+    expect close_by_hand().contains("has_counted_class")
+    staff.close_all(["2026-02"])
   })
 }
 

@@ -449,6 +449,56 @@ pub Migrations is db.Schema {
         """,
     ),
 
+    // This too runs as a close commits. Every asset that's owned has a line, so the lines have all
+    // of the balances. It comes before the next step, so that an older build that's still running
+    // can't close a month which neither of them covers.
+    db.step(
+      "check_movements",
+      """
+        create function check_movements() returns trigger language plpgsql as $$
+        begin
+          perform from (
+            select class_id, (
+              select class_id from counted_class where asset_id = closed_line.asset_id) as counted
+            from closed_line where month = new.month) line
+          where class_id is distinct from counted;
+          if found then raise sqlstate '23R01' using constraint = 'has_counted_class'; end if;
+
+          perform from (
+            select class_id, purchases, improvements, expense, proceeds,
+              cost_disposals - accumulated_disposals as disposals
+            from closed_movement where month = new.month
+            union all
+            select class_id, -purchases - catch_up_purchases, -improvements - catch_up_improvements,
+              -expense - catch_up_expense, -proceeds - catch_up_proceeds,
+              -disposals - catch_up_disposals
+            from closed_line where month = new.month) sides
+          group by class_id
+          having (sum(purchases), sum(improvements), sum(expense), sum(proceeds), sum(disposals))
+            <> (0, 0, 0, 0, 0);
+          if found then raise sqlstate '23R01' using constraint = 'moves_as_lines_do'; end if;
+
+          perform from closed_movement where month = new.month
+          having sum(cost_reclassified) <> 0 or sum(accumulated_reclassified) <> 0;
+          if found then raise sqlstate '23R01' using constraint = 'reclassified_cancels'; end if;
+
+          perform from (
+            select class_id, purchases + improvements - cost_disposals + cost_reclassified as cost,
+              expense - accumulated_disposals + accumulated_reclassified as accumulated
+            from closed_movement
+            union all
+            select class_id, -cost_to_date, -expense_to_date
+            from closed_line where month = new.month and disposed_on is null) sides
+          group by class_id having sum(cost) <> 0 or sum(accumulated) <> 0;
+          if found then raise sqlstate '23R01' using constraint = 'explains_balances'; end if;
+
+          return null;
+        end $$;
+        create constraint trigger check_movements after insert on closed_month
+          deferrable initially deferred for each row execute function check_movements()
+        """,
+    ),
+
     // The months that are already closed have no classes. A line from before disposed_on leaves its
     // asset disposed of if the disposals or the proceeds up to it aren't zero, as undated_disposal
     // has it. That table only knows the last such line, which may be a later correction.
@@ -476,6 +526,13 @@ pub Migrations is db.Schema {
           sum(expense), sum(accumulated_disposals), 0, sum(proceeds)
         from moved group by month
         """,
+    ),
+    db_rules.on_update("movement_is_final", "closed_movement", "false"),
+    db_rules.on_delete("movement_is_kept", "closed_movement", "false"),
+    db_rules.on_insert(
+      "movement_is_on_time",
+      "closed_movement",
+      "exists (select 1 from closed_month where month = new.month and closed_at = now())",
     ),
   ]
 }
