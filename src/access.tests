@@ -36,6 +36,7 @@ const callers: [(Str, Str, Str)] = [
   ("GET", "/months", "BC"),
   ("GET", "/months/2026-01", "BC"),
   ("GET", "/months/2026-01/lines", "BC"),
+  ("GET", "/months/2026-01/journal", "BC"),
   ("POST", "/months/2026-01/close", "C"),
   ("GET", "/rollforward", "BC"),
 ]
@@ -162,7 +163,7 @@ test "a manager can't tell that another department has an asset, or any of its f
     worlds.also_get([
       "/assets/1/schedule", "/assets/2/schedule", "/assets?tag=P-1", "/assets?limit=1",
       "/transfers?department_id=1", "/transfers?status=pending&limit=1", "/months/2026-01",
-      "/months/2026-01/lines", "/rollforward?from=2026-01&to=2026-01",
+      "/months/2026-01/lines", "/months/2026-01/journal", "/rollforward?from=2026-01&to=2026-01",
     ])
   })
 }

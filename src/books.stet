@@ -8,6 +8,7 @@ import ./balances { Movement, Movements }
 import ./flows { Flows }
 import ./ledger { Line, Share, Totals }
 import ./money { Money }
+import ./postings { Charge }
 
 pub data AssetLine { asset_id: Int, class_id: Int?, line: Line }
 
@@ -194,6 +195,28 @@ pub fn movements(edit tx: Tx, rows: sql.Rows<ClosedMovements>) -> Movements {
     from {rows} group by class_id order by class_id nulls first
     """)
   Map.of(sums, row => (row.class_id, row.movement))
+}
+
+data SummedCharge is Row { class_id: Int?, charge: Charge }
+
+// What each department bore of each class's expense, by the class's id. `lines` and `shares` have
+// to be those of one month.
+pub fn charges(
+  edit tx: Tx,
+  lines: sql.Rows<ClosedLines>,
+  shares: sql.Rows<ClosedShares>,
+) -> Map<Int?, List<Charge>> {
+  // Postgres takes a month that has just closed to be empty, so it could plan a join very badly.
+  sums = tx.all<SummedCharge>("""
+    select
+      (select closed_line.class_id from {lines} where closed_line.asset_id = closed_share.asset_id),
+      department_id, sum(expense + catch_up) as amount
+    from {shares} group by class_id, department_id order by department_id
+    """)
+
+  var found = Map<Int?, List<Charge>>()
+  for row in sums { found.get_or_insert(row.class_id, []).push(row.charge) }
+  found
 }
 
 fn row_of(asset_id: Int, class_id: Int?, line: Line) -> LineRow {

@@ -601,6 +601,8 @@ test "an old disposal counts from the month that showed it, and a worn-out asset
 
     expect total_in(staff, "2026-01") == "0 3600 0 900 0 2700 | 0 2700 0 0 2700 | 0"
     expect total_in(staff, "2026-02") == "2700 0 0 900 0 1800 | 2700 0 900 0 1800 | 0"
+    expect staff.journal("2026-02")
+      == ["disposal, no class: clearing 50, accumulated 900, cost -900, gain -50"]
     expect staff.rollforward("2026-03", "2026-03") == [
       "no class: 1800 0 0 0 -1800 0 | 1800 0 0 -1800 0 | 0",
       "class 1: 0 0 0 900 1800 900 | 0 0 900 1800 900 | 0",

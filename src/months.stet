@@ -11,15 +11,18 @@ import server/verbs { Verbs }
 import ./access { Accountant, Bearer, Controller, Reader }
 import ./balances { Movement }
 import ./books { Summary }
+import ./classes
 import ./closing
 import ./inputs { Paging }
 import ./ledger { Line }
+import ./postings { ClassMonth, Journal }
 import ./rollforward { ClassPeriod, RollForward }
 
 pub fn add_routes(edit router: http.Router<Bearer>) {
   router.query("GET /months", list_months)
   router.query("GET /months/:month", show_report)
   router.query("GET /months/:month/lines", list_lines)
+  router.query("GET /months/:month/journal", show_journal)
   router.query("GET /rollforward", show_rollforward)
 
   // A close visits every asset, and a batch of long histories needs more than the usual CPU time.
@@ -127,6 +130,24 @@ fn list_lines(
     }),
     next: page.next,
   }
+}
+
+fn show_journal(accountant: Accountant, edit tx: Tx, month: YearMonth) -> Journal {
+  _ = closed_month(edit tx, month)
+  movements = books.movements(edit tx, accountant.closed_movements().where("month = {month}"))
+  codes = classes.codes_of(edit tx, movements.filter_map((class_id, _) => class_id))
+  charges = books.charges(
+    edit tx,
+    accountant.reader().closed_lines().where("month = {month}"),
+    accountant.reader().closed_shares().where("month = {month}"),
+  )
+
+  postings.journal_of(movements.map((class_id, moved) => ClassMonth {
+    class_id,
+    codes: class_id.map(id => codes[id]),
+    moved,
+    charges: charges.get(class_id) else [],
+  }))
 }
 
 data Period is http.Query { from: YearMonth, to: YearMonth }

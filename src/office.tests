@@ -10,6 +10,7 @@ import ./database
 import ./ledger { Line }
 import ./main
 import ./money { Money }
+import ./postings { Journal, Posting }
 import ./rollforward { RollForward }
 
 const admin_token: Str = "the-admin-token-for-tests"
@@ -86,6 +87,20 @@ pub fn Staff.rollforward(self, from: Str, to: Str) -> List<Text> {
   found = json.decode_strict<RollForward>(@keeper.get("/rollforward?from={from}&to={to}").body)
   found.classes.map(row => "{group(row.class_id)}: {figures(row)}")
     + ["total: {figures(found.total)}"]
+}
+
+// Its account's code, or its kind if it has none, then any department, and then its amount.
+fn described(posting: Posting) -> Text {
+  department = if posting.department_id is some(id) { " for {id}" } else { "" }
+  "{posting.account else posting.kind.name}{department} {amounts([posting.amount])}"
+}
+
+// The month's postings in order, with those of one event and class together.
+pub fn Staff.journal(self, month: Str) -> List<Text> {
+  found = json.decode_strict<Journal>(@keeper.get("/months/{month}/journal").body)
+  found.postings.chunks_by(each => (each.event, each.class_id)).map(run => {
+    "{run[0].event}, {group(run[0].class_id)}: {run.map(described).join(", ")}"
+  })
 }
 
 pub fn add_staff() -> Staff { staff_of(add_department("Shop"), add_department("Lab")) }
