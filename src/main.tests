@@ -129,3 +129,137 @@ test "a press and a laptop go through ten closes" {
     close_many_at_once(staff)
   })
 }
+
+// ## The general ledger, from January to July
+// The press is asset 1, and the laptop is asset 2. Machines is class 1, and Computers is class 2.
+
+const journals: List<List<Text>> = [
+  [
+    "addition, no class: cost 900, clearing -900",
+    "addition, class 1: 1500 1200, 2100 -1200",
+    "depreciation, no class: expense for 1 300, accumulated -300",
+    "depreciation, class 1: 6100 for 1 100, 1590 -100",
+  ],
+  [
+    "reclassification, no class: cost -900, accumulated 300",
+    "reclassification, class 2: 1600 900, 1690 -300",
+    "depreciation, class 1: 6100 for 1 100, 1590 -100",
+    "depreciation, class 2: 6200 for 1 300, 1690 -300",
+  ],
+  [
+    "addition, class 1: 1500 120, 2100 -120",
+    "depreciation, class 1: 6100 for 1 -90, 6100 for 2 220, 1590 -130",
+    "depreciation, class 2: 6200 for 1 300, 1690 -300",
+  ],
+  [
+    "disposal, class 1: 2100 1000, 1590 330, 1500 -1320, 7100 -10",
+    "disposal, class 2: 1690 900, 1600 -900",
+  ],
+  [
+    "depreciation, class 1: 6100 for 2 220, 1590 -220",
+    "disposal, class 1: 2100 -1000, 1590 -1230, 1500 2220, 7100 10",
+  ],
+  ["depreciation, class 1: 6100 for 2 110, 1590 -110"],
+  [
+    "reclassification, class 1: 1500 -1320, 1590 660",
+    "reclassification, class 2: 1600 1320, 1690 -660",
+    "depreciation, class 2: 6200 for 2 110, 1690 -110",
+  ],
+]
+
+// Closes a month of 2026, and returns its closing value. Every journal so far has to be right.
+fn close_and_post(staff: Staff, month: Int) -> Text {
+  closing = staff.close("2026-0{month}").json_at("closing")
+  for at in 0..month { expect staff.journal("2026-0{at + 1}") == journals[at] }
+  closing
+}
+
+fn buy_in_classes(staff: Staff) {
+  (kim, cora) = (staff.keeper, staff.controller)
+  staff.add_classes()
+  expect cora.post("/classes", office.machines).text_at("code") == "name_taken"
+  vans = office.machines.replace("Machines", "Vans")
+  expect cora.post("/classes", vans.replace(`"cost":"1500",`, "")).status() == 400
+  expect kim.post("/classes", vans).status() == 403
+
+  press = `{"tag":"P-1","name":"Press","purchase":` + purchase + "}"
+  expect kim.post("/assets", office.in_class(press, 1)).status() == 201
+  expect kim.post("/assets", office.laptop).status() == 201
+  expect kim.post("/assets", office.in_class(office.press("P-2"), 99)).status() == 400
+  expect close_and_post(staff, 1) == "1700.00"
+}
+
+fn classify_the_laptop(staff: Staff) {
+  kim = staff.keeper
+  staff.reclassify(2, 1)
+  staff.reclassify(2, 2)
+  expect kim.put("/assets/2", `{"tag":"L-1","name":"Notebook"}`).status() == 200
+  expect close_and_post(staff, 2) == "1300.00"
+
+  computers = kim.get("/months/2026-02/lines?class_id=2")
+  expect computers.int_at("items.size") == 1 and computers.int_at("items.0.asset_id") == 2
+  expect kim.get("/months/2026-01/lines?class_id=2").int_at("items.size") == 0
+}
+
+fn improve_and_transfer_late(staff: Staff) {
+  kim = staff.keeper
+  expect kim.post("/assets/1/improvements", `{"date":"2026-01-20","amount":120}`).status() == 201
+  expect kim.post("/assets/1/transfers", `{"date":"2026-02-01","department_id":2}`).status() == 201
+  expect staff.lab.post("/transfers/1/confirm", "").status() == 200
+  expect close_and_post(staff, 3) == "990.00"
+
+  expect kim.get("/rollforward?from=2026-03&to=2026-02").status() == 400
+  expect kim.get("/rollforward?from=2026-03&to=2026-04").status() == 404
+  expect staff.shop.get("/rollforward?from=2026-02&to=2026-03").status() == 403
+}
+
+fn roll_february_to_march(staff: Staff) {
+  expect staff.rollforward("2026-02", "2026-03") == [
+    "no class: 900 0 0 0 -900 0 | 300 0 0 -300 0 | 0",
+    "class 1: 1200 0 120 0 0 1320 | 100 230 0 0 330 | 990",
+    "class 2: 0 0 0 0 900 900 | 0 600 0 300 900 | 0",
+    "total: 2100 0 120 0 0 2220 | 400 830 0 0 1230 | 990",
+  ]
+}
+
+fn dispose_and_take_back(staff: Staff) {
+  kim = staff.keeper
+  sale = kim.post("/assets/1/disposal", `{"date":"2026-04-10","proceeds":1000}`)
+  scrapping = kim.post("/assets/2/disposal", `{"date":"2026-04-20"}`)
+  expect close_and_post(staff, 4) == "0.00"
+
+  staff.reclassify(2, 1)
+  for id in [sale.int_at("id"), scrapping.int_at("id")] {
+    expect kim.post("/entries/{id}/void", "").status() == 200
+  }
+
+  expect close_and_post(staff, 5) == "770.00"
+  expect staff.listed("2026-05", only_late: true) == "1, 2"
+}
+
+fn roll_may(staff: Staff) {
+  figures = "0 0 0 -2220 0 2220 | 0 220 -1230 0 1450 | 770"
+  expect staff.rollforward("2026-05", "2026-05") == ["class 1: {figures}", "total: {figures}"]
+}
+
+fn reclassify_during_a_close(staff: Staff) {
+  expect staff.close_around("2026-06", () => staff.reclassify(1, 2)).status() == 201
+  expect close_and_post(staff, 7) == "550.00"
+}
+
+test "a press and a laptop are posted to the general ledger for seven months" {
+  with_office(staff => {
+    buy_in_classes(staff)
+    classify_the_laptop(staff)
+    improve_and_transfer_late(staff)
+    roll_february_to_march(staff)
+    dispose_and_take_back(staff)
+    roll_may(staff)
+    reclassify_during_a_close(staff)
+
+    roll_february_to_march(staff)
+    roll_may(staff)
+    expect staff.rollforward("2026-01", "2026-07").last()
+      == "total: 0 2100 120 0 0 2220 | 0 1670 0 0 1670 | 550"
+  })
+}
