@@ -3,9 +3,12 @@
 import json
 import time { YearMonth }
 import server/scenarios { Reply, TestClient }
+import ./class_model { Change, Placed }
 import ./history { Entry, Purchase, Transfer }
 import ./model { Expected, Position, Season, Step, Terms }
 import ./office { Staff }
+import ./postings { Event, Journal }
+import ./rollforward { RollForward }
 
 with scenarios
 
@@ -28,6 +31,7 @@ type Modeled {
   class_id: Int? = none,
   to_confirm: List<Asked> = [],
   booked: Position = Position {},
+  booked_class: Int? = none,
   closed: List<Line> = [],
 }
 
@@ -129,6 +133,8 @@ fn Modeled.act(edit self, people: People, season: Season, action: Action) {
   }
 }
 
+fn Modeled.placed(self) -> Placed { Placed { class_id: @booked_class, at: @booked } }
+
 // Closes the model's month.
 fn Modeled.close(edit self, season: Season, offset: Int) -> Expected {
   month = season.month_at(offset)
@@ -136,6 +142,7 @@ fn Modeled.close(edit self, season: Season, offset: Int) -> Expected {
   end = model.position_after(@entries(), month)
   expected = model.line_between(month, @booked, start, end)
   @booked = end
+  @booked_class = @class_id
   if expected.is_listed() { @closed.push(expected.line) }
   expected
 }
@@ -194,16 +201,35 @@ fn lines_in(page: Reply) -> List<AssetLine> {
   })
 }
 
-data Report { month: YearMonth, lines: List<AssetLine> = [], late: List<AssetLine> = [] }
+data Report {
+  month: YearMonth,
+  lines: List<AssetLine> = [],
+  late: List<AssetLine> = [],
+  changes: List<Change> = [],
+}
 
 fn expect_report(keeper: TestClient, report: Report) {
-  Report { month, lines, late } = report
+  Report { month, lines, late, changes } = report
   expect json.decode<Summary>(keeper.get("/months/{month}").body)
     == summary_of(lines.map(each => each.line))
   expect lines_in(keeper.get("/months/{month}/lines")) == lines
   expect lines_in(keeper.get("/months/{month}/lines?only_late=true")) == late
   expect lines_in(keeper.get("/months/{month}/lines?class_id=1"))
     == lines.filter(each => each.class_id == 1)
+
+  posted = json.decode<Journal>(keeper.get("/months/{month}/journal").body).postings
+  expect posted == class_model.postings_of(changes)
+  for event in Event.all {
+    expect posted.filter(each => each.event == event).sum(each => each.amount) == 0
+  }
+}
+
+fn expect_rollforward(keeper: TestClient, period: [Report]) {
+  last = period[period.size - 1]
+  reply = keeper.get("/rollforward?from={period[0].month}&to={last.month}")
+  found = json.decode<RollForward>(reply.body)
+  expect found == class_model.rollforward_of(period.map(report => report.changes))
+  expect found.total.net_value == last.lines.sum(each => each.line.closing)
 }
 
 fn buy(keeper: TestClient, season: Season, terms: Terms, tag: Str) -> Modeled {
@@ -257,7 +283,9 @@ test "the server's schedules and reports are the model's, close after close" (
       expect reply.status() == 201
       var report = Report { month }
       for edit asset in assets {
+        before = asset.placed()
         expected = asset.close(season, offset)
+        report.changes.push(Change { before, after: asset.placed() })
         line = AssetLine { asset_id: asset.id, class_id: asset.class_id, line: expected.line }
         if expected.is_listed() { report.lines.push(line) }
         if expected.is_late() { report.late.push(line) }
@@ -270,5 +298,8 @@ test "the server's schedules and reports are the model's, close after close" (
 
     // These are read last, so that all the later entries have had their chance to change them.
     for report in reports { expect_report(keeper, report) }
+    for to in 0..reports.size {
+      for from in 0..=to { expect_rollforward(keeper, reports[from..to + 1]) }
+    }
   })
 }

@@ -383,6 +383,29 @@ test "a transfer that's confirmed during a close lands whole in that month or th
   })
 }
 
+test "a change of class during a close lands whole in that month or the next" {
+  with_press(staff => {
+    staff.add_classes()
+    staff.close_all(["2026-01"])
+    (february, changed) = simulate(only: [], () => {
+      tasks.all(
+        () => staff.close("2026-02"),
+        () => staff.keeper.put("/assets/1/class", `{"class_id":1}`),
+      )
+    })
+
+    expect february.status() == 201 and changed.status() == 200
+    staff.close_all(["2026-03"])
+    was_counted = staff.keeper.get("/months/2026-02/lines").contains("class_id")
+    worn = if was_counted { 100 } else { 200 }
+    expect staff.rollforward("2026-02", "2026-03") == [
+      "no class: 1300 0 0 0 -1300 0 | 100 {worn - 100} 0 {-worn} 0 | 0",
+      "class 1: 0 0 0 0 1300 1300 | 0 {300 - worn} 0 {worn} 300 | 1000",
+      "total: 1300 0 0 0 0 1300 | 100 200 0 0 300 | 1000",
+    ]
+  })
+}
+
 test "no write waits for a close, or makes it start over" {
   with_press(staff => {
     // When the writes come, the close has passed the first asset, and has yet to reach the last.
