@@ -22,8 +22,12 @@ pub fn add_routes(edit router: http.Router<Bearer>) {
   router.query("GET /months", list_months)
   router.query("GET /months/:month", show_report)
   router.query("GET /months/:month/lines", list_lines)
-  router.query("GET /months/:month/journal", show_journal)
-  router.query("GET /rollforward", show_rollforward)
+
+  // These aren't paged, and nothing limits the number of classes or departments.
+  router.with(http.Options { cpu: 3s }, group => {
+    group.query("GET /months/:month/journal", show_journal)
+    group.query("GET /rollforward", show_rollforward)
+  })
 
   // A close visits every asset, and a batch of long histories needs more than the usual CPU time.
   router.with(http.Options { time_limit: 30m, cpu: 3s }, group => {
