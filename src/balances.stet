@@ -45,6 +45,14 @@ pub fn Movement.plus(self, other: Movement) -> Movement {
 // An asset's balances, which are zero while it's disposed of.
 data Balances { cost: Money = 0, accumulated: Money = 0 }
 
+spec fn movement_of(moved: Movements, class_id: Int?) -> Movement {
+  moved.get(class_id) else Movement {}
+}
+
+spec fn only_if(applies: Bool, amount: Money) -> Money {
+  if applies { amount } else { 0 }
+}
+
 // Adds an asset's line to its month's movements. `was_disposed` and `old_class` are as its line
 // before left them.
 pub fn add_line(
@@ -54,6 +62,39 @@ pub fn add_line(
   old_class: Int?,
   new_class: Int?,
 ) {
+  // The old class loses the asset's opening balances, and the new one gains its closing balances.
+  claim every id: Int? {
+    (was, now) = (movement_of(old moved, id), movement_of(moved, id))
+    had_it = id == old_class and not was_disposed
+    gets_it = id == new_class and not was_disposed
+    has_it = id == new_class and line.disposed_on is none
+    cost = line.cost_to_date - line.current.cost() - line.catch_up.cost()
+    worn = line.expense_to_date - line.current.expense - line.catch_up.expense
+    now.cost() == was.cost() - only_if(had_it, cost) + only_if(has_it, line.cost_to_date)
+      and now.accumulated()
+        == was.accumulated() - only_if(had_it, worn) + only_if(has_it, line.expense_to_date)
+      and now.cost_reclassified
+        == was.cost_reclassified - only_if(had_it, cost) + only_if(gets_it, cost)
+      and now.accumulated_reclassified
+        == was.accumulated_reclassified - only_if(had_it, worn) + only_if(gets_it, worn)
+  }
+
+  // All that the line moves belongs to the new class, catch-up included.
+  claim every id: Int? {
+    (was, now) = (movement_of(old moved, id), movement_of(moved, id))
+    all = line.current.plus(line.catch_up)
+    now.purchases == was.purchases + only_if(id == new_class, all.purchases)
+      and now.improvements == was.improvements + only_if(id == new_class, all.improvements)
+      and now.expense == was.expense + only_if(id == new_class, all.expense)
+      and now.proceeds == was.proceeds + only_if(id == new_class, all.proceeds)
+  }
+
+  // A change of class makes and loses no money.
+  claim moved.values().sum(each => each.cost_reclassified)
+    == (old moved).values().sum(each => each.cost_reclassified)
+  claim moved.values().sum(each => each.accumulated_reclassified)
+    == (old moved).values().sum(each => each.accumulated_reclassified)
+
   flows = line.current.plus(line.catch_up)
   to_date = Balances { cost: line.cost_to_date, accumulated: line.expense_to_date }
   earlier = Balances {

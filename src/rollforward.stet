@@ -26,7 +26,23 @@ pub data RollForward is Json { classes: List<Row>, total: Row }
 // What moved a class's balances in all the months before a period, and then in the period.
 pub data ClassPeriod { class_id: Int?, earlier: Movement, during: Movement }
 
+spec fn adds_up(row: Row) -> Bool {
+  (cost, worn) = (row.cost, row.accumulated)
+  cost.opening + cost.purchases + cost.improvements - cost.disposals + cost.reclassified
+      == cost.closing
+    and worn.opening + worn.expense - worn.disposals + worn.reclassified == worn.closing
+    and row.net_value == cost.closing - worn.closing
+}
+
 pub fn of(classes: [ClassPeriod]) -> RollForward {
+  claim adds_up(result.total) and every row in result.classes { adds_up(row) }
+
+  // No balance is hidden in a row that's left out.
+  claim result.total.cost.opening == result.classes.sum(row => row.cost.opening)
+  claim result.total.cost.closing == result.classes.sum(row => row.cost.closing)
+  claim result.total.accumulated.opening == result.classes.sum(row => row.accumulated.opening)
+  claim result.total.accumulated.closing == result.classes.sum(row => row.accumulated.closing)
+
   var earlier = Movement {}, during = Movement {}
   var rows = List<Row>()
   for class in classes {
