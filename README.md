@@ -1,6 +1,6 @@
 # Equipment depreciation register
 
-An HTTP service on Postgres that spreads the cost of equipment over months, by the straight-line method, and over the departments that held it. A controller closes each month for good, and anything entered late shows as a catch-up amount in the first open month. [NOTES.md](NOTES.md) has the accounting rules.
+An HTTP service on Postgres that spreads the cost of equipment over months, by the straight-line method, and over the departments that held it. A controller closes each month for good, and anything entered late shows as a catch-up amount in the first open month. Each closed month has a journal for the general ledger, and a roll-forward by class of equipment. [NOTES.md](NOTES.md) has the accounting rules.
 
 ## Running it
 `stet build` writes the program to tmp/main. Give it an empty database on Postgres 14 or later, and it creates its tables. It listens on 127.0.0.1:8080, unless you set `HOST` or `PORT`.
@@ -49,8 +49,11 @@ February's report has these figures. `closing` is `opening`, plus purchases and 
 | `GET /departments` | any role | |
 | `POST /accounts`, `GET /accounts` | admin | `name`, `role`, and a manager's `department_id` |
 | `POST`, `DELETE /accounts/:id/token` | admin | |
-| `POST /assets` | bookkeeper | `tag`, `name`, `purchase` |
+| `POST /classes` | controller | `name`, and `accounts` with the codes `cost`, `accumulated`, `expense`, `clearing` and `gain` |
+| `GET /classes` | any role | |
+| `POST /assets` | bookkeeper | `tag`, `name`, `purchase`, and any `class_id` |
 | `PUT /assets/:id` | bookkeeper | `tag`, `name` |
+| `PUT /assets/:id/class` | bookkeeper | `class_id` |
 | `PUT /assets/:id/purchase`, to correct it | bookkeeper | `date`, `cost`, `scrap_value`, `life_months`, and the same `department_id` |
 | `POST /assets/:id/improvements` | bookkeeper | `date`, `amount` |
 | `POST /assets/:id/revisions` | bookkeeper | `date`, `life_months`, counted from the purchase |
@@ -64,14 +67,36 @@ February's report has these figures. `closing` is `opening`, plus purchases and 
 | `GET /transfers` | any but admin | `?status=pending`, `?department_id=` |
 | `POST /months/:month/close` | controller | |
 | `GET /months`, `GET /months/:month` | bookkeeper, controller | |
-| `GET /months/:month/lines`, one for each asset that's owned or has changed | bookkeeper, controller | `?only_late=true` |
+| `GET /months/:month/lines`, one for each asset that's owned or has changed | bookkeeper, controller | `?only_late=true`, `?class_id=` |
+| `GET /months/:month/journal` | bookkeeper, controller | |
+| `GET /rollforward` | bookkeeper, controller | `?from=2026-01&to=2026-12`, which both have to be closed |
 | `GET /healthz`, which is 503 while the database is lost | anyone | |
 
 Managers see only the assets that were bought for their department or offered to it. A list has up to 200 `items`, and a `next` to pass as `?after=`. Send an `Idempotency-Key` header with a write, and a retry within a day won't enter it twice. A refusal has an `error` to read, and a conflict also has a `code`.
 
-Dates run from 1900 to 2199, a life to 1,200 months, and an asset's cost with its improvements to 9,999,999,999.99. An asset may have 1,000 each of improvements, revisions and transfers. On four cores, each of the first closes of 100,000 assets took 25 to 30 seconds. A close sums all the closed months, so it slows as they pile up: after ten years it takes nearly three times as long. Other requests go on while it runs, but another close gets 409 `close_running`.
+Dates run from 1900 to 2199, a life to 1,200 months, and an asset's cost with its improvements to 9,999,999,999.99. An asset may have 1,000 each of improvements, revisions and transfers. On four cores, each of the first twelve closes of 100,000 assets took 34 to 39 seconds. A close sums all the closed months, so it slows as they pile up: after ten years it takes nearly three times as long. Other requests go on while it runs, but another close gets 409 `close_running`.
 
-When you upgrade from a build whose lines had no `disposed_on`, stop its copies before the next close. The database refuses a close of theirs that lacks a line or a date.
+When you upgrade from a build that had no classes, stop its copies before the next close. The database refuses a close of theirs that lacks a line, a date, a class or a class's totals. The first start adds up the months that are already closed, which took about two seconds for 400,000 lines.
+
+## The general ledger
+Both reports keep cost and accumulated depreciation apart, and include catch-up. Classes go by id, after the assets that have no class, where `class_id` and `account` are left out. A change of class lands in the first open month. **Check a class's name and codes,** since they can't be changed.
+
+A journal's `postings` each have an `event`, a `class_id`, a `kind` of account, that `account`'s code and an `amount`, which is positive for a debit. Zeros are left out.
+
+| Event | Debits | Credits |
+|-|-|-|
+| `reclassification` | `cost` | `accumulated` |
+| `addition` | `cost` | `clearing` |
+| `depreciation` | `expense`, for each `department_id` | `accumulated` |
+| `disposal` | `clearing` by the proceeds, and `accumulated` | `cost` and `gain` |
+
+A roll-forward has `classes`, with a row for each that isn't all zero, and a `total`. A row has:
+
+- `cost`: `opening` + `purchases` + `improvements` - `disposals` + `reclassified` = `closing`
+- `accumulated`: `opening` + `expense` - `disposals` + `reclassified` = `closing`
+- `net_value`: the closing cost less the closing accumulated depreciation
+
+Neither is paged. With 100,000 assets in 20 classes, a journal took about a quarter of a second, and a year's roll-forward under a hundredth.
 
 ## What's proved
 These are about the calculation of an asset's lines, for any history and any totals of its closed months.
@@ -87,6 +112,13 @@ These are about the calculation of an asset's lines, for any history and any tot
 - A department's share of a month's own expense is less than a cent from its part by days held, and is nothing if it held the asset on no day of that month. If it held the asset in no earlier month, the catch-up gives back all that it was charged.
 - However late a transfer, the catch-up brings each department's total to its part of the earlier months by days held, give or take a cent for each month in which it shared the asset.
 
+These are about the general ledger, for any lines and any totals of the classes.
+
+- A line takes its asset's opening balances out of the old class, puts its closing balances in the new one, and changes no other class's. The new class gets all of its purchases, improvements, expense and proceeds, and what's reclassified adds up to zero. Finding the class and the disposal on the line before is only tested.
+- Each event's postings add up to zero, if what's reclassified cancels out and each class's shares add up to its expense. The database checks both at a close.
+- A class's postings to `cost` and `accumulated` add up to the change that its totals make in those balances.
+- Each row of a roll-forward adds up, and the total's opening and closing balances are the sums of the listed rows'.
+
 The proofs stop at the database: they don't show that the right entries and totals are loaded, that only confirmed transfers are among them, or what's saved and sent. They cover calls that return, and don't rule out a panic, which fails the request and saves nothing.
 
 ## What's checked at run time
@@ -97,6 +129,8 @@ The database refuses:
 - A close in which a line doesn't open where the asset closed the month before, or its shares don't add up to its expense and its catch-up.
 - A close that leaves out an asset which had value, or after which an asset's cost to date isn't what its purchase and improvements said as the close began.
 - A close that leaves out an asset which is owned at the month's end, or a disposal that no line has shown yet.
+- A close in which a line lacks the class that its asset had as the close began, a class's totals don't match its lines or explain the balances on them, or what's reclassified doesn't cancel out.
+- To change or delete a class.
 - A transfer that wasn't entered by a manager of the receiving department.
 - A purchase for another department than the asset's purchase before it.
 - To delete an entry, or change it other than by voiding it once. A transfer can't be voided.
@@ -106,10 +140,11 @@ It doesn't work out the expense again. The server checks, whenever it uses an as
 ## What's only tested
 - Who gets the odd cents, and that a catch-up moves none of them unless something was late.
 - Loading and saving, a report's sums, which lines are left out as blank or listed as late, and which entries are refused. These, and the point above, are compared with a day-by-day model, on drawn histories that go through the server and seven closes. Their dates take in year ends, leap days and the 31st.
+- Which postings and rows the two reports have, with their order, codes and amounts. Also that each class opens where it last closed, and that the total net value is the month's closing value. These are compared with a model on the same histories, for every month and period. One script has 20,000 classes, and slow/large_year.py, which the gate doesn't run, times a year of 100,000 assets.
 - That a month has ended before it's closed, that a first close has a purchase to report, and the limits on amounts and entries.
-- What's shown of the disposals from before lines had `disposed_on`.
+- What's shown of the disposals from before lines had `disposed_on`, and the journals and roll-forwards of months from before there were classes.
 - Who may call each route, even if a token ends during the request, and what a manager sees. One scene is played with and without another department's asset, and a manager's replies have to be the same to the byte. That leaves out the gaps in ids, which count up across departments.
-- A close that races another close, an improvement, a void, a corrected purchase or a confirmation. Also entries and confirmations that race, and retries after crashes and lost replies. Each tries only some of the possible orders and faults.
+- A close that races another close, an improvement, a void, a corrected purchase, a change of class or a confirmation. Also entries and confirmations that race, and retries after crashes and lost replies. Each tries only some of the possible orders and faults.
 - That no write waits for a close or makes it start over. Each kind is made while a close is held up, and a script closes 25,000 assets beside entries, changes of tag and an import.
 - That a close is refused at once while another runs. A script sends 40 to two copies of the server.
 - That `/healthz` fails while the database refuses connections, drops them or is silent, and recovers.
