@@ -3,8 +3,7 @@
 ## Open questions
 Each says what the service does until the owner decides.
 
-- **Is an old disposal taken back if a correction brought its amounts to zero?** It counts that way. Before lines had `disposed_on`, a correction that left a disposal with no value and no proceeds made the same line as a void. So the asset's balances come back in that month, and leave again in the one that shows the date. Net values are the same either way. The alternative is to guess from when the entries were made.
-- **How is a class's name or code put right?** It can't be changed, since closed journals show the codes. Add a class under another name, and move the assets to it.
+- **Should a corrected code reach the journals of months that are already closed?** It doesn't. The ticket says that the journal posts to the new codes, but rule 1 says that a closed month's journal never changes. So the new codes apply from the next close, and a mistyped one stays in the journals that already have it. Put those postings right in the ledger itself.
 
 ## Rules that must always hold
 1. A closed month's figures never change, and nor do its journal and roll-forward.
@@ -15,11 +14,14 @@ Each says what the service does until the owner decides.
 6. The departments' shares add up to the expense, to the cent.
 7. No transfer moves expense to a department until that department's manager has confirmed it.
 8. No write is let in once its token has been revoked or replaced, even if the request began before.
-9. Entries, transfers and changes of class don't wait for a close, or make it fail.
+9. Entries, transfers, changes of class and corrections to a class don't wait for a close, or make it fail.
 10. No correction moves an asset's expense to a department that it wasn't bought for and whose manager confirmed no transfer of it.
 11. Each month that's closed has a line for every asset that's owned at its end, and for every disposal that no report has shown yet. Months that were closed before lines had `disposed_on` stay as they are.
 12. Each event's postings add up to zero, and a class's postings to `cost` and `accumulated` explain the change in its balances, to the cent.
 13. Each class opens where it last closed, and the total net value is the month's reported closing value.
+14. A correction to a class changes only the class that it names, and a refused one changes nothing.
+15. No two classes have the same name.
+16. A correction to a class changes no amount in any schedule or report.
 
 ## Other rules
 The owner has settled these:
@@ -35,6 +37,8 @@ The owner has settled these:
 - An asset's balances are the cost and expense to date on its latest line, or zero while it's disposed of. A disposal from before `disposed_on` counts from the month that showed it, by amount or by date.
 - A change of class has no date. It lands in the first open month, where the asset's opening balances move from the old class to the new as `reclassified`. All of that month's movements belong to the new class, catch-up included. Months that were closed before there were classes have none.
 - A roll-forward's `disposals` is what left that balance, and is negative when a disposal is taken back. A late correction to an asset that stays disposed of passes through it.
+- An old disposal whose amounts were corrected to zero counts as taken back until a line shows its date. Before lines had `disposed_on`, that made the same line as a void.
+- A controller may correct a class's name and codes any number of times. That's no change of class, so it adds no posting and nothing is `reclassified`. A name that's been given up is free for any class.
 
 And the rest:
 
@@ -51,9 +55,10 @@ And the rest:
 - Lines from before there was `disposed_on` don't have it. A disposal that they showed as an amount isn't shown again, unless it's changed. One for nothing, of an asset with no value, shows in the next close as late.
 - Any asset can be put in a class, even if it's disposed of or its purchase is void. That alone gives it no line. An asset can't go back to having no class.
 - Class names are compared exactly, as tags are. Filtering lines by a class that doesn't exist gives an empty list.
+- Correcting a class that doesn't exist gets 404, even if a field is missing or bad.
 - A month can be closed once it has ended in UTC. Pending transfers don't hold it up.
 - The first close may name any month that has ended, if a standing purchase is dated in or before it. Otherwise it gets 409 `nothing_to_close`, after any other refusal. All that's dated earlier is that month's catch-up, and earlier months can't be closed afterward. So to bring in old equipment, first close the month before the first one to be reported.
-- A close counts the entries and the assets' classes that stood when it began. Other work goes on meanwhile, and what's entered then lands in the next month.
+- A close counts the entries, the assets' classes and the classes' codes that stood when it began. Other work goes on meanwhile, and what's entered then lands in the next month.
 - A close fails with 401, and leaves the month open, if its controller's token ends while it runs.
 - An account's role never changes. Revoke its token and add another. `ADMIN_TOKEN` is revoked only by changing the setting, which leaves alone any token that was handed out, even for account 1.
 - While a close runs, on any copy of the server, another gets 409 `close_running` at once, whichever month it names. A close that ends up refused counts as running for that moment. A request under the running close's own idempotency key waits up to ten seconds for it, and then gets 503.
