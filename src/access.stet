@@ -257,6 +257,9 @@ ClosedShares is tables.Shared { name = "closed_share" }
 pub type ClosedMovements {}
 ClosedMovements is tables.Shared { name = "closed_movement" }
 
+pub type ClosedCodes {}
+ClosedCodes is tables.Shared { name = "closed_codes" }
+
 pub fn closed_months() -> sql.Rows<ClosedMonths> { ClosedMonths.rows().read_only() }
 
 pub fn Controller.closed_months(self) -> sql.Writable<ClosedMonths, sql.Everyone> {
@@ -278,6 +281,8 @@ pub fn Controller.closed_movements(self) -> sql.Writable<ClosedMovements, sql.Ev
 pub fn Accountant.closed_movements(self) -> sql.Rows<ClosedMovements> {
   ClosedMovements.rows().read_only()
 }
+
+pub fn Accountant.closed_codes(self) -> sql.Rows<ClosedCodes> { ClosedCodes.rows().read_only() }
 
 pub fn Reader.closed_lines(self) -> sql.Rows<ClosedLines> {
   if @department_id is none { return ClosedLines.rows().read_only() }

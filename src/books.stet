@@ -3,8 +3,11 @@ import json { Json }
 import sql { Row }
 import time { Date, YearMonth }
 import server/db { Tx }
-import ./access { ClosedLines, ClosedMovements, ClosedShares, Controller, UndatedDisposals }
+import ./access {
+  ClosedCodes, ClosedLines, ClosedMovements, ClosedShares, Controller, UndatedDisposals,
+}
 import ./balances { Movement, Movements }
+import ./classes { Codes }
 import ./flows { Flows }
 import ./ledger { Line, Share, Totals }
 import ./money { Money }
@@ -195,6 +198,13 @@ pub fn movements(edit tx: Tx, rows: sql.Rows<ClosedMovements>) -> Movements {
     from {rows} group by class_id order by class_id nulls first
     """)
   Map.of(sums, row => (row.class_id, row.movement))
+}
+
+data CodesRow is Row { class_id: Int, codes: Codes }
+
+// By the class's id. `rows` has to be those of one month.
+pub fn codes(edit tx: Tx, rows: sql.Rows<ClosedCodes>) -> Map<Int, Codes> {
+  Map.of(tx.all<CodesRow>("select * from {rows}"), row => (row.class_id, row.codes))
 }
 
 data SummedCharge is Row { class_id: Int?, charge: Charge }

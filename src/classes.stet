@@ -44,9 +44,3 @@ fn list_classes(_: SignedIn<Bearer>, paging: Paging) -> Page<Class> {
 pub fn check_exists(edit tx: Tx, id: Int) {
   _ = error.check_field("class_id", tx.find<Class>(access.classes(), id), "isn't a class")
 }
-
-// By the class's id.
-pub fn codes_of(edit tx: Tx, ids: [Int]) -> Map<Int, Codes> {
-  found = tx.all<Class>("select * from {access.classes()} where id = any({ids})")
-  Map.of(found, class => (class.id.value, class.accounts))
-}

@@ -106,6 +106,23 @@ test "the database refuses any change to a closed month" {
   })
 }
 
+test "a close stores each class's codes, and the database refuses any change to them" {
+  with_press(staff => {
+    expect staff.controller.post("/classes", office.machines).status() == 201
+    staff.close_all(["2026-01"])
+    expect test_db.rows("select * from closed_codes")
+      == [["2026-01", "1", "1500", "1590", "6100", "2100", "7100"].map(each => some("{each}"))]
+
+    expect staff.controller.post("/classes", office.machines.replace("Machines", "Vans")).status()
+      == 201
+    move_clock(1s)
+    expect office.refusal_of("update closed_codes set cost = '1501'").contains("codes_are_final")
+    expect office.refusal_of("delete from closed_codes").contains("codes_are_kept")
+    expect office.refusal_of("insert into closed_codes values ('2026-01', 2, 1, 1, 1, 1, 1)")
+      .contains("codes_are_on_time")
+  })
+}
+
 // Otherwise a foreign key would refuse these first.
 test "the database keeps a month that has no lines, and a line that has no shares" {
   with_press(staff => {

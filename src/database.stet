@@ -534,5 +534,58 @@ pub Migrations is db.Schema {
       "closed_movement",
       "exists (select 1 from closed_month where month = new.month and closed_at = now())",
     ),
+
+    // Each class's codes when a month's close began, which that month's journal shows for good. The
+    // statement that counts the assets' classes copies them, so none of those can be missing.
+    db.step(
+      "create_closed_codes",
+      """
+        create table closed_codes (
+          month text collate "C" not null references closed_month,
+          class_id bigint not null references asset_class,
+          cost text not null,
+          accumulated text not null,
+          expense text not null,
+          clearing text not null,
+          gain text not null,
+          primary key (month, class_id));
+        create or replace function count_entries() returns trigger language plpgsql as $$
+        begin
+          with voided as (
+            delete from counted_entry
+            where entry_id in (select id from entry where voided_at is not null)),
+          reclassified as (
+            insert into counted_class
+            select id, class_id from asset where class_id is not null
+            except select asset_id, class_id from counted_class
+            on conflict (asset_id) do update set class_id = excluded.class_id),
+          coded as (
+            insert into closed_codes
+            select new.month, id, cost, accumulated, expense, clearing, gain from asset_class)
+          insert into counted_entry
+          select id from entry where voided_at is null on conflict do nothing;
+          analyze counted_entry, counted_class;
+          return null;
+        end $$
+        """,
+    ),
+
+    // No class has changed yet. An older build may have closed a month since the step above.
+    db.step(
+      "fill_closed_codes",
+      """
+        insert into closed_codes
+        select month, id, cost, accumulated, asset_class.expense, clearing, gain
+        from closed_movement join asset_class on id = class_id
+        on conflict do nothing
+        """,
+    ),
+    db_rules.on_update("codes_are_final", "closed_codes", "false"),
+    db_rules.on_delete("codes_are_kept", "closed_codes", "false"),
+    db_rules.on_insert(
+      "codes_are_on_time",
+      "closed_codes",
+      "exists (select 1 from closed_month where month = new.month and closed_at = now())",
+    ),
   ]
 }

@@ -11,7 +11,6 @@ import server/verbs { Verbs }
 import ./access { Accountant, Bearer, Controller, Reader }
 import ./balances { Movement }
 import ./books { Summary }
-import ./classes
 import ./closing
 import ./inputs { Paging }
 import ./ledger { Line }
@@ -139,7 +138,11 @@ fn list_lines(
 fn show_journal(accountant: Accountant, edit tx: Tx, month: YearMonth) -> Journal {
   _ = closed_month(edit tx, month)
   movements = books.movements(edit tx, accountant.closed_movements().where("month = {month}"))
-  codes = classes.codes_of(edit tx, movements.filter_map((class_id, _) => class_id))
+  ids = movements.filter_map((class_id, _) => class_id)
+  codes = books.codes(
+    edit tx,
+    accountant.closed_codes().where("month = {month} and class_id = any({ids})"),
+  )
   charges = books.charges(
     edit tx,
     accountant.reader().closed_lines().where("month = {month}"),
