@@ -16,6 +16,7 @@ const callers: [(Str, Str, Str)] = [
   ("POST", "/departments", "A"),
   ("GET", "/classes", "ABCM"),
   ("POST", "/classes", "C"),
+  ("PUT", "/classes/1", "C"),
   ("GET", "/assets", "BCM"),
   ("POST", "/assets", "B"),
   ("GET", "/assets/1", "BCM"),
@@ -100,8 +101,14 @@ fn set_up_department(name: Str) -> Customer {
       add_account("{name}-admin", "admin"),
     ],
     staff_only: [
-      "/accounts/*", "/months/*", "/entries/*", "/transfers/:id/cancel", "POST PUT /assets/*",
-      "POST /departments", "POST /classes", "/rollforward",
+      "/accounts/*",
+      "/months/*",
+      "/entries/*",
+      "/transfers/:id/cancel",
+      "POST PUT /assets/*",
+      "POST /departments",
+      "POST PUT /classes/*",
+      "/rollforward",
     ],
   }
 }
@@ -127,6 +134,7 @@ test "a manager can't tell that another department has an asset, or any of its f
     "DELETE /accounts/:id/token",
     "POST /departments",
     "POST /classes",
+    "PUT /classes/:id",
     "POST /assets",
     "PUT /assets/:id",
     "PUT /assets/:id/class",

@@ -434,8 +434,10 @@ test "no write waits for a close, or makes it start over" {
       expect kim.post("/assets/{id}/transfers", to_lab).status() == 201
     }
 
+    staff.add_classes()
     writes: List<(TestClient, Str, Text, Text)> = [
-      (staff.controller, "POST", "/classes", office.machines),
+      (staff.controller, "POST", "/classes", office.machines.replace("Machines", "Vans")),
+      (staff.controller, "PUT", "/classes/1", office.plant),
       (kim, "POST", "/assets", office.press("P-2")),
       (kim, "PUT", "/assets/{id}", `{"tag":"P-3","name":"Saw"}`),
       (kim, "PUT", "/assets/{id}/class", `{"class_id":1}`),

@@ -383,7 +383,7 @@ pub Migrations is db.Schema {
         """,
     ),
 
-    // The last five columns are account codes. Closed journals show them, so they can't change.
+    // The last five columns are account codes.
     db.step(
       "create_asset_class",
       """
@@ -587,5 +587,15 @@ pub Migrations is db.Schema {
       "closed_codes",
       "exists (select 1 from closed_month where month = new.month and closed_at = now())",
     ),
+
+    // As with an asset's tag, so that renaming a class doesn't wait for a close.
+    db.step(
+      "index_class_by_name",
+      "create unique index concurrently if not exists class_by_name on asset_class (name) where 1 = 1",
+    ),
+    db.step("name_is_no_key", "alter table asset_class drop constraint asset_class_name_key"),
+
+    // An older build would show a class's corrected codes in the closed months' journals.
+    db_rules.drop("class_is_final").block_rollback(),
   ]
 }

@@ -167,10 +167,19 @@ pub const machines: Text = `{"name":"Machines","accounts":`
 const computers: Text = `{"name":"Computers","accounts":`
   + `{"cost":"1600","accumulated":"1690","expense":"6200","clearing":"2100","gain":"7100"}}`
 
+// It differs from Machines in its name and in every code.
+pub const plant: Text = `{"name":"Plant","accounts":`
+  + `{"cost":"1510","accumulated":"1595","expense":"6110","clearing":"2110","gain":"7110"}}`
+
 // Machines is class 1, and Computers is class 2.
 pub fn Staff.add_classes(self) {
   expect @controller.post("/classes", machines).int_at("id") == 1
   expect @controller.post("/classes", computers).int_at("id") == 2
+}
+
+pub fn Staff.correct_class(self, id: Int, body: Str) {
+  reply = @controller.put("/classes/{id}", body)
+  expect reply.status() == 200 and reply.body == "\{\"id\":{id},{body[1..]}"
 }
 
 // Adds a class to the body of a new asset.

@@ -63,6 +63,33 @@ test "corrected proceeds and a late transfer are posted, though they change no b
   })
 }
 
+test "corrected codes are posted to from the next close, and a closed month keeps its own" {
+  with_press(staff => {
+    staff.add_classes()
+    staff.reclassify(1, 1)
+    staff.close_all(["2026-01"])
+    paths = [
+      "/months/2026-01", "/months/2026-01/lines", "/months/2026-01/journal", "/assets/1",
+      "/assets/1/schedule", "/rollforward?from=2026-01&to=2026-01",
+    ]
+    before = paths.map(path => staff.keeper.get(path).body)
+    staff.correct_class(1, office.plant)
+    expect paths.map(path => staff.keeper.get(path).body) == before
+
+    // What January missed is posted to February's codes.
+    _ = staff.keeper.post("/assets/1/improvements", `{"date":"2026-01-10","amount":120}`)
+    _ = staff.keeper.post("/assets/1/disposal", `{"date":"2026-02-10","proceeds":1000}`)
+    staff.close_all(["2026-02"])
+    staff.correct_class(1, office.machines)
+    expect staff.keeper.get("/months/2026-01/journal").body == before[2]
+    expect staff.journal("2026-02") == [
+      "addition, class 1: 1510 120, 2110 -120",
+      "depreciation, class 1: 6110 for 1 10, 1595 -10",
+      "disposal, class 1: 2110 1000, 1595 110, 1510 -1420, 7110 310",
+    ]
+  })
+}
+
 // January, as a build that didn't store a month's codes closed it. The press is in Machines.
 const old_january: [Sql] = [
   """
@@ -84,8 +111,9 @@ const old_january: [Sql] = [
     """,
 ]
 
-test "a month that was closed before codes were stored keeps its journal" {
+test "a month that was closed before codes were stored keeps its journal through a correction" {
   office.with_old_rows(steps: 42, old_january, staff => {
+    staff.correct_class(1, office.plant)
     expect staff.journal("2026-01") == [
       "addition, class 1: 1500 1300, 2100 -1300",
       "depreciation, class 1: 6100 for 1 100, 1590 -100",
