@@ -168,9 +168,9 @@ const journals: List<List<Text>> = [
 ]
 
 // Closes a month of 2026, and returns its closing value. Every journal so far has to be right.
-fn close_and_post(staff: Staff, month: Int) -> Text {
+fn close_and_post(staff: Staff, month: Int, expected: [List<Text>] = journals) -> Text {
   closing = staff.close("2026-0{month}").json_at("closing")
-  for at in 0..month { expect staff.journal("2026-0{at + 1}") == journals[at] }
+  for at in 0..month { expect staff.journal("2026-0{at + 1}") == expected[at] }
   closing
 }
 
@@ -261,5 +261,78 @@ test "a press and a laptop are posted to the general ledger for seven months" {
     roll_may(staff)
     expect staff.rollforward("2026-01", "2026-07").last()
       == "total: 0 2100 120 0 0 2220 | 0 1670 0 0 1670 | 550"
+  })
+}
+
+// ## Corrected classes, from January to March
+// The press is asset 1, in class 1, and the laptop is asset 2, in class 2.
+
+fn correct_a_mistyped_class(staff: Staff) {
+  (cora, machines) = (staff.controller, office.machines)
+  mistyped = machines.replace("Machines", "Machnes").replace("6100", "6010")
+  expect cora.post("/classes", mistyped).int_at("id") == 1
+  computers = cora.post("/classes", office.computers)
+  for _ in 0..2 { staff.correct_class(1, machines) }
+  listed = `[{"id":1,` + "{machines[1..]},{computers.body}]"
+  expect cora.get("/classes").json_at("items") == listed
+
+  as_computers = machines.replace("Machines", "Computers").replace("1500", "9999")
+  taken = cora.put("/classes/1", as_computers)
+  expect taken.status() == 409 and taken.text_at("code") == "name_taken"
+  expect cora.put("/classes/1", machines.replace(`,"gain":"7100"`, "")).status() == 400
+  expect cora.put("/classes/1", machines.replace("Machines", " ")).status() == 400
+  expect cora.put("/classes/99", as_computers).status() == 404
+  expect staff.keeper.put("/classes/1", mistyped).status() == 403
+  expect cora.get("/classes").json_at("items") == listed
+  expect cora.post("/classes", mistyped).status() == 201
+}
+
+const corrected_journals: List<List<Text>> = [
+  [
+    "addition, class 1: 1500 1200, 2100 -1200",
+    "addition, class 2: 1610 900, 2100 -900",
+    "depreciation, class 1: 6100 for 1 100, 1590 -100",
+    "depreciation, class 2: 6200 for 1 300, 1690 -300",
+  ],
+  [
+    "depreciation, class 1: 6120 for 1 100, 1590 -100",
+    "depreciation, class 2: 6200 for 1 300, 1690 -300",
+  ],
+  [
+    "depreciation, class 2: 6200 for 1 300, 1690 -300",
+    "disposal, class 1: 2100 950, 1595 200, 1510 -1200, 7100 50",
+  ],
+]
+
+fn renumber_between_closes(staff: Staff) {
+  kim = staff.keeper
+  press = `{"tag":"P-1","name":"Press","purchase":` + purchase + "}"
+  expect kim.post("/assets", office.in_class(press, 1)).status() == 201
+  expect kim.post("/assets", office.in_class(office.laptop, 2)).status() == 201
+  staff.correct_class(2, office.computers.replace("1600", "1610"))
+  expect close_and_post(staff, 1, corrected_journals) == "1700.00"
+
+  schedule = kim.get("/assets/1/schedule").body
+  plant = office.machines.replace("Machines", "Plant").replace("6100", "6120")
+  staff.correct_class(1, plant.replace("6120", "6110"))
+  staff.correct_class(1, plant)
+  expect kim.get("/assets/1").int_at("class_id") == 1
+  expect kim.get("/assets/1/schedule").body == schedule
+  expect close_and_post(staff, 2, corrected_journals) == "1300.00"
+
+  staff.correct_class(1, plant.replace("1500", "1510").replace("1590", "1595"))
+  expect kim.post("/assets/1/disposal", `{"date":"2026-03-10","proceeds":950}`).status() == 201
+  expect close_and_post(staff, 3, corrected_journals) == "0.00"
+}
+
+test "classes are corrected between three closes, and each journal keeps its codes" {
+  with_office(staff => {
+    correct_a_mistyped_class(staff)
+    renumber_between_closes(staff)
+    expect staff.rollforward("2026-01", "2026-03") == [
+      "class 1: 0 1200 0 1200 0 0 | 0 200 200 0 0 | 0",
+      "class 2: 0 900 0 0 0 900 | 0 900 0 0 900 | 0",
+      "total: 0 2100 0 1200 0 900 | 0 1100 200 0 900 | 0",
+    ]
   })
 }

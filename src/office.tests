@@ -164,7 +164,7 @@ pub fn with_worn_laptop(scene: fn(Staff)) {
 pub const machines: Text = `{"name":"Machines","accounts":`
   + `{"cost":"1500","accumulated":"1590","expense":"6100","clearing":"2100","gain":"7100"}}`
 
-const computers: Text = `{"name":"Computers","accounts":`
+pub const computers: Text = `{"name":"Computers","accounts":`
   + `{"cost":"1600","accumulated":"1690","expense":"6200","clearing":"2100","gain":"7100"}}`
 
 // It differs from Machines in its name and in every code.
