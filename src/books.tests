@@ -7,7 +7,7 @@ import ./class_model { Change, Placed }
 import ./history { Entry, Purchase, Transfer }
 import ./model { Expected, Position, Season, Step, Terms }
 import ./office { Staff }
-import ./postings { Event, Journal }
+import ./postings { Event, Journal, Kind }
 import ./rollforward { RollForward }
 
 with scenarios
@@ -16,7 +16,7 @@ with scenarios
 type Answer = confirms | confirms_after_close | rejects | ignores
 type Which = Int where 0 <= it <= 1
 type ClassId = Int where 1 <= it <= 2
-type Action { asset: Which, step: Step, answer: Answer, new_class: ClassId? }
+type Action { asset: Which, step: Step, answer: Answer, new_class: ClassId?, corrects: ClassId? }
 type Round = [Action; 4]
 type FirstClose = Int where -1 <= it <= 2
 
@@ -206,10 +206,11 @@ data Report {
   lines: List<AssetLine> = [],
   late: List<AssetLine> = [],
   changes: List<Change> = [],
+  corrected: List<Int>,
 }
 
 fn expect_report(keeper: TestClient, report: Report) {
-  Report { month, lines, late, changes } = report
+  Report { month, lines, late, changes, corrected } = report
   expect json.decode<Summary>(keeper.get("/months/{month}").body)
     == summary_of(lines.map(each => each.line))
   expect lines_in(keeper.get("/months/{month}/lines")) == lines
@@ -218,7 +219,7 @@ fn expect_report(keeper: TestClient, report: Report) {
     == lines.filter(each => each.class_id == 1)
 
   posted = json.decode<Journal>(keeper.get("/months/{month}/journal").body).postings
-  expect posted == class_model.postings_of(changes)
+  expect posted == class_model.postings_of(changes, corrected)
   for event in Event.all {
     expect posted.filter(each => each.event == event).sum(each => each.amount) == 0
   }
@@ -244,6 +245,18 @@ fn buy(keeper: TestClient, season: Season, terms: Terms, tag: Str) -> Modeled {
   }
 }
 
+// Gives the class a new name and new codes.
+fn correct_class(staff: Staff, id: Int, edit corrected: List<Int>) {
+  corrected.push(id)
+  var accounts = json.object()
+  for kind in Kind.all {
+    accounts = accounts.put(kind.name, class_model.code(id, kind, corrected))
+  }
+
+  body = json.object().put("name", "Class {corrected.size}").object("accounts", accounts)
+  staff.correct_class(id, body.finish())
+}
+
 // A month is closed after each round, and once more at the end. The books can't begin with a month
 // that would have no lines.
 test "the server's schedules and reports are the model's, close after close" (
@@ -259,11 +272,14 @@ test "the server's schedules and reports are the model's, close after close" (
     keeper = staff.keeper
     staff.add_classes()
     var assets = List.filled_by(2, at => buy(keeper, season, bought[at], "A-{at}"))
-    var reports = List<Report>()
+    var reports = List<Report>(), corrected = List<Int>()
 
     for done in 0..=rounds.size {
       if rounds.get(done) is some(round) {
-        for action in round { assets[action.asset].act(people, season, action) }
+        for action in round {
+          assets[action.asset].act(people, season, action)
+          if action.corrects is some(id) { correct_class(staff, id, edit corrected) }
+        }
       }
 
       // Until the first close, a schedule starts at the purchase.
@@ -281,7 +297,7 @@ test "the server's schedules and reports are the model's, close after close" (
       }
 
       expect reply.status() == 201
-      var report = Report { month }
+      var report = Report { month, corrected }
       for edit asset in assets {
         before = asset.placed()
         expected = asset.close(season, offset)

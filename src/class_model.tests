@@ -102,7 +102,7 @@ pub fn rollforward_of(months: [List<Change>]) -> RollForward {
 }
 
 // As Staff.add_classes has them.
-table code(class_id: Int, kind: Kind) -> Str {
+table first_code(class_id: Int, kind: Kind) -> Str {
   1 | :cost        => "1500"
   _ | :cost        => "1600"
   1 | :accumulated => "1590"
@@ -111,6 +111,11 @@ table code(class_id: Int, kind: Kind) -> Str {
   _ | :expense     => "6200"
   _ | :clearing    => "2100"
   _ | :gain        => "7100"
+}
+
+// Each correction of a class adds a mark to all of its codes. `corrected` has the class of each.
+pub fn code(class_id: Int, kind: Kind, corrected: [Int]) -> Text {
+  "{first_code(class_id, kind)}{"+".repeat(corrected.count(id => id == class_id))}"
 }
 
 // Each one's kind, department and amount.
@@ -137,13 +142,14 @@ fn View.debits(self, event: Event) -> List<(Kind, Int?, Money)> {
   }
 }
 
-pub fn postings_of(month: [Change]) -> List<Posting> {
+// `corrected` has the corrections that came before the month's close.
+pub fn postings_of(month: [Change], corrected: [Int]) -> List<Posting> {
   var found = List<Posting>()
   for event in [Event.reclassification, Event.addition, Event.depreciation, Event.disposal] {
     for class_id in groups {
       class = View { months: [month], ids: [class_id] }
       for (kind, department_id, amount) in class.debits(event) {
-        account = class_id.map(id => "{code(id, kind)}")
+        account = class_id.map(id => code(id, kind, corrected))
         found.push(Posting { event, class_id, kind, account, department_id, amount })
       }
     }

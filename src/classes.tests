@@ -84,6 +84,19 @@ test "a refused correction changes nothing, and an unknown class gets 404 whatev
   })
 }
 
+test "a correction that's retried under its key doesn't undo a later one" {
+  with_office(staff => {
+    staff.add_classes()
+    keyed = staff.controller.with_header("idempotency-key", "correction")
+    first = keyed.put("/classes/1", plant)
+    staff.correct_class(1, machines)
+    again = keyed.put("/classes/1", plant)
+    expect (again.status(), again.body) == (200, first.body)
+    expect keyed.put("/classes/1", machines).text_at("code") == "key_reused"
+    expect staff.controller.get("/classes").text_at("items.0.name") == "Machines"
+  })
+}
+
 test "of a correction and another write that want one name at once, only one gets it" {
   with_office(staff => {
     staff.add_classes()

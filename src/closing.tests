@@ -423,6 +423,37 @@ test "a change of class during a close lands whole in that month or the next" {
   })
 }
 
+const as_machines: Str = "depreciation, class 1: 6100 for 1 100, 1590 -100"
+const as_plant: Str = "depreciation, class 1: 6110 for 1 100, 1595 -100"
+
+test "a class that's corrected during a close has all its new codes in that month or the next" {
+  with_press(staff => {
+    staff.add_classes()
+    staff.reclassify(1, 1)
+    staff.close_all(["2026-01"])
+    (february, _) = simulate(only: [], () => {
+      tasks.all(() => staff.close("2026-02"), () => staff.correct_class(1, office.plant))
+    })
+
+    expect february.status() == 201
+    posted = staff.journal("2026-02")
+    expect posted == [as_machines] or posted == [as_plant]
+    staff.close_all(["2026-03"])
+    expect staff.journal("2026-03") == [as_plant]
+  })
+}
+
+test "a close uses the codes that stood when it began" {
+  with_press(staff => {
+    staff.add_classes()
+    staff.reclassify(1, 1)
+    staff.close_all(["2026-01"])
+    expect staff.close_around("2026-02", () => staff.correct_class(1, office.plant)).status() == 201
+    staff.close_all(["2026-03"])
+    expect staff.journal("2026-02") == [as_machines] and staff.journal("2026-03") == [as_plant]
+  })
+}
+
 test "no write waits for a close, or makes it start over" {
   with_press(staff => {
     // When the writes come, the close has passed the first asset, and has yet to reach the last.
