@@ -1,6 +1,6 @@
 #!/usr/bin/env python3
 # Nothing limits the number of classes, and neither report is paged. So this gives every asset a
-# class of its own, and then moves each to the next class.
+# class of its own, and then moves each to the next class. Last, it corrects some of the classes.
 import sys
 from collections import Counter
 
@@ -34,6 +34,19 @@ def check_month(token, report):
     return rolled["classes"]
 
 
+def check_corrections(token):
+    february = call(token, "GET", "/months/2025-02/journal")
+    longest = dict.fromkeys(["cost", "accumulated", "expense", "clearing", "gain"], "𝄞" * 200)
+    corrected = range(1, CLASSES, 200)
+    for id in corrected:
+        call(token, "PUT", f"/classes/{id}", {"name": f"{id:𝄞>200}", "accounts": longest})
+
+    check_month(token, call(token, "POST", "/months/2025-03/close"))
+    assert call(token, "GET", "/months/2025-02/journal") == february
+    for posting in call(token, "GET", "/months/2025-03/journal")["postings"]:
+        assert posting["account"] == ("𝄞" if posting["class_id"] in corrected else "9") * 200, posting
+
+
 if __name__ == "__main__":
     with running_server():
         call(ADMIN, "POST", "/departments", {"name": "Shop"})
@@ -42,3 +55,4 @@ if __name__ == "__main__":
         for month in ["2025-01", "2025-02"]:
             assert len(check_month(controller, call(controller, "POST", f"/months/{month}/close"))) == CLASSES
             run_sql(f"update asset set class_id = class_id % {CLASSES} + 1")
+        check_corrections(controller)
