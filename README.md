@@ -50,6 +50,7 @@ February's report has these figures. `closing` is `opening`, plus purchases and 
 | `POST /accounts`, `GET /accounts` | admin | `name`, `role`, and a manager's `department_id` |
 | `POST`, `DELETE /accounts/:id/token` | admin | |
 | `POST /classes` | controller | `name`, and `accounts` with the codes `cost`, `accumulated`, `expense`, `clearing` and `gain` |
+| `PUT /classes/:id`, to correct it | controller | `name`, and all five `accounts` |
 | `GET /classes` | any role | |
 | `POST /assets` | bookkeeper | `tag`, `name`, `purchase`, and any `class_id` |
 | `PUT /assets/:id` | bookkeeper | `tag`, `name` |
@@ -76,10 +77,12 @@ Managers see only the assets that were bought for their department or offered to
 
 Dates run from 1900 to 2199, a life to 1,200 months, and an asset's cost with its improvements to 9,999,999,999.99. An asset may have 1,000 each of improvements, revisions and transfers. On four cores, each of the first twelve closes of 100,000 assets took 34 to 39 seconds. A close sums all the closed months, so it slows as they pile up: after ten years it takes nearly three times as long. Other requests go on while it runs, but another close gets 409 `close_running`.
 
-When you upgrade from a build that had no classes, stop its copies before the next close. The database refuses a close of theirs that lacks a line, a date, a class or a class's totals. The first start adds up the months that are already closed, which took about two seconds for 400,000 lines.
+When you upgrade from a build that couldn't correct a class, stop its copies before the first correction, since they would show the new codes in old journals. That build won't start on the upgraded database. If it had no classes at all, stop its copies before the next close. The database refuses a close of theirs that lacks a line, a date, a class or a class's totals. The first start adds up the months that are already closed, which took about two seconds for 400,000 lines.
 
 ## The general ledger
-Both reports keep cost and accumulated depreciation apart, and include catch-up. Classes go by id, after the assets that have no class, where `class_id` and `account` are left out. A change of class lands in the first open month. **Check a class's name and codes,** since they can't be changed.
+Both reports keep cost and accumulated depreciation apart, and include catch-up. Classes go by id, after the assets that have no class, where `class_id` and `account` are left out. A change of class lands in the first open month.
+
+A controller can correct a class's name and codes. It keeps its id and its assets, and the journal posts to the new codes from the next close that begins. **Check the codes before a close,** since a closed month's journal keeps those that it was closed with. A correction is no change of class, so it adds no posting and nothing is `reclassified`. Carry a renumbered account's balance over in the ledger itself.
 
 A journal's `postings` each have an `event`, a `class_id`, a `kind` of account, that `account`'s code and an `amount`, which is positive for a debit. Zeros are left out.
 
@@ -124,13 +127,13 @@ The proofs stop at the database: they don't show that the right entries and tota
 ## What's checked at run time
 The database refuses:
 
-- To update, delete or add to a closed month's rows, or to close any month but the next.
+- To update, delete or add to a closed month's rows, which include its classes' codes, or to close any month but the next.
 - A line that's under scrap value or doesn't add up.
 - A close in which a line doesn't open where the asset closed the month before, or its shares don't add up to its expense and its catch-up.
 - A close that leaves out an asset which had value, or after which an asset's cost to date isn't what its purchase and improvements said as the close began.
 - A close that leaves out an asset which is owned at the month's end, or a disposal that no line has shown yet.
 - A close in which a line lacks the class that its asset had as the close began, a class's totals don't match its lines or explain the balances on them, or what's reclassified doesn't cancel out.
-- To change or delete a class.
+- To delete a class, or give two the same name.
 - A transfer that wasn't entered by a manager of the receiving department.
 - A purchase for another department than the asset's purchase before it.
 - To delete an entry, or change it other than by voiding it once. A transfer can't be voided.
@@ -141,10 +144,11 @@ It doesn't work out the expense again. The server checks, whenever it uses an as
 - Who gets the odd cents, and that a catch-up moves none of them unless something was late.
 - Loading and saving, a report's sums, which lines are left out as blank or listed as late, and which entries are refused. These, and the point above, are compared with a day-by-day model, on drawn histories that go through the server and seven closes. Their dates take in year ends, leap days and the 31st.
 - Which postings and rows the two reports have, with their order, codes and amounts. Also that each class opens where it last closed, and that the total net value is the month's closing value. These are compared with a model on the same histories, for every month and period. One script has 20,000 classes, and slow/large_year.py, which the gate doesn't run, times a year of 100,000 assets.
+- That correcting a class changes no other class, no amount and no closed month's journal, and that a refused correction changes nothing. The drawn histories correct classes between their closes.
 - That a month has ended before it's closed, that a first close has a purchase to report, and the limits on amounts and entries.
-- What's shown of the disposals from before lines had `disposed_on`, and the journals and roll-forwards of months from before there were classes.
+- What's shown of the disposals from before lines had `disposed_on`, and the journals and roll-forwards of months from before there were classes. Also that months which were closed before a class could be corrected keep their codes.
 - Who may call each route, even if a token ends during the request, and what a manager sees. One scene is played with and without another department's asset, and a manager's replies have to be the same to the byte. That leaves out the gaps in ids, which count up across departments.
-- A close that races another close, an improvement, a void, a corrected purchase, a change of class or a confirmation. Also entries and confirmations that race, and retries after crashes and lost replies. Each tries only some of the possible orders and faults.
+- A close that races another close, an improvement, a void, a corrected purchase, a change of class, a corrected class or a confirmation. Also entries, confirmations and corrections to classes that race, and retries after crashes and lost replies. Each tries only some of the possible orders and faults.
 - That no write waits for a close or makes it start over. Each kind is made while a close is held up, and a script closes 25,000 assets beside entries, changes of tag and an import.
 - That a close is refused at once while another runs. A script sends 40 to two copies of the server.
 - That `/healthz` fails while the database refuses connections, drops them or is silent, and recovers.
