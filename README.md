@@ -102,27 +102,30 @@ A roll-forward has `classes`, with a row for each that isn't all zero, and a `to
 Neither is paged. With 100,000 assets in 20 classes, a journal took about a quarter of a second, and a year's roll-forward under a hundredth.
 
 ## What's proved
-These are about the calculation of an asset's lines, for any history and any totals of its closed months.
+The proofs cover the calculation, and stop at the database. They don't show that the right entries and totals are loaded, that only confirmed transfers are among them, or what's saved and sent. Nor do they rule out a panic, which fails the request and saves nothing.
 
-- A history has each improvement, revision and transfer that it was given, once. The life that stands in a month is that of the latest revision by then, and of two on one day, the one entered last.
-- Once it's bought, its remaining value is never below scrap, and is exactly scrap from the last month of its life, unless it was disposed of.
+A *line* is one asset's figures for one month. These hold for any entries that are accepted, whatever the closed months add up to:
+
+- Each improvement, revision and transfer counts once. A month uses the life from the latest revision by its end, and of two on one day, the one entered last.
+- Once an asset is bought, its remaining value is never below scrap. It's exactly scrap from the last month of its life, unless it was disposed of.
 - Expense to date plus remaining value equals cost plus improvements.
-- The catch-up of purchases, improvements, expense, disposals and proceeds is exactly what the closed months' totals lack, and later months have none. A voided purchase leaves no value or expense behind.
-- Each line reconciles its opening and closing values. The first open month opens at what the closed months add up to, and each later one where the last closed.
-- A schedule starts in the first open month, with the line that a close would store. It skips no month from the purchase on, and only its first line can be blank, which the route then leaves out. It ends with every improvement counted, and the asset at scrap value or disposed of.
-- A line has the disposal's date exactly if that's in its month or before. It never counts as blank if the asset is owned at the month's end, or if that date differs from the one that it's compared with. Finding the date on the line before is only tested.
+- The catch-up is exactly what the closed months lack in purchases, improvements, expense, disposals and proceeds. Only the first open month has any. A voided purchase leaves no value or expense behind.
+- A line's movements explain the change from its opening value to its closing value. The first open month opens at what the closed months add up to, and each later one where the last closed.
+- A schedule's open months start with the line that the next close would store, or before any close, with the month of purchase. They skip no month from the purchase on, and end with every improvement counted, and the asset at scrap value or disposed of.
+- A line shows the date of a disposal in its month or before, and of no later one.
+- Reports leave out blank lines. A line never counts as blank if the asset is owned at the month's end, or if its date of disposal differs from that on the asset's previous line.
 - The departments' shares add up to the expense, and their catch-ups to its catch-up.
-- A department's share of a month's own expense is less than a cent from its part by days held, and is nothing if it held the asset on no day of that month. If it held the asset in no earlier month, the catch-up gives back all that it was charged.
-- However late a transfer, the catch-up brings each department's total to its part of the earlier months by days held, give or take a cent for each month in which it shared the asset.
+- A department pays for the days that it held the asset. Its share of a month's own expense is right to within a cent, and is nothing if it held the asset on no day of that month.
+- However late a transfer, the catch-up leaves each department paying for the days that it held the asset, give or take a cent for each month in which it shared it. One that held it in no earlier month gets back all that it was charged.
 
-These are about the general ledger, for any lines and any totals of the classes.
+These hold for the general ledger, whatever the lines and the classes' totals are:
 
-- A line takes its asset's opening balances out of the old class, puts its closing balances in the new one, and changes no other class's. The new class gets all of its purchases, improvements, expense and proceeds, and what's reclassified adds up to zero. Finding the class and the disposal on the line before is only tested.
-- Each event's postings add up to zero, if what's reclassified cancels out and each class's shares add up to its expense. The database checks both at a close.
-- A class's postings to `cost` and `accumulated` add up to the change that its totals make in those balances.
-- Each row of a roll-forward adds up, and the total's opening and closing balances are the sums of the listed rows'.
+- Each line takes its asset's opening balances out of the class that it had, and puts its closing balances in the class that it has now. That class gets all of the line's purchases, improvements, expense and proceeds, and no other class changes. What's reclassified adds up to zero.
+- Each event's postings add up to zero, if what's reclassified cancels out and the departments' shares add up to each class's expense. The database checks both at a close.
+- A class's `cost` and `accumulated` postings add up to the month's change in those balances. That a posting has the right account code, or the right department, is only tested.
+- Each row of a roll-forward adds up, and the total's opening and closing balances are the sums of the listed rows'. That the rows have the right figures, and that none is missing, is only tested.
 
-The proofs stop at the database: they don't show that the right entries and totals are loaded, that only confirmed transfers are among them, or what's saved and sent. They cover calls that return, and don't rule out a panic, which fails the request and saves nothing.
+Some of these rules use the class or the date of disposal on an asset's previous line. Finding those is only tested. Nothing about correcting a class is proved: the next two sections say what's checked and tested of it.
 
 ## What's checked at run time
 The database refuses:
