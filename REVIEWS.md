@@ -35,3 +35,23 @@ README.md or NOTES.md names both of these, and the program does as they say.
 - **Callers.** Strangers, wrong roles and another department's manager. A token that was replaced in the middle of a correction's body, and one that was revoked early in a close.
 - **Repeats and restarts.** One key sent eight times at once to two copies, a close's key after a restart, and a kill during a close of 40,000 assets. Also 64 bookkeepers' requests at once.
 - **Size.** 100,000 assets, and 50 assets from 1900 that each have 1,000 improvements, revisions and transfers, among 1,000 departments.
+
+## 2027-01-07, a second review, at a4250fb
+This one looked where the first didn't. No wrong figure and no lost data were found. There's one new bug, seen in the built server on Postgres 15 and four cores. The code hasn't changed since the first review, so its three bugs and two questions stand. They weren't tried again.
+
+### Bug
+**4. Confirming a large reorganization takes a quarter of an hour.** Each confirmation gets slower with the number of transfers that its department has been offered.
+
+- Input: buy 50,000 assets for department 1, each on 2024-01-01 for 5,000 with 100 of scrap over 120 months. Ask for a transfer of each to department 2, dated 2024-03-01, and run `analyze`. That department's manager then confirms them, four at a time.
+- Right: a confirmation concerns one asset, so it should cost about the same however many others there are. That's half of the register that README.md times. Asking for all 50,000 transfers took 41 s, and rejecting 39,000 took 30 s.
+- Seen: 46,800 confirmations took 975 s, with other trials running for part of that time. On a quiet machine, 1,000 confirmations took 3.3 s when the department had 1,000 transfers, 7.5 s when it had 10,000 and 26 s when it had 50,000. Sending 1, 4, 16 or 64 at a time made no difference. With the backlog cleared, a new transfer to that department still took 31 ms to confirm.
+- Every confirmation got 200, and a bookkeeper's entries weren't held up. Someone who confirms by hand wouldn't notice.
+
+### What was tried
+- **Upgrading from the builds in between.** Eight random registers were begun on each of 9f72dc5, 36f3f23 and 0388c08, and upgraded after six of their twelve closes. Their reports, journals, roll-forwards and open schedules matched those of the same requests on today's build, and so did the lines from the two later builds. Keys from before the upgrade weren't entered twice. Eight more from 9f72dc5 had disposals for nothing, which NOTES.md says show late. Only their journals and roll-forwards up to the first new close differed.
+- **Upgrading during a close** of 60,000 assets, from 36f3f23 and 0388c08. The close finished, and its journal was right, even after its class was corrected. No entry waited more than 1.5 s.
+- **A backup.** Eight closed months of 100,000 assets went through `pg_dump` and `pg_restore`. The copy's next report and journal matched the original's, whose close lost its connections partway and was retried under its key.
+- **A close under pressure.** Its key was retried twice a second, and 40 times at once, and entries and `/healthz` stayed prompt. Closes of 100 very long histories finished beside 256 readers of schedules, 64 corrections of purchases, and 32 corrections of one purchase.
+- **Races,** 150 times each: two corrections, voids or returns of a purchase, a confirmation with a cancellation and a rejection, two improvements that together pass the limit, two disposals with a later improvement, two departments of one name, a swap of class names, and changes of class, tag and token. Each outcome could have come from taking them in turn, and each conflict had a `code`.
+- **Keys and input.** One key on another asset, body, route, month or account. Misspelled fields, amounts with exponents, odd filters and another list's `after`. README.md's example gave the figures that it shows.
+- **Size.** Managers' lists and schedules among 100,000 assets and 50,000 transfers, and whole lists page by page. A journal of 100,300 postings, for 100,000 assets at the highest cost. Twenty years of closes on a register that grew to 3,600 assets.
