@@ -17,6 +17,20 @@ test "a bookkeeper enters a purchase under a tag of its own" {
   })
 }
 
+test "a change of tag that loses its race with a purchase is told that the tag is taken" {
+  office.with_press(staff => {
+    (bought, relabeled) = office.send_during(
+      staff.keeper.new_request("POST", "/assets", press("P-2")),
+      :writing,
+      staff.keeper.new_request("PUT", "/assets/1", `{"tag":"P-2","name":"Saw"}`),
+    )
+
+    expect bought.status() == 201
+    expect relabeled.status() == 409 and relabeled.text_at("code") == "tag_taken"
+    expect staff.keeper.get("/assets/1").body == `{"id":1,"tag":"P-1","name":"Press"}`
+  })
+}
+
 test "the database refuses a second asset with the same tag" {
   with_office(_ => {
     expect office.refusal_of("insert into asset (tag, name) values ('P-1', 'a'), ('P-1', 'b')")

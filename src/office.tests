@@ -4,7 +4,7 @@ import json
 import sql
 import tasks
 import server/db { Schema }
-import server/scenarios { Reply, TestClient, as_user }
+import server/scenarios { Call, Reply, TestClient, as_user }
 import server/test_db
 import ./database
 import ./ledger { Line }
@@ -225,4 +225,54 @@ pub fn Staff.close_around(self, month: Str, meanwhile: concurrent fn()) -> Reply
   )
 
   report
+}
+
+// When the database holds up a write: once it has written a row, or among the checks at its commit.
+pub type Stage = writing | committing
+
+// The first transaction to reach a stage waits for that stage's advisory lock, and no other does.
+const add_holds: Sql = """
+  do $do$ declare name text; begin
+    create sequence writing;
+    create sequence committing;
+    create function hold() returns trigger language plpgsql as $$ begin
+      if nextval(tg_name::text) = 1 then perform pg_advisory_xact_lock(0, hashtext(tg_name)); end if;
+      return null;
+    end $$;
+    for name in select tablename from pg_tables where schemaname = 'public' and tablename !~ '^st_'
+    loop
+      execute format('create trigger writing after insert or update on %I
+        for each row execute function hold()', name);
+      execute format('create constraint trigger committing after insert or update on %I
+        initially deferred for each row execute function hold()', name);
+    end loop;
+  end $do$
+  """
+
+// Sends `held`, and then `other` while that's held up, which it is for over two seconds more. A
+// scene can do this once.
+pub fn send_during(held: Call, stage: Stage, other: Call) -> (Reply, Reply) {
+  expect refusal_of("{add_holds}") == "it was accepted"
+  (first, second, _) = tasks.all(
+    () => {
+      _ = tasks.sleep(100ms)
+      began = Clock.monotonic()
+      reply = held.send()
+      expect Clock.monotonic() - began > 2s
+      reply
+    },
+    () => {
+      _ = tasks.sleep(200ms)
+      other.send()
+    },
+    () => with db.Pool = db.new_pool(), db.Db = test_db.of_scene() {
+      db.transaction_no_retry(tx => {
+        _ = tx.execute_and_count("set local idle_in_transaction_session_timeout = 0")
+        _ = tx.execute_and_count("select pg_advisory_xact_lock(0, hashtext({stage.name}))")
+        _ = tasks.sleep(2500ms)
+      })
+    },
+  )
+
+  (first, second)
 }
