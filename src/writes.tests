@@ -1,0 +1,72 @@
+// What has to hold of every write.
+import server/scenarios { Call }
+import ./office { Stage, Staff, admin, machines, plant, press, send_during, with_press }
+
+with scenarios
+
+// ## Races
+
+// Any one of `calls` would succeed, and then the others would be refused with `code`.
+data Rivals { code: Text, calls: List<Call> }
+
+fn set_up_rivals(staff: Staff) -> List<Rivals> {
+  (kim, cora) = (staff.keeper, staff.controller)
+  staff.add_classes()
+  expect kim.post("/assets", press("P-2")).status() == 201
+  expect kim.post("/assets/1/transfers", `{"date":"2026-02-01","department_id":2}`).status() == 201
+
+  label = `{"tag":"P-3","name":"Saw"}`
+  buy = kim.new_request("POST", "/assets", press("P-3"))
+  relabels = [1, 2].map(id => kim.new_request("PUT", "/assets/{id}", label))
+  add_class = cora.new_request("POST", "/classes", plant)
+  renames = [1, 2].map(id => cora.new_request("PUT", "/classes/{id}", plant))
+  add_department = admin().new_request("POST", "/departments", `{"name":"Yard"}`)
+  decisions = [(staff.lab, "confirm"), (staff.lab, "reject"), (kim, "cancel")].map(
+    ((client, verb)) => client.new_request("POST", "/transfers/1/{verb}", "")
+  )
+  void = kim.new_request("POST", "/entries/1/void", "")
+  dispose = kim.new_request("POST", "/assets/1/disposal", `{"date":"2026-03-01"}`)
+  largest = `{"date":"2026-03-01","amount":9000000000}`
+  improve = kim.new_request("POST", "/assets/1/improvements", largest)
+  dearer = office.press_purchase.replace("1300", "9000000000")
+  keyed = kim.with_header("idempotency-key", "one")
+
+  [
+    Rivals { code: "tag_taken", calls: relabels + [buy, buy] },
+    Rivals { code: "name_taken", calls: renames + [add_class, add_class] },
+    Rivals { code: "name_taken", calls: [add_department, add_department] },
+    Rivals { code: "not_pending", calls: decisions },
+    Rivals { code: "already_void", calls: [void, void] },
+    Rivals { code: "already_disposed", calls: [dispose, dispose] },
+    Rivals {
+      code: "cost_too_large",
+      calls: [improve, kim.new_request("PUT", "/assets/1/purchase", dearer)],
+    },
+    Rivals {
+      code: "key_reused",
+      calls: ["P-3", "P-4"].map(tag => keyed.new_request("POST", "/assets", press(tag))),
+    },
+  ]
+}
+
+test "of two writes that can't both be made, the loser gets the code that it would have got later" {
+  with_press(staff => {
+    all = set_up_rivals(staff)
+    Rivals { code, calls } = all[each(0..all.size)]
+    held = each(0..calls.size)
+    other = (held + each(1..calls.size)) % calls.size
+    (first, second) = send_during(calls[held], each(Stage.all), calls[other])
+
+    (won, lost) = if first.status() < 300 { (first, second) } else { (second, first) }
+    expect won.status() < 300 and lost.status() == 409 and lost.text_at("code") == code
+  })
+}
+
+test "a conflict that no route expects has a code too, and changes nothing" {
+  with_press(staff => {
+    expect office.refusal_of("create unique index on asset (name)") == "it was accepted"
+    refused = staff.keeper.post("/assets", press("P-2"))
+    expect refused.status() == 409 and refused.text_at("code") == "conflict"
+    expect staff.keeper.get("/assets").int_at("items.size") == 1
+  })
+}
