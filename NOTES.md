@@ -1,9 +1,7 @@
 # Notes
 
 ## Open questions
-Each says what the service does until the owner decides.
-
-- **Should a corrected code reach the journals of months that are already closed?** It doesn't. The ticket says that the journal posts to the new codes, but rule 1 says that a closed month's journal never changes. So the new codes apply from the next close, and a mistyped one stays in the journals that already have it. Put those postings right in the ledger itself.
+None.
 
 ## Rules that must always hold
 1. A closed month's figures never change, and nor do its journal and roll-forward.
@@ -22,6 +20,7 @@ Each says what the service does until the owner decides.
 14. A correction to a class changes only the class that it names, and a refused one changes nothing.
 15. No two classes have the same name.
 16. A correction to a class changes no amount in any schedule or report.
+17. Every 409 has a `code`, whichever request loses a race.
 
 ## Other rules
 The owner has settled these:
@@ -39,6 +38,8 @@ The owner has settled these:
 - A roll-forward's `disposals` is what left that balance, and is negative when a disposal is taken back. A late correction to an asset that stays disposed of passes through it.
 - An old disposal whose amounts were corrected to zero counts as taken back until a line shows its date. Before lines had `disposed_on`, that made the same line as a void.
 - A controller may correct a class's name and codes any number of times. That's no change of class, so it adds no posting and nothing is `reclassified`. A name that's been given up is free for any class.
+- A closed month's journal keeps the codes that it was closed with, even mistyped ones.
+- A first close is final, even if it named the wrong month.
 
 And the rest:
 
@@ -62,4 +63,5 @@ And the rest:
 - A close fails with 401, and leaves the month open, if its controller's token ends while it runs.
 - An account's role never changes. Revoke its token and add another. `ADMIN_TOKEN` is revoked only by changing the setting, which leaves alone any token that was handed out, even for account 1.
 - While a close runs, on any copy of the server, another gets 409 `close_running` at once, whichever month it names. A close that ends up refused counts as running for that moment. A request under the running close's own idempotency key waits up to ten seconds for it, and then gets 503.
+- The loser of a race gets the code that it would have got by coming later. A conflict in the database that no route expects has the code `conflict`.
 - `/healthz` reuses its answer for a quarter of a second. If the database has gone silent, the 503 takes about five seconds.

@@ -56,9 +56,15 @@ fn add_asset(keeper: Bookkeeper, edit tx: Tx, new: NewAsset) -> Created<Asset> {
 fn relabel(keeper: Bookkeeper, edit tx: Tx, id: Int, label: Label) -> Asset {
   other = tx.one<Int>("select id from {keeper.assets()} where tag = {label.tag} and id <> {id}")
   if other is not none { fail tag_is_taken() }
-  error.found(tx.execute_one<Asset>("""
+
+  // That misses an asset that's being added at the same time.
+  relabeled = tx.execute_one<Asset>("""
     update {keeper.assets()} set tag = {label.tag}, name = {label.name} where id = {id} returning *
-    """))
+    """) catch e {
+    fail if e.cause is :duplicate(_) { tag_is_taken() } else { e }
+  }
+
+  error.found(relabeled)
 }
 
 // Nothing here looks at which months are closed. The next close finds that the class has changed.

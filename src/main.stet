@@ -2,6 +2,7 @@
 // the database. NOTES.md has the rules that must always hold, and README.md says what keeps each.
 
 import cores
+import error
 import keys
 import settings
 import system
@@ -34,6 +35,18 @@ fn reaches_database() -> Bool {
   true
 }
 
+// A conflict always has a code, even if it comes from the database and no route expected it.
+fn error_response(request: http.Request, e: error.Error) -> http.Response {
+  if e.status == 409 and e.client_code().is_empty() {
+    return http.json_errors(
+      request,
+      error.conflict("That conflicts with what's stored.", code: "conflict"),
+    )
+  }
+
+  http.json_errors(request, e)
+}
+
 // HOSTS lists the names that the server answers to, and DATABASE_URL names the database.
 pub fn main() {
   system.private_file_modes()  // so that this machine's other users can't read what it saves
@@ -63,7 +76,7 @@ pub fn main() {
         port,
         http_config,
         request => access.sign_in(request, admin_token),
-        http.json_errors,
+        error_response,
         add_routes,
       )
     }

@@ -258,7 +258,10 @@ pub fn send_during(held: Call, stage: Stage, other: Call) -> (Reply, Reply) {
       _ = tasks.sleep(100ms)
       began = Clock.monotonic()
       reply = held.send()
-      expect Clock.monotonic() - began > 2s
+
+      // If its first row waits, a write that has a key is started again, and so gets past the hold.
+      has_key = held.headers.any(((name, _)) => name == "idempotency-key")
+      expect Clock.monotonic() - began > 2s or (has_key and stage is :writing)
       reply
     },
     () => {
