@@ -458,37 +458,7 @@ test "no write waits for a close, or makes it start over" {
   with_press(staff => {
     // When the writes come, the close has passed the first asset, and has yet to reach the last.
     for at in 1..=batch_size { _ = staff.keeper.post("/assets", office.press("A-{at}")) }
-    id = each(1, batch_size + 1)
-    to_lab = `{"date":"2026-01-11","department_id":2}`
-    (kim, admin) = (staff.keeper, office.admin())
-    for _ in 0..2 {
-      expect kim.post("/assets/{id}/transfers", to_lab).status() == 201
-    }
-
-    staff.add_classes()
-    writes: List<(TestClient, Str, Text, Text)> = [
-      (staff.controller, "POST", "/classes", office.machines.replace("Machines", "Vans")),
-      (staff.controller, "PUT", "/classes/1", office.plant),
-      (kim, "POST", "/assets", office.press("P-2")),
-      (kim, "PUT", "/assets/{id}", `{"tag":"P-3","name":"Saw"}`),
-      (kim, "PUT", "/assets/{id}/class", `{"class_id":1}`),
-      (kim, "POST", "/entries/{id}/void", ""),
-      (kim, "PUT", "/assets/{id}/purchase", office.press_purchase.replace("1300", "2500")),
-      (kim, "POST", "/assets/{id}/improvements", in_january),
-      (kim, "POST", "/assets/{id}/revisions", `{"date":"2026-01-10","life_months":6}`),
-      (kim, "POST", "/assets/{id}/transfers", to_lab),
-      (kim, "POST", "/transfers/1/cancel", ""),
-      (staff.lab, "POST", "/transfers/2/confirm", ""),
-      (staff.lab, "POST", "/transfers/3/reject", ""),
-      (kim, "POST", "/assets/{id}/disposal", `{"date":"2026-01-20"}`),
-      (admin, "POST", "/departments", `{"name":"Yard"}`),
-      (admin, "POST", "/accounts", `{"name":"max","role":"manager","department_id":1}`),
-      (admin, "POST", "/accounts/2/token", ""),
-      (admin, "DELETE", "/accounts/2/token", ""),
-    ]
-    expect writes.size
-      == served_routes().count(((method, path)) => method != "GET" and not path.ends_with("/close"))
-
+    writes = staff.writes_but_close(each(1, batch_size + 1), office.admin())
     january = staff.close_around("2026-01", () => {
       for at, (client, method, path, body) in writes {
         keyed = client.with_header("idempotency-key", "write-{at}").with_timeout(1s)

@@ -4,7 +4,7 @@ import json
 import sql
 import tasks
 import server/db { Schema }
-import server/scenarios { Call, Reply, TestClient, as_user }
+import server/scenarios { Call, Reply, TestClient, as_user, served_routes }
 import server/test_db
 import ./database
 import ./ledger { Line }
@@ -188,6 +188,44 @@ pub fn in_class(asset: Str, class_id: Int) -> Text { "\{\"class_id\":{class_id},
 pub fn Staff.reclassify(self, asset_id: Int, class_id: Int) {
   body = json.object().put("class_id", class_id).finish()
   expect @keeper.put("/assets/{asset_id}/class", body).status() == 200
+}
+
+// Who sends it, and its method, path and body.
+pub type Write = (TestClient, Str, Text, Text)
+
+// Prepares a request for each route that writes, but the close. They succeed if they're sent in
+// order. The asset has to be a press whose purchase has the same id.
+pub fn Staff.writes_but_close(self, id: Int, by_admin: TestClient) -> List<Write> {
+  kim = @keeper
+  to_lab = `{"date":"2026-01-11","department_id":2}`
+  for _ in 0..2 {
+    expect kim.post("/assets/{id}/transfers", to_lab).status() == 201
+  }
+
+  @add_classes()
+  writes: List<Write> = [
+    (@controller, "POST", "/classes", machines.replace("Machines", "Vans")),
+    (@controller, "PUT", "/classes/1", plant),
+    (kim, "POST", "/assets", press("P-2")),
+    (kim, "PUT", "/assets/{id}", `{"tag":"P-3","name":"Saw"}`),
+    (kim, "PUT", "/assets/{id}/class", `{"class_id":1}`),
+    (kim, "POST", "/entries/{id}/void", ""),
+    (kim, "PUT", "/assets/{id}/purchase", press_purchase.replace("1300", "2500")),
+    (kim, "POST", "/assets/{id}/improvements", `{"date":"2026-01-10","amount":120}`),
+    (kim, "POST", "/assets/{id}/revisions", `{"date":"2026-01-10","life_months":6}`),
+    (kim, "POST", "/assets/{id}/transfers", to_lab),
+    (kim, "POST", "/transfers/1/cancel", ""),
+    (@lab, "POST", "/transfers/2/confirm", ""),
+    (@lab, "POST", "/transfers/3/reject", ""),
+    (kim, "POST", "/assets/{id}/disposal", `{"date":"2026-01-20"}`),
+    (by_admin, "POST", "/departments", `{"name":"Yard"}`),
+    (by_admin, "POST", "/accounts", `{"name":"max","role":"manager","department_id":1}`),
+    (by_admin, "POST", "/accounts/2/token", ""),
+    (by_admin, "DELETE", "/accounts/2/token", ""),
+  ]
+  expect writes.size
+    == served_routes().count(((method, path)) => method != "GET" and not path.ends_with("/close"))
+  writes
 }
 
 // Sends a statement behind the server's back, and returns why the database refused it.

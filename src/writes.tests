@@ -1,8 +1,91 @@
 // What has to hold of every write.
-import server/scenarios { Call }
-import ./office { Stage, Staff, admin, machines, plant, press, send_during, with_press }
+import server/scenarios { BodyType, Call, TestClient, anonymous }
+import server/test_db
+import ./office { Stage, Staff, Write, admin, machines, plant, press, send_during, with_press }
 
 with scenarios
+
+// One for each route. They succeed if they're sent in order.
+fn every_write(staff: Staff, by_admin: TestClient) -> List<Write> {
+  close: Write = (staff.controller, "POST", "/months/2026-01/close", "")
+  [close] + staff.writes_but_close(1, by_admin)
+}
+
+// ## Bodies and queries
+
+const queries: [Str] = ["dry_run=true", "dry_run", "dry_run=", "=", "&", "limit=1", "%zz"]
+
+// Each says more than `body` does, or isn't an object.
+fn with_extras(body: Str) -> List<Text> {
+  whole = if body.is_empty() { `{}` } else { body }
+  var found: List<Text> = [" ", `{`, "null", "[]", "0", `""`, "dry_run=true", whole + `{}`]
+  for at, byte in whole.bytes {
+    if byte != '{' { continue }
+
+    (front, back) = (whole[..at + 1], whole[at + 1..])
+    comma = if back == "}" { "" } else { "," }
+    for value in ["true", "null"] { found.push(front + `"dry_run":` + value + comma + back) }
+  }
+
+  // A field that's sent twice would have one of its values ignored.
+  if not body.is_empty() { found.push(body[..body.size - 1] + "," + body[1..]) }
+  found
+}
+
+test "a write with a query, or with more in its body than it takes, is refused and changes nothing" {
+  with_press(staff => {
+    for (client, method, path, body) in every_write(staff, admin()) {
+      before = test_db.read_rows()
+      wrong_role = if client.name == "kim" { staff.controller } else { staff.keeper }
+      refused = queries.map(query => ("{path}?{query}", copy body))
+        + with_extras(body).map(more => (copy path, more))
+      for (target, sent) in refused {
+        answers =
+          [client, wrong_role, anonymous()].map(by => by.call(method, target, sent).status())
+        expect (method, target, sent, answers) == (method, target, sent, [400, 403, 401])
+      }
+
+      expect test_db.read_rows() == before
+      expect client.call(method, path, body).status() < 300
+    }
+  })
+}
+
+test "a write that takes no fields accepts an empty object, whatever its type is said to be" {
+  with_press(staff => {
+    (empty, body_type) =
+      each((`{}`, BodyType.json), (" \{\n}\n", :json), (`{}`, :form), ("", :text))
+    for (client, method, path, body) in every_write(staff, admin()) {
+      reply = if body.is_empty() {
+        client.call(method, path, empty, body_type)
+      } else {
+        client.call(method, path, body)
+      }
+
+      expect reply.status() < 300
+    }
+  })
+}
+
+test "a key that's been used doesn't get a write's query past" {
+  with_press(staff => {
+    for at, (client, method, path, body) in every_write(staff, admin()) {
+      keyed = client.with_header("idempotency-key", "write-{at}")
+      expect keyed.call(method, path, body).status() < 300
+      expect keyed.call(method, "{path}?dry_run=true", body).status() == 400
+    }
+  })
+}
+
+test "a read still ignores a query that it doesn't know" {
+  with_press(staff => {
+    for (client, path) in [(admin(), "/accounts"), (staff.keeper, "/assets")] {
+      for method in ["GET", "HEAD"] {
+        expect client.call(method, "{path}?dry_run=true", "").status() == 200
+      }
+    }
+  })
+}
 
 // ## Races
 
