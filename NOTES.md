@@ -21,6 +21,7 @@ None.
 15. No two classes have the same name.
 16. A correction to a class changes no amount in any schedule or report.
 17. Every 409 has a `code`, whichever request loses a race.
+18. No write is carried out with part of its body or its query ignored, and a refused one changes nothing.
 
 ## Other rules
 The owner has settled these:
@@ -63,5 +64,6 @@ And the rest:
 - A close fails with 401, and leaves the month open, if its controller's token ends while it runs.
 - An account's role never changes. Revoke its token and add another. `ADMIN_TOKEN` is revoked only by changing the setting, which leaves alone any token that was handed out, even for account 1.
 - While a close runs, on any copy of the server, another gets 409 `close_running` at once, whichever month it names. A close that ends up refused counts as running for that moment. A request under the running close's own idempotency key waits up to ten seconds for it, and then gets 503.
+- A write's query gets 400 straight after any 401 or 403, even under a key that's been used. A `?` with nothing after it isn't a query. A write that takes no fields doesn't look at the content type, and allows white space in and around its `{}`.
 - The loser of a race gets the code that it would have got by coming later. A conflict in the database that no route expects has the code `conflict`.
 - `/healthz` reuses its answer for a quarter of a second. If the database has gone silent, the 503 takes about five seconds.

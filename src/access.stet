@@ -65,12 +65,26 @@ fn account_with_role(edit tx: Tx, bearer: Bearer, roles: [Role]) -> Account {
   account
 }
 
+// What `admit` is shown of a request.
+pub data Sent { request: http.Request }
+
+// For the callers who may write. No write takes a query, so it would be ignored.
+fn writer_with_role(edit tx: Tx, bearer: Bearer, role: Role, sent: Sent) -> Account {
+  account = account_with_role(edit tx, bearer, [role])
+  (_, query) = sent.request.target().cut('?')
+  if sent.request.may_write() and not (query else "").is_empty() {
+    fail error.bad_request("A write takes no query.")
+  }
+
+  account
+}
+
 pub check Admin {}
 
 pub Admin is verbs.Caller<Bearer> {
   checks = ["admin"]
-  fn admit(take by: Staff<Bearer>, _: (), edit tx: Tx) -> Admin {
-    _ = account_with_role(edit tx, by.id, [:admin])
+  fn admit(take by: Staff<Bearer>, sent: Sent, edit tx: Tx) -> Admin {
+    _ = writer_with_role(edit tx, by.id, :admin, sent)
     Admin {}
   }
 }
@@ -79,8 +93,8 @@ pub check Bookkeeper { pub id: Int }
 
 pub Bookkeeper is verbs.Caller<Bearer> {
   checks = ["bookkeeper"]
-  fn admit(take by: SignedIn<Bearer>, _: (), edit tx: Tx) -> Bookkeeper {
-    Bookkeeper { id: account_with_role(edit tx, by.id, [:bookkeeper]).id }
+  fn admit(take by: SignedIn<Bearer>, sent: Sent, edit tx: Tx) -> Bookkeeper {
+    Bookkeeper { id: writer_with_role(edit tx, by.id, :bookkeeper, sent).id }
   }
 }
 
@@ -88,8 +102,8 @@ pub check Manager { pub id: Int, department_id: Int }
 
 pub Manager is verbs.Caller<Bearer> {
   checks = ["manager"]
-  fn admit(take by: SignedIn<Bearer>, _: (), edit tx: Tx) -> Manager {
-    account = account_with_role(edit tx, by.id, [:manager])
+  fn admit(take by: SignedIn<Bearer>, sent: Sent, edit tx: Tx) -> Manager {
+    account = writer_with_role(edit tx, by.id, :manager, sent)
     department_id = account.department_id else panic("a manager has a department")
     Manager { id: account.id, department_id }
   }
@@ -99,8 +113,8 @@ pub check Controller { pub id: Int, bearer: Bearer }
 
 pub Controller is verbs.Caller<Bearer> {
   checks = ["controller"]
-  fn admit(take by: SignedIn<Bearer>, _: (), edit tx: Tx) -> Controller {
-    Controller { id: account_with_role(edit tx, by.id, [:controller]).id, bearer: by.id }
+  fn admit(take by: SignedIn<Bearer>, sent: Sent, edit tx: Tx) -> Controller {
+    Controller { id: writer_with_role(edit tx, by.id, :controller, sent).id, bearer: by.id }
   }
 }
 
@@ -116,6 +130,7 @@ pub check Accountant {}
 
 pub Accountant is verbs.Caller<Bearer> {
   checks = ["accountant"]
+  may_write = false
   fn admit(take by: SignedIn<Bearer>, _: (), edit tx: Tx) -> Accountant {
     _ = account_with_role(edit tx, by.id, [:bookkeeper, :controller])
     Accountant {}
@@ -129,6 +144,7 @@ pub check Reader { department_id: Int? }
 
 pub Reader is verbs.Caller<Bearer> {
   checks = ["reader"]
+  may_write = false
   fn admit(take by: SignedIn<Bearer>, _: (), edit tx: Tx) -> Reader {
     account = account_with_role(edit tx, by.id, [:manager, :bookkeeper, :controller])
     Reader { department_id: account.department_id }

@@ -8,7 +8,7 @@ import ./access { Bearer, Bookkeeper, Reader }
 import ./assets
 import ./departments
 import ./history { Disposal, Entry, Improvement, Purchase, Revision }
-import ./inputs { Paging }
+import ./inputs { NoFields, Paging }
 import ./journal { Saved }
 
 pub fn add_routes(edit router: http.Router<Bearer>) {
@@ -63,7 +63,7 @@ fn enter(keeper: Bookkeeper, edit tx: Tx, asset_id: Int, entry: Entry) -> Saved 
 }
 
 // The rest needn't be checked again, since entries that fit together still do with one fewer.
-fn void(keeper: Bookkeeper, edit tx: Tx, id: Int) -> Saved {
+fn void(keeper: Bookkeeper, edit tx: Tx, id: Int, _: NoFields) -> Saved {
   entry = error.found(tx.find<Saved>(keeper.entries(), id))
   if entry.voided_at is not none {
     fail error.conflict("That entry has already been voided.", code: "already_void")

@@ -12,7 +12,7 @@ import ./access { Accountant, Bearer, Controller, Reader }
 import ./balances { Movement }
 import ./books { Summary }
 import ./closing
-import ./inputs { Paging }
+import ./inputs { NoFields, Paging }
 import ./ledger { Line }
 import ./postings { ClassMonth, Journal }
 import ./rollforward { ClassPeriod, RollForward }
@@ -46,7 +46,12 @@ type MonthToClose = YearMonth where it.year >= 1900
 
 // Unlike every other write, this isn't serializable, since a long transaction that reads every
 // entry would keep losing to the short ones. So it can't be a `change`, and handles its own key.
-fn close(controller: Controller, request: http.Request, month: MonthToClose) -> Created<Report> {
+fn close(
+  controller: Controller,
+  request: http.Request,
+  month: MonthToClose,
+  _: NoFields,
+) -> Created<Report> {
   key = key_of(controller, request, month)
   db.read_committed(tx => {
     outcome = tx.once(key, same => {

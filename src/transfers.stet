@@ -12,7 +12,7 @@ import ./access { Bearer, Bookkeeper, Manager, Reader, Transfers }
 import ./assets
 import ./departments
 import ./history { Transfer }
-import ./inputs { Paging }
+import ./inputs { NoFields, Paging }
 import ./journal
 
 pub fn add_routes(edit router: http.Router<Bearer>) {
@@ -55,7 +55,7 @@ fn ask(keeper: Bookkeeper, edit tx: Tx, id: Int, new: Transfer) -> Created<Reque
     """)))
 }
 
-fn confirm(manager: Manager, edit tx: Tx, id: Int) -> Request {
+fn confirm(manager: Manager, edit tx: Tx, id: Int, _: NoFields) -> Request {
   request = decide(edit tx, manager.transfers(), id, :confirmed, manager.id)
 
   // The asset may have been disposed of, or its purchase corrected, since this was asked for.
@@ -65,11 +65,11 @@ fn confirm(manager: Manager, edit tx: Tx, id: Int) -> Request {
   request
 }
 
-fn reject(manager: Manager, edit tx: Tx, id: Int) -> Request {
+fn reject(manager: Manager, edit tx: Tx, id: Int, _: NoFields) -> Request {
   decide(edit tx, manager.transfers(), id, :rejected, manager.id)
 }
 
-fn cancel(keeper: Bookkeeper, edit tx: Tx, id: Int) -> Request {
+fn cancel(keeper: Bookkeeper, edit tx: Tx, id: Int, _: NoFields) -> Request {
   decide(edit tx, keeper.transfers(), id, :canceled, keeper.id)
 }
 

@@ -36,7 +36,7 @@ test "a write with a query, or with more in its body than it takes, is refused a
   with_press(staff => {
     for (client, method, path, body) in every_write(staff, admin()) {
       before = test_db.read_rows()
-      wrong_role = if client.name == "kim" { staff.controller } else { staff.keeper }
+      wrong_role = if client.name == "lee" { staff.controller } else { staff.lab }
       refused = queries.map(query => ("{path}?{query}", copy body))
         + with_extras(body).map(more => (copy path, more))
       for (target, sent) in refused {
