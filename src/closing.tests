@@ -549,6 +549,25 @@ test "a controller who's revoked during a close loses access at once, and the mo
   })
 }
 
+test "a token ends promptly while its close is held up at the very last, and the month stays open" {
+  with_press(staff => {
+    staff.add_classes()
+    cole = office.add_account("cole", "controller")
+    cora = each(copy staff.controller, staff.controller.with_header("idempotency-key", "close"))
+    (method, status) = each(("DELETE", 204), ("POST", 201))
+    (january, ended) = office.send_during(
+      cora.new_request("POST", "/months/2026-01/close", ""),
+      :committing,
+      office.admin().with_timeout(2s).new_request(method, "/accounts/3/token", ""),
+    )
+
+    expect ended.end == :status(status)
+    expect cora.put("/classes/1", office.plant).status() == 401
+    expect january.status() == 401
+    expect cole.post("/months/2026-01/close", "").json_at("closing") == "1200.00"
+  })
+}
+
 test "whatever fails, retrying an entry and a close makes each exactly once" {
   set_time_limit(5m)
   with_press(staff => {
