@@ -4,7 +4,7 @@ import json
 import sql
 import tasks
 import server/db { Schema }
-import server/scenarios { Call, Reply, TestClient, as_user, served_routes }
+import server/scenarios { Call, Reply, TestClient, as_user, becomes_true, served_routes }
 import server/test_db
 import ./database
 import ./ledger { Line }
@@ -287,6 +287,11 @@ const add_holds: Sql = """
   end $do$
   """
 
+fn wait_until_reached(stage: Stage) {
+  reached: Sql = "select sequencename from pg_sequences where last_value is not null"
+  expect becomes_true(2s, () => test_db.rows(reached).has([some("{stage}")]))
+}
+
 // Sends `held`, and then `other` while that's held up, which it is for over two seconds more. A
 // scene can do this once.
 pub fn send_during(held: Call, stage: Stage, other: Call) -> (Reply, Reply) {
@@ -303,13 +308,15 @@ pub fn send_during(held: Call, stage: Stage, other: Call) -> (Reply, Reply) {
       reply
     },
     () => {
-      _ = tasks.sleep(200ms)
+      wait_until_reached(stage)
       other.send()
     },
     () => with db.Pool = db.new_pool(), db.Db = test_db.of_scene() {
       db.transaction_no_retry(tx => {
         _ = tx.execute_and_count("set local idle_in_transaction_session_timeout = 0")
         _ = tx.execute_and_count("select pg_advisory_xact_lock(0, hashtext({stage.name}))")
+        wait_until_reached(stage)
+        _ = tx.execute_and_count("select 1")  // Otherwise this would be idle for too long.
         _ = tasks.sleep(2500ms)
       })
     },
