@@ -11,7 +11,7 @@ None.
 5. A month opens at the value that the last one closed at, and its movements explain the difference.
 6. The departments' shares add up to the expense, to the cent.
 7. No transfer moves expense to a department until that department's manager has confirmed it.
-8. No write is let in once its token has been revoked or replaced, even if the request began before.
+8. A token can be revoked or replaced promptly at any moment, and no write is saved with it afterward, even if the request began before.
 9. Entries, transfers, changes of class and corrections to a class don't wait for a close, or make it fail.
 10. No correction moves an asset's expense to a department that it wasn't bought for and whose manager confirmed no transfer of it.
 11. Each month that's closed has a line for every asset that's owned at its end, and for every disposal that no report has shown yet. Months that were closed before lines had `disposed_on` stay as they are.
@@ -61,7 +61,7 @@ And the rest:
 - A month can be closed once it has ended in UTC. Pending transfers don't hold it up.
 - The first close may name any month that has ended, if a standing purchase is dated in or before it. Otherwise it gets 409 `nothing_to_close`, after any other refusal. All that's dated earlier is that month's catch-up, and earlier months can't be closed afterward. So to bring in old equipment, first close the month before the first one to be reported.
 - A close counts the entries, the assets' classes and the classes' codes that stood when it began. Other work goes on meanwhile, and what's entered then lands in the next month.
-- A close fails with 401, and leaves the month open, if its controller's token ends while it runs.
+- A write fails with 401 if its token ends while it runs. A close only finds that out at its end, so until then it counts as running, and afterward the month is still open.
 - An account's role never changes. Revoke its token and add another. `ADMIN_TOKEN` is revoked only by changing the setting, which leaves alone any token that was handed out, even for account 1.
 - While a close runs, on any copy of the server, another gets 409 `close_running` at once, whichever month it names. A close that ends up refused counts as running for that moment. A request under the running close's own idempotency key waits up to ten seconds for it, and then gets 503.
 - A write's query gets 400 straight after any 401 or 403, even under a key that's been used. A `?` with nothing after it isn't a query. A write that takes no fields doesn't look at the content type, and allows white space in and around its `{}`.

@@ -8,3 +8,7 @@ limits src/main.stet
   // One file says which rows a statement can reach. Plain SQL can reach any.
   only src/access may use server/tables
   nobody may use db.unchecked
+
+  // A write has to hold its caller's token as it commits. The close does that for itself.
+  only src/writes may use verbs.Verbs.change
+  only src/months may use verbs.Verbs.write

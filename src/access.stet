@@ -54,7 +54,9 @@ fn Bearer.account(self) -> sql.Writable<Accounts, sql.Everyone> {
   if @token_hash is some(hash) { own.where("token_hash = {hash}") } else { own }
 }
 
-fn token_has_ended() -> error.Error { error.new(401, "That token has been revoked or replaced.") }
+pub fn token_has_ended() -> error.Error {
+  error.new(401, "That token has been revoked or replaced.")
+}
 
 // Signing in comes before a request's body, so its transaction has to check the token again.
 fn account_with_role(edit tx: Tx, bearer: Bearer, roles: [Role]) -> Account {
@@ -79,48 +81,62 @@ fn writer_with_role(edit tx: Tx, bearer: Bearer, role: Role, sent: Sent) -> Acco
   account
 }
 
-pub check Admin {}
+// A caller who may write.
+pub trait Writer { bearer(self) -> Bearer }
+
+pub check Admin { bearer: Bearer }
+
+pub Admin is Writer {
+  fn bearer(self) -> Bearer { @bearer }
+}
 
 pub Admin is verbs.Caller<Bearer> {
   checks = ["admin"]
   fn admit(take by: Staff<Bearer>, sent: Sent, edit tx: Tx) -> Admin {
     _ = writer_with_role(edit tx, by.id, :admin, sent)
-    Admin {}
+    Admin { bearer: by.id }
   }
 }
 
-pub check Bookkeeper { pub id: Int }
+pub check Bookkeeper { pub id: Int, bearer: Bearer }
+
+pub Bookkeeper is Writer {
+  fn bearer(self) -> Bearer { @bearer }
+}
 
 pub Bookkeeper is verbs.Caller<Bearer> {
   checks = ["bookkeeper"]
   fn admit(take by: SignedIn<Bearer>, sent: Sent, edit tx: Tx) -> Bookkeeper {
-    Bookkeeper { id: writer_with_role(edit tx, by.id, :bookkeeper, sent).id }
+    Bookkeeper { id: writer_with_role(edit tx, by.id, :bookkeeper, sent).id, bearer: by.id }
   }
 }
 
-pub check Manager { pub id: Int, department_id: Int }
+pub check Manager { pub id: Int, department_id: Int, bearer: Bearer }
+
+pub Manager is Writer {
+  fn bearer(self) -> Bearer { @bearer }
+}
 
 pub Manager is verbs.Caller<Bearer> {
   checks = ["manager"]
   fn admit(take by: SignedIn<Bearer>, sent: Sent, edit tx: Tx) -> Manager {
     account = writer_with_role(edit tx, by.id, :manager, sent)
     department_id = account.department_id else panic("a manager has a department")
-    Manager { id: account.id, department_id }
+    Manager { id: account.id, department_id, bearer: by.id }
   }
 }
 
 pub check Controller { pub id: Int, bearer: Bearer }
+
+pub Controller is Writer {
+  fn bearer(self) -> Bearer { @bearer }
+}
 
 pub Controller is verbs.Caller<Bearer> {
   checks = ["controller"]
   fn admit(take by: SignedIn<Bearer>, sent: Sent, edit tx: Tx) -> Controller {
     Controller { id: writer_with_role(edit tx, by.id, :controller, sent).id, bearer: by.id }
   }
-}
-
-// Fails if their token has ended, and otherwise keeps it from ending until the commit.
-pub fn Controller.hold_token(self, edit tx: Tx) {
-  _ = tx.one<Int>("select id from {@bearer.account()} for share") else fail token_has_ended()
 }
 
 pub fn Controller.reader(self) -> Reader { Reader { department_id: none } }
@@ -149,6 +165,25 @@ pub Reader is verbs.Caller<Bearer> {
     account = account_with_role(edit tx, by.id, [:manager, :bookkeeper, :controller])
     Reader { department_id: account.department_id }
   }
+}
+
+// ## Ending a token
+
+// Call this last in a write. It keeps their token from ending until the commit, and is sent along
+// with that. If the token has just ended, a serializable write starts again, and is then refused.
+pub fn Bearer.hold_token(self, edit tx: Tx) { tx.execute("select hold_token({@account_id})") }
+
+// A close is at read committed, and so doesn't start again. If the token has ended, its commit
+// fails with 404. Asking first would keep the locks for as long as this server took to answer.
+pub fn Controller.hold_token_in_close(self, edit tx: Tx) {
+  @bearer.hold_token(edit tx)
+  tx.must_change("update {@bearer.account()} set token_hash = token_hash")
+}
+
+// Ends the account's token, once the writes that hold it have committed, and stores any new one.
+pub fn Admin.set_token(self, edit tx: Tx, account_id: Int, hash: [u8; 32]?) {
+  tx.execute("select wait_for_token({account_id})")
+  tx.must_change("update {Accounts.rows()} set token_hash = {hash} where id = {account_id}")
 }
 
 // ## Tables

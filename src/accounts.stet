@@ -11,14 +11,15 @@ import server/verbs { Verbs }
 import ./access { Accounts, Admin, Bearer, Role }
 import ./departments
 import ./inputs { Name, NoFields, Paging }
+import ./writes
 
 pub fn add_routes(edit router: http.Router<Bearer>) {
   router.read("GET /accounts", list_accounts)
-  router.change("POST /accounts", add_account)
+  writes.add(edit router, "POST /accounts", add_account)
 
   // A token is never stored, so a retry can't be sent the same one. It gets a new one.
-  router.change("POST /accounts/:id/token", replace_token, key: :ignored)
-  router.change("DELETE /accounts/:id/token", revoke_token)
+  writes.add(edit router, "POST /accounts/:id/token", replace_token, key: :ignored)
+  writes.add(edit router, "DELETE /accounts/:id/token", revoke_token)
 }
 
 data NewAccount is Json { name: Name, role: Role, department_id: Int? = none }
@@ -43,10 +44,10 @@ fn add_account(admin: Admin, edit tx: Tx, new: NewAccount) -> Created<Account> {
 // The account's last token stops working.
 fn replace_token(admin: Admin, edit tx: Tx, id: Int, _: NoFields) -> http.Response {
   token = auth.new_token()
-  tx.must_change("update {access.accounts(admin)} set token_hash = {token.hash} where id = {id}")
+  admin.set_token(edit tx, id, token.hash)
   http.json_with_token(201, "token", token)
 }
 
 fn revoke_token(admin: Admin, edit tx: Tx, id: Int, _: NoFields) {
-  tx.must_change("update {access.accounts(admin)} set token_hash = null where id = {id}")
+  admin.set_token(edit tx, id, none)
 }

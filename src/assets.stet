@@ -14,13 +14,14 @@ import ./history { Purchase }
 import ./inputs { Name, Paging }
 import ./journal
 import ./ledger { Line }
+import ./writes
 
 pub fn add_routes(edit router: http.Router<Bearer>) {
   router.query("GET /assets", list_assets)
-  router.change("POST /assets", add_asset)
+  writes.add(edit router, "POST /assets", add_asset)
   router.query("GET /assets/:id", show_asset)
-  router.change("PUT /assets/:id", relabel)
-  router.change("PUT /assets/:id/class", reclassify)
+  writes.add(edit router, "PUT /assets/:id", relabel)
+  writes.add(edit router, "PUT /assets/:id/class", reclassify)
   router.query("GET /assets/:id/schedule", show_schedule)
 }
 

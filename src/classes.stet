@@ -9,11 +9,12 @@ import server/row_ids { Id }
 import server/verbs { Verbs }
 import ./access { Bearer, Classes, Controller }
 import ./inputs { Name, Paging }
+import ./writes
 
 pub fn add_routes(edit router: http.Router<Bearer>) {
   router.read("GET /classes", list_classes)
-  router.change("POST /classes", add_class)
-  router.change("PUT /classes/:id", correct_class)
+  writes.add(edit router, "POST /classes", add_class)
+  writes.add(edit router, "PUT /classes/:id", correct_class)
 }
 
 pub data Codes is Json, Row {

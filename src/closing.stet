@@ -57,9 +57,6 @@ pub fn close(edit tx: Tx, controller: Controller, month: YearMonth) {
   }
 
   store_lines(edit tx, controller, month) catch e { fail as_server_fault(e) }
-
-  // A close can take minutes. This comes last, so that a revocation needn't wait for it.
-  controller.hold_token(edit tx)
 }
 
 fn conflict(why: Refusal) -> error.Error {

@@ -597,5 +597,25 @@ pub Migrations is db.Schema {
 
     // An older build would show a class's corrected codes in the closed months' journals.
     db_rules.drop("class_is_final").block_rollback(),
+
+    // Ending a token waits for the writes that hold it, so they run their deferred checks first,
+    // and only hold it while they commit. Shared locks on a row jump its queue, so a stream of
+    // writes could keep a token from ever ending. The advisory lock is fair. Its key is negated, to
+    // keep it apart from the close's.
+    db.step(
+      "create_hold_token",
+      """
+        create function hold_token(account_id bigint) returns void language plpgsql as $$
+        begin
+          set constraints all immediate;
+          perform pg_advisory_xact_lock_shared(-account_id);
+          perform from account where id = account_id for share;
+        end $$;
+        create function wait_for_token(account_id bigint) returns void language plpgsql as $$
+        begin
+          perform pg_advisory_xact_lock(-id) from account where id = account_id;
+        end $$
+        """,
+    ).ignorable(),
   ]
 }

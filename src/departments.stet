@@ -8,10 +8,11 @@ import server/row_ids { Id }
 import server/verbs { Verbs }
 import ./access { Admin, Bearer, Departments }
 import ./inputs { Name, Paging }
+import ./writes
 
 pub fn add_routes(edit router: http.Router<Bearer>) {
   router.read("GET /departments", list_departments)
-  router.change("POST /departments", add_department)
+  writes.add(edit router, "POST /departments", add_department)
 }
 
 data NewDepartment is Json { name: Name }

@@ -10,14 +10,15 @@ import ./departments
 import ./history { Disposal, Entry, Improvement, Purchase, Revision }
 import ./inputs { NoFields, Paging }
 import ./journal { Saved }
+import ./writes
 
 pub fn add_routes(edit router: http.Router<Bearer>) {
   router.query("GET /assets/:id/entries", list_entries)
-  router.change("POST /assets/:id/improvements", improve)
-  router.change("POST /assets/:id/revisions", revise)
-  router.change("POST /assets/:id/disposal", dispose)
-  router.change("PUT /assets/:id/purchase", correct_purchase)
-  router.change("POST /entries/:id/void", void)
+  writes.add(edit router, "POST /assets/:id/improvements", improve)
+  writes.add(edit router, "POST /assets/:id/revisions", revise)
+  writes.add(edit router, "POST /assets/:id/disposal", dispose)
+  writes.add(edit router, "PUT /assets/:id/purchase", correct_purchase)
+  writes.add(edit router, "POST /entries/:id/void", void)
 }
 
 fn list_entries(reader: Reader, edit tx: Tx, id: Int, paging: Paging) -> Page<Saved> {

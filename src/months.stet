@@ -60,11 +60,17 @@ fn close(
     })
 
     match outcome {
-      :first(_) | :repeat(_) => Created(report(edit tx, controller.reader(), month))
+      :first(_) | :repeat(_) => {}
       :different => fail error.conflict("That key was for another request.", code: "key_reused")
       :running => fail repeats.still_running()
     }
-  })
+
+    closed = report(edit tx, controller.reader(), month)
+    if outcome is :first(_) { controller.hold_token_in_close(edit tx) }
+    Created(closed)
+  }) catch error.Error { status: 404, .. } {
+    fail access.token_has_ended()
+  }
 }
 
 fn key_of(controller: Controller, request: http.Request, month: YearMonth) -> repeats.Key? {

@@ -14,13 +14,14 @@ import ./departments
 import ./history { Transfer }
 import ./inputs { NoFields, Paging }
 import ./journal
+import ./writes
 
 pub fn add_routes(edit router: http.Router<Bearer>) {
   router.query("GET /transfers", list_transfers)
-  router.change("POST /assets/:id/transfers", ask)
-  router.change("POST /transfers/:id/confirm", confirm)
-  router.change("POST /transfers/:id/reject", reject)
-  router.change("POST /transfers/:id/cancel", cancel)
+  writes.add(edit router, "POST /assets/:id/transfers", ask)
+  writes.add(edit router, "POST /transfers/:id/confirm", confirm)
+  writes.add(edit router, "POST /transfers/:id/reject", reject)
+  writes.add(edit router, "POST /transfers/:id/cancel", cancel)
 }
 
 type Status = pending | confirmed | rejected | canceled
