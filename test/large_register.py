@@ -59,12 +59,14 @@ def running_server(port=PORT):
         server.wait()
 
 
+# Returns the rows of the last one, a line for each.
 def run_sql(statements):
     if not shutil.which("psql"):
         with open(os.environ["SKIP_FILE"], "w") as reason:
             reason.write("psql isn't installed")
         sys.exit()
-    subprocess.run(["psql", os.environ["DATABASE_URL"], "-qc", statements], check=True)
+    command = ["psql", os.environ["DATABASE_URL"], "-XAtqc", statements]
+    return subprocess.run(command, check=True, stdout=subprocess.PIPE, text=True).stdout
 
 
 def add_account(role, **more):
