@@ -46,25 +46,28 @@ def import_assets(count, date):
     """)
 
 
-# Returns the reports, and the pages that were read for them. One server does it all, since its
-# connections keep their plans.
-def close_after(trial_assets, trial_months, assets):
+def close_two_months(controller):
+    return [call(controller, "POST", f"/months/{month}/close") for month in ["2025-01", "2025-02"]]
+
+
+# Returns what `work` does, and the pages that it read. One server does it all, since its connections
+# keep their plans. `tend` is the SQL that's run after the trial.
+def after_trial(trial_assets, trial_months, tend, assets, fill=import_assets, work=close_two_months):
     empty_database()
     with running_server():
         run_sql(STOP_AUTOVACUUM)
         call(ADMIN, "POST", "/departments", {"name": "Shop"})
         controller = add_account("controller")
-        import_assets(trial_assets, "2024-01-01")
+        fill(trial_assets, "2024-01-01")
         for month in range(13 - trial_months, 13):
             call(controller, "POST", f"/months/2024-{month:02}/close")
-        if trial_assets:
-            run_sql("analyze")
+        run_sql("set client_min_messages = error", tend)
 
-        import_assets(assets, "2025-01-01")
+        fill(assets, "2025-01-01")
         before = pages_read()
-        reports = [call(controller, "POST", f"/months/{month}/close") for month in ["2025-01", "2025-02"]]
+        result = work(controller)
     wait_for_connections_to_end()
-    return reports, pages_read() - before
+    return result, pages_read() - before
 
 
 def check_figures(january, february):
@@ -74,7 +77,7 @@ def check_figures(january, february):
 
 
 if __name__ == "__main__":
-    _, fresh = close_after(0, 0, 20_000)
-    reports, pages = close_after(20, 12, 20_000)
+    _, fresh = after_trial(0, 0, "", 20_000)
+    reports, pages = after_trial(20, 12, "analyze", 20_000)
     check_figures(*reports)
     assert pages < 1.25 * fresh, (pages, fresh)

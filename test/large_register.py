@@ -59,13 +59,14 @@ def running_server(port=PORT):
         server.wait()
 
 
-# Returns the rows of the last one, a line for each.
-def run_sql(statements):
+# Each argument is a transaction. Returns their rows, a line for each.
+def run_sql(*transactions):
     if not shutil.which("psql"):
         with open(os.environ["SKIP_FILE"], "w") as reason:
             reason.write("psql isn't installed")
         sys.exit()
-    command = ["psql", os.environ["DATABASE_URL"], "-XAtqc", statements]
+    command = ["psql", os.environ["DATABASE_URL"], "-XAtq", "-vON_ERROR_STOP=1"]
+    command += [f"-c{statements}" for statements in transactions if statements]
     return subprocess.run(command, check=True, stdout=subprocess.PIPE, text=True).stdout
 
 
