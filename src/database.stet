@@ -617,5 +617,28 @@ pub Migrations is db.Schema {
         end $$
         """,
     ).ignorable(),
+
+    // An index that begins with the month is in the right order to find an asset's latest line. So
+    // if the statistics come from a few assets, Postgres would search all of it for each asset, and
+    // they can't be updated with a close's rows until it commits. The `where` is true of every row,
+    // but keeps these for the statements that have a condition on the month.
+    db.step(
+      "index_lines_of_month",
+      """
+        create index concurrently if not exists lines_of_month on closed_line (month, asset_id)
+          where month is not null
+        """,
+    ),
+    db.step("drop_line_by_month", "drop index concurrently if exists closed_line_by_month")
+      .ignorable(),
+    db.step(
+      "index_shares_of_month",
+      """
+        create index concurrently if not exists shares_of_month on closed_share (month, asset_id)
+          where month is not null
+        """,
+    ),
+    db.step("drop_share_by_month", "drop index concurrently if exists closed_share_by_month")
+      .ignorable(),
   ]
 }
