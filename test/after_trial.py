@@ -39,7 +39,8 @@ def pages_read():
 def import_assets(count, date):
     run_sql(f"""
         with added as (
-          insert into asset (tag, name) select '{date} ' || n, 'Mill' from generate_series(1, {count}) n
+          insert into asset (tag, name)
+          select '{date} ' || (select count(*) from asset) + n, 'Mill' from generate_series(1, {count}) n
           returning id)
         insert into entry (asset_id, kind, date, cost, scrap_value, life_months, department_id, entered_by)
         select id, 'purchase', '{date}', 5000, 100, 120, 1, 1 from added
