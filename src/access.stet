@@ -254,9 +254,13 @@ pub fn Reader.entries(self) -> sql.Rows<Entries> {
   Entries.rows().where("asset_id in (select asset.id from {@assets()})").read_only()
 }
 
-// Those of the assets that have been offered to their department.
-pub fn Manager.entries(self) -> sql.Writable<Entries, sql.Everyone> {
-  Entries.rows().restrict_to("asset_id in (select transfer.asset_id from {@transfers()})")
+// One asset's, if it has been offered to their department. With `in` a list of those assets,
+// Postgres would read the whole list to check each new entry.
+pub fn Manager.entries_of(self, asset_id: Int) -> sql.Writable<Entries, sql.Everyone> {
+  Entries.rows().restrict_to("""
+    asset_id = {asset_id}
+      and exists (select 1 from {@transfers()} where transfer.asset_id = {asset_id})
+    """)
 }
 
 type CountedEntries {}

@@ -58,11 +58,12 @@ fn ask(keeper: Bookkeeper, edit tx: Tx, id: Int, new: Transfer) -> Created<Reque
 
 fn confirm(manager: Manager, edit tx: Tx, id: Int, _: NoFields) -> Request {
   request = decide(edit tx, manager.transfers(), id, :confirmed, manager.id)
+  entries = manager.entries_of(request.asset_id)
 
   // The asset may have been disposed of, or its purchase corrected, since this was asked for.
-  check_date(edit tx, manager.entries().read_only(), request.asset_id, request.date)
+  check_date(edit tx, entries.read_only(), request.asset_id, request.date)
   transfer = Transfer { date: request.date, department_id: request.department_id }
-  _ = journal.record(edit tx, manager.entries(), manager.id, request.asset_id, :transfer(transfer))
+  _ = journal.record(edit tx, entries, manager.id, request.asset_id, :transfer(transfer))
   request
 }
 
