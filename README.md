@@ -75,7 +75,11 @@ February's report has these figures. `closing` is `opening`, plus purchases and 
 
 Managers see only the assets that were bought for their department or offered to it. A list has up to 200 `items`, and a `next` to pass as `?after=`. Send an `Idempotency-Key` header with a write, and a retry within a day won't enter it twice. A refusal has an `error` to read, and a conflict also has a `code`.
 
-Dates run from 1900 to 2199, a life to 1,200 months, and an asset's cost with its improvements to 9,999,999,999.99. An asset may have 1,000 each of improvements, revisions and transfers. On four cores, each of the first twelve closes of 100,000 assets took 34 to 39 seconds. A close sums all the closed months, so it slows as they pile up: after ten years it takes nearly three times as long. Other requests go on while it runs, but another close gets 409 `close_running`.
+A write gets 400 if it has a query, or a field that its route doesn't take. One that takes no fields accepts no body, or `{}`. There's no dry run.
+
+Revoking or replacing a token waits only for those of its writes that are being committed at that moment, however slow a close is. Any other write that it has begun gets 401, and saves nothing.
+
+Dates run from 1900 to 2199, a life to 1,200 months, and an asset's cost with its improvements to 9,999,999,999.99. An asset may have 1,000 each of improvements, revisions and transfers. On four cores, each of the first twelve closes of 100,000 assets took 34 to 39 seconds. It makes no difference if they were imported after a trial. A close sums all the closed months, so it slows as they pile up: after ten years it takes nearly three times as long. Other requests go on while it runs, but another close gets 409 `close_running`.
 
 When you upgrade from a build that couldn't correct a class, stop its copies before the first correction, since they would show the new codes in old journals. That build won't start on the upgraded database. If it had no classes at all, stop its copies before the next close. The database refuses a close of theirs that lacks a line, a date, a class or a class's totals. The first start adds up the months that are already closed, which took about two seconds for 400,000 lines.
 
@@ -150,7 +154,11 @@ It doesn't work out the expense again. The server checks, whenever it uses an as
 - That correcting a class changes no other class, no amount and no closed month's journal, and that a refused correction changes nothing. The drawn histories correct classes between their closes.
 - That a month has ended before it's closed, that a first close has a purchase to report, and the limits on amounts and entries.
 - What's shown of the disposals from before lines had `disposed_on`, and the journals and roll-forwards of months from before there were classes. Also that months which were closed before a class could be corrected keep their codes.
-- Who may call each route, even if a token ends during the request, and what a manager sees. One scene is played with and without another department's asset, and a manager's replies have to be the same to the byte. That leaves out the gaps in ids, which count up across departments.
+- Who may call each route, and what a manager sees. One scene is played with and without another department's asset, and a manager's replies have to be the same to the byte. That leaves out the gaps in ids, which count up across departments.
+- That a token ends promptly, and that no write is saved with it afterward. Each kind of write is held up at its first row and at its last checks, and a script replaces a token that's sending twelve writes at a time.
+- That every write refuses a query, and a body that says more than it takes, and then changes nothing.
+- That the loser of a race gets the right `code`. Each pair of rival writes is tried with either one held up. The server gives any other conflict the code `conflict`.
+- That a close costs about the same after a trial as on a fresh database, and that a request about one asset costs about the same however many others there are. Scripts count the pages that Postgres reads, and slow/times_after_growth.py, which the gate doesn't run, times closes and confirmations.
 - A close that races another close, an improvement, a void, a corrected purchase, a change of class, a corrected class or a confirmation. Also entries, confirmations and corrections to classes that race, and retries after crashes and lost replies. Each tries only some of the possible orders and faults.
 - That no write waits for a close or makes it start over. Each kind is made while a close is held up, and a script closes 25,000 assets beside entries, changes of tag and an import.
 - That a close is refused at once while another runs. A script sends 40 to two copies of the server.

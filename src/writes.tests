@@ -67,6 +67,10 @@ test "a write that takes no fields accepts an empty object, whatever its type is
   })
 }
 
+test "a question mark with nothing after it isn't a query" {
+  with_press(staff => expect staff.keeper.post("/entries/1/void?", "").status() == 200)
+}
+
 test "a key that's been used doesn't get a write's query past" {
   with_press(staff => {
     for at, (client, method, path, body) in every_write(staff, admin()) {
