@@ -11,7 +11,7 @@ pub type Name = Text
 pub type Paging = owned.Wanted<200>
 
 // The body of a write that takes no fields. Without this, a route would ignore whatever it's sent.
-pub type NoFields = http.Body where says_nothing(it.bytes), "must be empty, or \{}"
+pub type NoFields = http.Body where says_nothing(it.bytes)
 
 data Nothing is json.Json {}
 
