@@ -54,3 +54,33 @@ test "a manager has a department, and nobody else does" {
       == `{"id":2,"name":"max","role":"manager","department_id":1}`
   })
 }
+
+test "ADMIN_TOKEN outlasts a token that was handed out for its account" {
+  with_server(() => {
+    handed_out = office.with_token("ada", admin().post("/accounts/1/token", "").text_at("token"))
+    expect [handed_out, admin()].map(client => client.get("/accounts").status()) == [200, 200]
+    expect admin().delete("/accounts/1/token").status() == 204
+    expect [handed_out, admin()].map(client => client.get("/accounts").status()) == [401, 200]
+  })
+}
+
+test "an account that doesn't exist has no token to revoke or replace" {
+  with_server(() => {
+    for method in ["DELETE", "POST"] {
+      expect admin().call(method, "/accounts/99/token", "").status() == 404
+    }
+  })
+}
+
+test "of two admins who revoke each other at once, just one keeps their token" {
+  with_server(() => {
+    admins = ["eve", "ada"].map(name => office.add_account(name, "admin"))
+    revoked = simulate(only: [], () => {
+      tasks.map_index(2, at => admins[at].delete("/accounts/{3 - at}/token").status())
+    })
+
+    listed = admins.map(client => client.get("/accounts").status())
+    expect (revoked, listed) == ([204, 401], [200, 401])
+      or (revoked, listed) == ([401, 204], [401, 200])
+  })
+}

@@ -538,6 +538,18 @@ test "retries of a close that's running wait for its report, and hold up no entr
   })
 }
 
+test "a correction of a class doesn't wait for a close that has the same key" {
+  with_press(staff => {
+    staff.add_classes()
+    keyed = staff.controller.with_header("idempotency-key", "close")
+    january = staff.close_around("2026-01", () => {
+      expect keyed.with_timeout(1s).put("/classes/1", office.plant).end is :status(200)
+    })
+
+    expect january.status() == 201
+  })
+}
+
 test "a controller who's revoked during a close loses access at once, and the month stays open" {
   with_press(staff => {
     january = staff.close_around("2026-01", () => {

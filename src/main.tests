@@ -1,9 +1,9 @@
 import json
 import tasks
-import server/scenarios { anonymous, set_peer, wait }
-import ./ledger { Line }
+import server/scenarios { Reply, anonymous, set_peer, wait }
+import ./ledger { Line, Share }
 import ./office { Staff, admin, with_office, with_server }
-import ./flows
+import ./flows { Flows }
 
 with scenarios
 
@@ -381,5 +381,116 @@ test "a dry run, another date and a reason are refused, and not ignored" {
     try_dry_runs_of_a_close(staff)
     try_to_confirm_for_another_date(staff)
     try_to_qualify_entries(staff)
+  })
+}
+
+// ## Three mills, from January to June
+// Each has a purchase with the same id as its own.
+
+fn mill(tag: Str, terms: Str = purchase) -> Text {
+  "\{\"tag\":{json.quote(tag)},\"name\":\"Mill\",\"purchase\":{terms}}"
+}
+
+fn late_in_january() -> Text { purchase.replace("01-01", "01-21") }
+
+fn buy_under_similar_tags(staff: Staff) {
+  kim = staff.keeper
+  for body in [mill("P-1", late_in_january()), mill("p-1"), mill("P-1 ")] {
+    expect kim.post("/assets", body).status() == 201
+  }
+
+  found = kim.get("/assets?tag=P-1")
+  expect found.int_at("items.size") == 1 and found.int_at("items.0.id") == 1
+  taken = kim.put("/assets/99", `{"tag":"P-1","name":"Mill"}`)
+  expect taken.status() == 409 and taken.text_at("code") == "tag_taken"
+  expect kim.put("/assets/99", `{"tag":"P-9","name":"Mill"}`).status() == 404
+}
+
+fn offer_and_cancel(staff: Staff) {
+  kim = staff.keeper
+  expect staff.lab.get("/assets/2").status() == 404
+  expect kim.post("/assets/2/transfers", `{"date":"2026-02-01","department_id":2}`).status() == 201
+  expect kim.post("/transfers/1/cancel", "").status() == 200
+  for part in ["", "/entries", "/schedule"] {
+    expect [2, 3].map(id => staff.lab.get("/assets/{id}{part}").status()) == [200, 404]
+  }
+}
+
+fn void_during_an_offer(staff: Staff) {
+  kim = staff.keeper
+  expect kim.post("/assets/1/transfers", `{"date":"2026-01-21","department_id":2}`).status() == 201
+  expect kim.post("/entries/1/void", "").status() == 200
+  too_soon = staff.lab.post("/transfers/2/confirm", "")
+  expect too_soon.status() == 409 and too_soon.text_at("code") == "purchase_void"
+  expect kim.get("/transfers").text_at("items.1.status") == "pending"
+
+  too_much_scrap = late_in_january().replace(`"scrap_value":0`, `"scrap_value":1300`)
+  for_lab =
+    kim.put("/assets/1/purchase", too_much_scrap.replace(`"department_id":1`, `"department_id":2`))
+  expect for_lab.status() == 409 and for_lab.text_at("code") == "needs_transfer"
+  for_shop = kim.put("/assets/1/purchase", too_much_scrap)
+  expect for_shop.status() == 400 and for_shop.text_at("code") == "scrap_above_cost"
+
+  expect kim.put("/assets/1/purchase", late_in_january()).status() == 200
+  expect staff.lab.post("/transfers/2/confirm", "").status() == 200
+}
+
+fn shares_in(report: Reply) -> List<Share> {
+  json.decode<List<Share>>(report.json_at("departments"))
+}
+
+fn move_a_purchase_before_its_transfer(staff: Staff) {
+  shop = Share { department_id: 1, expense: 200, catch_up: 0 }
+  lab = Share { department_id: 2, expense: 100, catch_up: 0 }
+  january = staff.close("2026-01")
+  expect january.json_at("closing") == "3300.00" and shares_in(january) == [shop, lab]
+
+  expect staff.keeper.put("/assets/1/purchase", purchase).status() == 200
+  february = staff.close("2026-02")
+  expect february.json_at("closing") == "3000.00"
+  expect json.decode<Flows>(february.json_at("catch_up")) == flows.zero
+  expect shares_in(february)
+    == [Share { ..shop, catch_up: 64.52 }, Share { ..lab, catch_up: -64.52 }]
+  expect staff.listed("2026-02", only_late: true) == "1"
+}
+
+fn classify_while_void(staff: Staff) {
+  expect staff.controller.post("/classes", office.machines).status() == 201
+  expect staff.keeper.post("/entries/3/void", "").status() == 200
+  march = staff.close("2026-03")
+  expect march.json_at("closing") == "1800.00"
+  expect json.decode<Flows>(march.json_at("catch_up"))
+    == Flows { ..flows.zero, purchases: -1200, expense: -200 }
+
+  staff.reclassify(3, 1)
+  expect staff.close("2026-04").json_at("closing") == "1600.00"
+  expect staff.listed("2026-04") == "1, 2"
+  expect not staff.journal("2026-04").any(posted => posted.contains("class 1"))
+
+  expect staff.keeper.put("/assets/3/purchase", purchase).status() == 200
+  expect staff.close("2026-05").json_at("closing") == "2100.00"
+  expect staff.journal("2026-05").filter(posted => posted.contains("class 1")) == [
+    "addition, class 1: 1500 1200, 2100 -1200",
+    "depreciation, class 1: 6100 for 1 500, 1590 -500",
+  ]
+}
+
+fn share_a_key_with_a_close(staff: Staff) {
+  keyed = staff.controller.with_header("idempotency-key", "k")
+  june = keyed.post("/months/2026-06/close", "")
+  expect june.json_at("closing") == "1800.00"
+  expect keyed.post("/classes", office.computers).status() == 201
+  again = keyed.post("/months/2026-06/close", `{}`)
+  expect (again.status(), again.body) == (201, june.body)
+}
+
+test "three mills are voided, put back and corrected over six closes" {
+  with_office(staff => {
+    buy_under_similar_tags(staff)
+    offer_and_cancel(staff)
+    void_during_an_offer(staff)
+    move_a_purchase_before_its_transfer(staff)
+    classify_while_void(staff)
+    share_a_key_with_a_close(staff)
   })
 }
