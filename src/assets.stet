@@ -10,10 +10,10 @@ import ./access { Assets, Bearer, Bookkeeper, Reader }
 import ./books { Booked }
 import ./classes
 import ./departments
+import ./entry_store
 import ./history { Purchase }
 import ./inputs { Name, Paging }
-import ./journal
-import ./ledger { Line }
+import ./schedule { Line }
 import ./writes
 
 pub fn add_routes(edit router: http.Router<Bearer>) {
@@ -50,7 +50,13 @@ fn add_asset(keeper: Bookkeeper, edit tx: Tx, new: NewAsset) -> Created<Asset> {
     on conflict (tag) do nothing returning *
     """)
   asset = added else fail tag_is_taken()
-  _ = journal.record(edit tx, keeper.entries(), keeper.id, asset.id.value, :purchase(new.purchase))
+  _ = entry_store.record(
+    edit tx,
+    keeper.entries(),
+    keeper.id,
+    asset.id.value,
+    :purchase(new.purchase),
+  )
   Created(asset)
 }
 
@@ -86,8 +92,8 @@ fn show_schedule(reader: Reader, edit tx: Tx, id: Int) -> Schedule {
   shares = reader.closed_shares().where("asset_id = {id}")
   undated = reader.undated_disposals().where("asset_id = {id}")
   booked = books.booked(edit tx, lines, shares, undated).get(id) else Booked {}
-  asset = journal.history_of(edit tx, reader.entries(), id)
-  var open = ledger.open_lines(asset, books.first_open_month(edit tx), booked.totals)
+  asset = entry_store.history_of(edit tx, reader.entries(), id)
+  var open = schedule.open_lines(asset, books.first_open_month(edit tx), booked.totals)
   if open.first() is some(first) and first.is_blank(booked.shown_disposal) { _ = open.remove(0) }
   Schedule { closed: books.load(edit tx, lines, shares).map(each => each.line), open }
 }

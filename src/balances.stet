@@ -1,8 +1,8 @@
 // The general ledger's view of the lines. It keeps cost and accumulated depreciation apart, and
 // keeps them by class.
 import sql { Row }
-import ./ledger { Line }
 import ./money { Money }
+import ./schedule { Line }
 
 // What moved a class's two balances over some months.
 pub data Movement is Row {

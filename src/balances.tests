@@ -1,20 +1,20 @@
 import time { YearMonth }
 import ./history { Entry, History }
-import ./ledger { Totals }
 import ./samples { bought, improved, sold }
+import ./schedule { Totals }
 
 fn press() -> Entry { bought("2026-01-01", 1300, 100, 12) }
 
 // March's movements, if the press was in class 1 when February closed, and is now in class 2.
 fn in_march(at_first: [Entry], at_last: [Entry]) -> List<Movement> {
   february =
-    ledger.first_open_line(History.of(at_first), YearMonth { year: 2026, month: 2 }, Totals {})
+    schedule.first_open_line(History.of(at_first), YearMonth { year: 2026, month: 2 }, Totals {})
   booked = Totals {
     flows: february.current.plus(february.catch_up),
     charges: Map.of_pairs([(1, february.expense_to_date)]),
   }
 
-  march = ledger.first_open_line(History.of(at_last), YearMonth { year: 2026, month: 3 }, booked)
+  march = schedule.first_open_line(History.of(at_last), YearMonth { year: 2026, month: 3 }, booked)
   var moved = Movements()
   add_line(edit moved, march, february.disposed_on is not none, 1, 2)
   [moved[1], moved[2]]

@@ -9,9 +9,9 @@ import ./access {
 import ./balances { Movement, Movements }
 import ./classes { Codes }
 import ./flows { Flows }
-import ./ledger { Line, Share, Totals }
 import ./money { Money }
 import ./postings { Charge }
+import ./schedule { Line, Share, Totals }
 
 pub data AssetLine { asset_id: Int, class_id: Int?, line: Line }
 

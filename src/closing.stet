@@ -12,8 +12,8 @@ import server/row
 import ./access { Controller }
 import ./balances { Movements }
 import ./books { AssetLine, Booked }
-import ./journal
-import ./ledger
+import ./entry_store
+import ./schedule
 
 // How many assets are worked out between two statements. The database ends a transaction that's
 // idle for 3 s, and this many of the longest histories take about half a second.
@@ -110,7 +110,7 @@ fn close_batch(
   require not ids.is_empty()
 
   (first, last, reader) = (ids[0], ids[ids.size - 1], controller.reader())
-  histories = journal.histories(
+  histories = entry_store.histories(
     edit tx,
     controller.counted_entries().where("asset_id between {first} and {last}"),
   )
@@ -127,7 +127,7 @@ fn close_batch(
   var lines = List<AssetLine>()
   for asset_id in ids {
     so_far = booked.get(asset_id) else Booked {}
-    line = ledger.first_open_line(histories.get(asset_id), month, so_far.totals)
+    line = schedule.first_open_line(histories.get(asset_id), month, so_far.totals)
     if line.is_blank(so_far.shown_disposal) { continue }
 
     class_id = classes.first_where(each => each.asset_id == asset_id)?.class_id

@@ -5,11 +5,11 @@ import server/scenarios { Reply, TestClient, kill, move_clock, served_routes, st
 import server/test_db
 import ./balances { Movement }
 import ./history { Entry }
-import ./ledger { Line }
 import ./model { Position }
+import ./money
 import ./office { Staff, with_press }
 import ./samples { bought, moved }
-import ./money
+import ./schedule { Line }
 
 with scenarios
 

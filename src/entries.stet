@@ -7,9 +7,9 @@ import server/verbs { Verbs }
 import ./access { Bearer, Bookkeeper, Reader }
 import ./assets
 import ./departments
+import ./entry_store { Saved }
 import ./history { Disposal, Entry, Improvement, Purchase, Revision }
 import ./inputs { NoFields, Paging }
-import ./journal { Saved }
 import ./writes
 
 pub fn add_routes(edit router: http.Router<Bearer>) {
@@ -60,7 +60,7 @@ fn correct_purchase(keeper: Bookkeeper, edit tx: Tx, id: Int, new: Purchase) -> 
 
 fn enter(keeper: Bookkeeper, edit tx: Tx, asset_id: Int, entry: Entry) -> Saved {
   assets.check_exists(edit tx, keeper.assets().read_only(), asset_id)
-  journal.record(edit tx, keeper.entries(), keeper.id, asset_id, entry)
+  entry_store.record(edit tx, keeper.entries(), keeper.id, asset_id, entry)
 }
 
 // The rest needn't be checked again, since entries that fit together still do with one fewer.

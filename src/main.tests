@@ -1,9 +1,9 @@
 import json
 import tasks
 import server/scenarios { Reply, anonymous, set_peer, wait }
-import ./ledger { Line, Share }
-import ./office { Staff, admin, with_office, with_server }
 import ./flows { Flows }
+import ./office { Staff, admin, with_office, with_server }
+import ./schedule { Line, Share }
 
 with scenarios
 

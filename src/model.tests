@@ -3,8 +3,8 @@
 import time { Date, YearMonth }
 import ./flows { Flows }
 import ./history { Disposal, Entry, History, Improvement, Purchase, Revision, Transfer }
-import ./ledger { Line, Share, Totals }
 import ./money { Money }
+import ./schedule { Line, Share, Totals }
 
 // ## Steps
 
@@ -325,13 +325,13 @@ test "however late the entries, each line is the model's" (
 
     first_open = season.month_at(closed.size + 1)
     modeled = lines_ahead(entries, booked, season, closed.size + 1)
-    ahead = ledger.open_lines(asset, first_open, total_of(closed))
+    ahead = schedule.open_lines(asset, first_open, total_of(closed))
     expect ahead[0] == modeled[0].line
     is_blank = ahead[0].is_blank(closed.last()?.disposed_on)
     expect_schedule(if is_blank { ahead[1..] } else { ahead[..] }, modeled)
 
     if step is :close and closed.size < 12 {
-      closed.push(ledger.first_open_line(asset, first_open, total_of(closed)))
+      closed.push(schedule.first_open_line(asset, first_open, total_of(closed)))
       expect closed.last() == modeled[0].line
       booked = position_after(entries, first_open)
     }

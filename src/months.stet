@@ -13,9 +13,9 @@ import ./balances { Movement }
 import ./books { Summary }
 import ./closing
 import ./inputs { NoFields, Paging }
-import ./ledger { Line }
 import ./postings { ClassMonth, Journal }
 import ./rollforward { ClassPeriod, RollForward }
+import ./schedule { Line }
 
 pub fn add_routes(edit router: http.Router<Bearer>) {
   router.query("GET /months", list_months)

@@ -7,11 +7,11 @@ import server/db { Schema }
 import server/scenarios { Call, Reply, TestClient, as_user, becomes_true, served_routes }
 import server/test_db
 import ./database
-import ./ledger { Line }
 import ./main
 import ./money { Money }
 import ./postings { Journal, Posting }
 import ./rollforward { RollForward }
+import ./schedule { Line }
 
 const admin_token: Str = "the-admin-token-for-tests"
 

@@ -1,4 +1,4 @@
-// A month's journal for the general ledger. It has nothing to do with journal.stet's entries.
+// A month's journal for the general ledger.
 import json { Json }
 import sql { Row }
 import ./balances { Movement }

@@ -11,9 +11,9 @@ import server/verbs { Verbs }
 import ./access { Bearer, Bookkeeper, Manager, Reader, Transfers }
 import ./assets
 import ./departments
+import ./entry_store
 import ./history { Transfer }
 import ./inputs { NoFields, Paging }
-import ./journal
 import ./writes
 
 pub fn add_routes(edit router: http.Router<Bearer>) {
@@ -63,7 +63,7 @@ fn confirm(manager: Manager, edit tx: Tx, id: Int, _: NoFields) -> Request {
   // The asset may have been disposed of, or its purchase corrected, since this was asked for.
   check_date(edit tx, entries.read_only(), request.asset_id, request.date)
   transfer = Transfer { date: request.date, department_id: request.department_id }
-  _ = journal.record(edit tx, entries, manager.id, request.asset_id, :transfer(transfer))
+  _ = entry_store.record(edit tx, entries, manager.id, request.asset_id, :transfer(transfer))
   request
 }
 
@@ -93,6 +93,7 @@ fn decide(
 }
 
 fn check_date(edit tx: Tx, entries: sql.Rows<access.Entries>, asset_id: Int, date: Date) {
-  asset = journal.history_of(edit tx, entries, asset_id) else fail journal.purchase_is_void()
-  asset.check_date(date) catch why { fail journal.refusal(why) }
+  asset =
+    entry_store.history_of(edit tx, entries, asset_id) else fail entry_store.purchase_is_void()
+  asset.check_date(date) catch why { fail entry_store.refusal(why) }
 }
