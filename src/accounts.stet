@@ -10,7 +10,8 @@ import server/row_ids { Id }
 import server/verbs { Verbs }
 import ./access { Accounts, Admin, Bearer, Role }
 import ./departments
-import ./inputs { Name, NoFields, Paging }
+import ./inputs { NoFields, Paging }
+import ./names { Name }
 import ./writes
 
 pub fn add_routes(edit router: http.Router<Bearer>) {

@@ -12,7 +12,8 @@ import ./classes
 import ./departments
 import ./entry_store
 import ./history { Purchase }
-import ./inputs { Name, Paging }
+import ./inputs { Paging }
+import ./names { Name }
 import ./schedule { Line }
 import ./writes
 

@@ -7,10 +7,9 @@ import ./access {
   ClosedCodes, ClosedLines, ClosedMovements, ClosedShares, Controller, UndatedDisposals,
 }
 import ./balances { Movement, Movements }
-import ./classes { Codes }
 import ./flows { Flows }
 import ./money { Money }
-import ./postings { Charge }
+import ./postings { Charge, Codes }
 import ./schedule { Line, Share, Totals }
 
 pub data AssetLine { asset_id: Int, class_id: Int?, line: Line }

@@ -8,21 +8,15 @@ import server/row
 import server/row_ids { Id }
 import server/verbs { Verbs }
 import ./access { Bearer, Classes, Controller }
-import ./inputs { Name, Paging }
+import ./inputs { Paging }
+import ./names { Name }
+import ./postings { Codes }
 import ./writes
 
 pub fn add_routes(edit router: http.Router<Bearer>) {
   router.read("GET /classes", list_classes)
   writes.add(edit router, "POST /classes", add_class)
   writes.add(edit router, "PUT /classes/:id", correct_class)
-}
-
-pub data Codes is Json, Row {
-  cost: Name,
-  accumulated: Name,
-  expense: Name,
-  clearing: Name,
-  gain: Name,
 }
 
 data NewClass is Json { name: Name, accounts: Codes }

@@ -3,10 +3,6 @@ import json
 import server/http
 import server/owned
 
-pub type Name = Text
-  where not it.is_blank() and it.char_count() <= 200,
-    "must have 1 to 200 characters, and not be blank"
-
 // A list's `after` and `limit`, from the query string.
 pub type Paging = owned.Wanted<200>
 

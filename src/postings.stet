@@ -2,14 +2,23 @@
 import json { Json }
 import sql { Row }
 import ./balances { Movement }
-import ./classes { Codes }
 import ./money { Money }
+import ./names { Name }
 
 // In the order that a journal has them.
 pub type Event = reclassification | addition | depreciation | disposal
 
 // Which of a class's accounts a posting is to.
 pub type Kind = cost | accumulated | expense | clearing | gain
+
+// The general ledger's code for each of a class's accounts.
+pub data Codes is Json, Row {
+  cost: Name,
+  accumulated: Name,
+  expense: Name,
+  clearing: Name,
+  gain: Name,
+}
 
 pub data Posting {
   event: Event,

@@ -1,0 +1,5 @@
+// A name, a tag or an account code.
+
+pub type Name = Text
+  where not it.is_blank() and it.char_count() <= 200,
+    "must have 1 to 200 characters, and not be blank"
