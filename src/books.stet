@@ -6,10 +6,11 @@ import server/db { Tx }
 import ./access {
   ClosedCodes, ClosedLines, ClosedMovements, ClosedShares, Controller, UndatedDisposals,
 }
+import ./allocation { Charges }
 import ./balances { Movement, Movements }
 import ./flows { Flows }
 import ./money { Money }
-import ./postings { Charge, Codes }
+import ./postings { Codes }
 import ./schedule { Line, Share, Totals }
 
 pub data AssetLine { asset_id: Int, class_id: Int?, line: Line }
@@ -206,15 +207,15 @@ pub fn codes(edit tx: Tx, rows: sql.Rows<ClosedCodes>) -> Map<Int, Codes> {
   Map.of(tx.all<CodesRow>("select * from {rows}"), row => (row.class_id, row.codes))
 }
 
-data SummedCharge is Row { class_id: Int?, charge: Charge }
+data SummedCharge is Row { class_id: Int?, department_id: Int, amount: Money }
 
-// What each department bore of each class's expense, by the class's id. `lines` and `shares` have
-// to be those of one month.
+// What each department bore of each class's expense, by the class's id and in order of department.
+// `lines` and `shares` have to be those of one month.
 pub fn charges(
   edit tx: Tx,
   lines: sql.Rows<ClosedLines>,
   shares: sql.Rows<ClosedShares>,
-) -> Map<Int?, List<Charge>> {
+) -> Map<Int?, Charges> {
   // Postgres takes a month that has just closed to be empty, so it could plan a join very badly.
   sums = tx.all<SummedCharge>("""
     select
@@ -223,8 +224,11 @@ pub fn charges(
     from {shares} group by class_id, department_id order by department_id
     """)
 
-  var found = Map<Int?, List<Charge>>()
-  for row in sums { found.get_or_insert(row.class_id, []).push(row.charge) }
+  var found = Map<Int?, Charges>()
+  for row in sums {
+    found.get_or_insert(row.class_id, Charges())[row.department_id] = row.amount
+  }
+
   found
 }
 

@@ -9,6 +9,7 @@ import server/http { Created }
 import server/repeats
 import server/verbs { Verbs }
 import ./access { Accountant, Bearer, Controller, Reader }
+import ./allocation { Charges }
 import ./balances { Movement }
 import ./books { Summary }
 import ./closing
@@ -164,7 +165,7 @@ fn show_journal(accountant: Accountant, edit tx: Tx, month: YearMonth) -> Journa
     class_id,
     codes: class_id.map(id => codes[id]),
     moved,
-    charges: charges.get(class_id) else [],
+    charges: charges.get(class_id) else Charges(),
   }))
 }
 

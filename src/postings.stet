@@ -1,6 +1,7 @@
 // A month's journal for the general ledger.
 import json { Json }
 import sql { Row }
+import ./allocation { Charges }
 import ./balances { Movement }
 import ./money { Money }
 import ./names { Name }
@@ -31,10 +32,8 @@ pub data Posting {
 
 pub data Journal is Json { postings: List<Posting> }
 
-pub data Charge is Row { department_id: Int, amount: Money }
-
 // One class's part of a month. Its `charges` are in order of department, and include catch-up.
-pub data ClassMonth { class_id: Int?, codes: Codes?, moved: Movement, charges: List<Charge> }
+pub data ClassMonth { class_id: Int?, codes: Codes?, moved: Movement, charges: Charges }
 
 spec fn total_of(postings: [Posting], event: Event) -> Money {
   postings.sum(each => if each.event == event { each.amount } else { Money(0) })
@@ -52,9 +51,7 @@ spec fn posted_to(postings: [Posting], class_id: Int?, kind: Kind) -> Money {
 spec fn is_sound(month: [ClassMonth]) -> Bool {
   month.sum(class => class.moved.cost_reclassified) == 0
     and month.sum(class => class.moved.accumulated_reclassified) == 0
-    and every class in month {
-      class.charges.sum(each => each.amount) == class.moved.expense
-    }
+    and every class in month { class.charges.values().sum() == class.moved.expense }
 }
 
 spec fn ClassMonth.cost_change(self, class_id: Int?) -> Money {
@@ -115,7 +112,7 @@ fn tidied(all: [Posting]) -> List<Posting> {
 fn ClassMonth.postings(self) -> List<Posting> {
   claim total_of(result, :reclassification)
     == @moved.cost_reclassified - @moved.accumulated_reclassified
-  claim total_of(result, :depreciation) == @charges.sum(each => each.amount) - @moved.expense
+  claim total_of(result, :depreciation) == @charges.values().sum() - @moved.expense
   claim total_of(result, :addition) == 0 and total_of(result, :disposal) == 0
   claim every id: Int? { posted_to(result, id, :cost) == @cost_change(id) }
   claim every id: Int? {
@@ -123,11 +120,11 @@ fn ClassMonth.postings(self) -> List<Posting> {
   }
 
   var all = List<Posting>()
-  for charge in @charges {
+  for department_id, amount in @charges {
     invariant every id: Int? { posted_to(all, id, :cost) == 0 }
     invariant every id: Int? { posted_to(all, id, :accumulated) == 0 }
 
-    all.push(@debit(:depreciation, :expense, charge.amount, charge.department_id))
+    all.push(@debit(:depreciation, :expense, amount, department_id))
   }
 
   added = @moved.purchases + @moved.improvements
