@@ -4,6 +4,7 @@
 import error
 import json { Json }
 import keys
+import serving
 import sql { Row }
 import server/auth
 import server/db { Tx }
@@ -11,6 +12,7 @@ import server/http { SignedIn, Staff }
 import server/row_ids { Id }
 import server/tables
 import server/verbs
+import ./writes
 
 // ## Callers
 
@@ -24,7 +26,7 @@ pub Role is Row
 const admin_id = 1
 
 // Who signed in, and with which token. ADMIN_TOKEN is a setting, and so has no stored hash.
-pub type Bearer { account_id: Int, token_hash: [u8; 32]? }
+pub type Bearer { pub readonly account_id: Int, token_hash: [u8; 32]? }
 
 fn Bearer.name(self) -> Text { "{@account_id}" }
 
@@ -67,60 +69,52 @@ fn account_with_role(edit tx: Tx, bearer: Bearer, roles: [Role]) -> Account {
   account
 }
 
-// What `admit` is shown of a request.
-pub data Sent { request: http.Request }
+// A caller who may write. A route can only admit one as a `writes.Writing`.
+pub access trait Writer {
+  type By: http.Verified<Bearer>
+  const needs: Role
 
-// For the callers who may write. No write takes a query, so it would be ignored.
-fn writer_with_role(edit tx: Tx, bearer: Bearer, role: Role, sent: Sent) -> Account {
-  account = account_with_role(edit tx, bearer, [role])
-  (_, query) = sent.request.target().cut('?')
-  if sent.request.may_write() and not (query else "").is_empty() {
-    fail error.bad_request("A write takes no query.")
-  }
+  readonly admit_writer(take by: Self.By, edit tx: Tx) -> Self
+    fails error.Error allowing serving.Reads
 
-  account
+  bearer(self) -> Bearer
 }
-
-// A caller who may write.
-pub trait Writer { bearer(self) -> Bearer }
 
 pub check Admin { bearer: Bearer }
 
 pub Admin is Writer {
+  needs = :admin
   fn bearer(self) -> Bearer { @bearer }
-}
-
-pub Admin is verbs.Caller<Bearer> {
-  checks = ["admin"]
-  fn admit(take by: Staff<Bearer>, sent: Sent, edit tx: Tx) -> Admin {
-    _ = writer_with_role(edit tx, by.id, :admin, sent)
+  fn admit_writer(take by: Staff<Bearer>, edit tx: Tx) -> Admin {
+    _ = account_with_role(edit tx, by.id, [Admin.needs])
     Admin { bearer: by.id }
   }
+}
+
+// An admin also reads the accounts.
+pub Admin is verbs.Caller<Bearer> {
+  checks = ["admin"]
+  may_write = false
+  fn admit(take by: Staff<Bearer>, _: (), edit tx: Tx) -> Admin { Admin.admit_writer(by, edit tx) }
 }
 
 pub check Bookkeeper { pub id: Int, bearer: Bearer }
 
 pub Bookkeeper is Writer {
+  needs = :bookkeeper
   fn bearer(self) -> Bearer { @bearer }
-}
-
-pub Bookkeeper is verbs.Caller<Bearer> {
-  checks = ["bookkeeper"]
-  fn admit(take by: SignedIn<Bearer>, sent: Sent, edit tx: Tx) -> Bookkeeper {
-    Bookkeeper { id: writer_with_role(edit tx, by.id, :bookkeeper, sent).id, bearer: by.id }
+  fn admit_writer(take by: SignedIn<Bearer>, edit tx: Tx) -> Bookkeeper {
+    Bookkeeper { id: account_with_role(edit tx, by.id, [Bookkeeper.needs]).id, bearer: by.id }
   }
 }
 
 pub check Manager { pub id: Int, department_id: Int, bearer: Bearer }
 
 pub Manager is Writer {
+  needs = :manager
   fn bearer(self) -> Bearer { @bearer }
-}
-
-pub Manager is verbs.Caller<Bearer> {
-  checks = ["manager"]
-  fn admit(take by: SignedIn<Bearer>, sent: Sent, edit tx: Tx) -> Manager {
-    account = writer_with_role(edit tx, by.id, :manager, sent)
+  fn admit_writer(take by: SignedIn<Bearer>, edit tx: Tx) -> Manager {
+    account = account_with_role(edit tx, by.id, [Manager.needs])
     department_id = account.department_id else panic("a manager has a department")
     Manager { id: account.id, department_id, bearer: by.id }
   }
@@ -129,13 +123,10 @@ pub Manager is verbs.Caller<Bearer> {
 pub check Controller { pub id: Int, bearer: Bearer }
 
 pub Controller is Writer {
+  needs = :controller
   fn bearer(self) -> Bearer { @bearer }
-}
-
-pub Controller is verbs.Caller<Bearer> {
-  checks = ["controller"]
-  fn admit(take by: SignedIn<Bearer>, sent: Sent, edit tx: Tx) -> Controller {
-    Controller { id: writer_with_role(edit tx, by.id, :controller, sent).id, bearer: by.id }
+  fn admit_writer(take by: SignedIn<Bearer>, edit tx: Tx) -> Controller {
+    Controller { id: account_with_role(edit tx, by.id, [Controller.needs]).id, bearer: by.id }
   }
 }
 
@@ -169,21 +160,11 @@ pub Reader is verbs.Caller<Bearer> {
 
 // ## Ending a token
 
-// Call this last in a write. It keeps their token from ending until the commit, and is sent along
-// with that. If the token has just ended, a serializable write starts again, and is then refused.
-pub fn Bearer.hold_token(self, edit tx: Tx) { tx.execute("select hold_token({@account_id})") }
-
 // A close is at read committed, and so doesn't start again. If the token has ended, its commit
 // fails with 404. Asking first would keep the locks for as long as this server took to answer.
 pub fn Controller.hold_token_in_close(self, edit tx: Tx) {
-  @bearer.hold_token(edit tx)
+  writes.hold_token(edit tx, self)
   tx.must_change("update {@bearer.account()} set token_hash = token_hash")
-}
-
-// Ends the account's token, once the writes that hold it have committed, and stores any new one.
-pub fn Admin.set_token(self, edit tx: Tx, account_id: Int, hash: [u8; 32]?) {
-  tx.execute("select wait_for_token({account_id})")
-  tx.must_change("update {Accounts.rows()} set token_hash = {hash} where id = {account_id}")
 }
 
 // ## Tables

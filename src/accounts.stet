@@ -10,9 +10,9 @@ import server/row_ids { Id }
 import server/verbs { Verbs }
 import ./access { Accounts, Admin, Bearer, Role }
 import ./departments
-import ./inputs { NoFields, Paging }
 import ./names { Name }
-import ./writes
+import ./paging { Paging }
+import ./writes { NoFields }
 
 pub fn add_routes(edit router: http.Router<Bearer>) {
   router.read("GET /accounts", list_accounts)
@@ -45,10 +45,16 @@ fn add_account(admin: Admin, edit tx: Tx, new: NewAccount) -> Created<Account> {
 // The account's last token stops working.
 fn replace_token(admin: Admin, edit tx: Tx, id: Int, _: NoFields) -> http.Response {
   token = auth.new_token()
-  admin.set_token(edit tx, id, token.hash)
+  set_token(admin, edit tx, id, token.hash)
   http.json_with_token(201, "token", token)
 }
 
 fn revoke_token(admin: Admin, edit tx: Tx, id: Int, _: NoFields) {
-  admin.set_token(edit tx, id, none)
+  set_token(admin, edit tx, id, none)
+}
+
+// Ends the account's token, once the writes that hold it have committed, and stores any new one.
+fn set_token(admin: Admin, edit tx: Tx, id: Int, hash: [u8; 32]?) {
+  tx.execute("select wait_for_token({id})")
+  tx.must_change("update {access.accounts(admin)} set token_hash = {hash} where id = {id}")
 }

@@ -12,8 +12,8 @@ import ./classes
 import ./departments
 import ./entry_store
 import ./history { Purchase }
-import ./inputs { Paging }
 import ./names { Name }
+import ./paging { Paging }
 import ./schedule { Line }
 import ./writes
 

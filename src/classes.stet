@@ -8,8 +8,8 @@ import server/row
 import server/row_ids { Id }
 import server/verbs { Verbs }
 import ./access { Bearer, Classes, Controller }
-import ./inputs { Paging }
 import ./names { Name }
+import ./paging { Paging }
 import ./postings { Codes }
 import ./writes
 

@@ -7,8 +7,8 @@ import server/http { Created, SignedIn }
 import server/row_ids { Id }
 import server/verbs { Verbs }
 import ./access { Admin, Bearer, Departments }
-import ./inputs { Paging }
 import ./names { Name }
+import ./paging { Paging }
 import ./writes
 
 pub fn add_routes(edit router: http.Router<Bearer>) {

@@ -9,8 +9,8 @@ import ./assets
 import ./departments
 import ./entry_store { Saved }
 import ./history { Disposal, Entry, Improvement, Purchase, Revision }
-import ./inputs { NoFields, Paging }
-import ./writes
+import ./paging { Paging }
+import ./writes { NoFields }
 
 pub fn add_routes(edit router: http.Router<Bearer>) {
   router.query("GET /assets/:id/entries", list_entries)

@@ -13,10 +13,11 @@ import ./allocation { Charges }
 import ./balances { Movement }
 import ./books { Summary }
 import ./closing
-import ./inputs { NoFields, Paging }
+import ./paging { Paging }
 import ./postings { ClassMonth, Journal }
 import ./rollforward { ClassPeriod, RollForward }
 import ./schedule { Line }
+import ./writes { NoFields, Writing }
 
 pub fn add_routes(edit router: http.Router<Bearer>) {
   router.query("GET /months", list_months)
@@ -48,11 +49,12 @@ type MonthToClose = YearMonth where it.year >= 1900
 // Unlike every other write, this isn't serializable, since a long transaction that reads every
 // entry would keep losing to the short ones. So it can't be a `change`, and handles its own key.
 fn close(
-  controller: Controller,
+  admitted: Writing<Controller>,
   request: http.Request,
   month: MonthToClose,
   _: NoFields,
 ) -> Created<Report> {
+  controller = admitted.caller
   key = key_of(controller, request, month)
   db.read_committed(tx => {
     outcome = tx.once(key, same => {

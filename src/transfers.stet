@@ -13,8 +13,8 @@ import ./assets
 import ./departments
 import ./entry_store
 import ./history { Transfer }
-import ./inputs { NoFields, Paging }
-import ./writes
+import ./paging { Paging }
+import ./writes { NoFields }
 
 pub fn add_routes(edit router: http.Router<Bearer>) {
   router.query("GET /transfers", list_transfers)
