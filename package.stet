@@ -9,6 +9,8 @@ limits src/main.stet
   only src/access may use server/tables
   nobody may use db.unchecked
 
-  // A write has to hold its caller's token as it commits. The close does that for itself.
+  // A write has to hold its caller's token as it commits. The close does that for itself, and also
+  // checks the token in its controller's account.
   only src/writes may use verbs.Verbs.change
-  only src/months may use verbs.Verbs.write
+  only src/closing may use verbs.Verbs.write
+  only src/closing may use src/access.Controller.own_account

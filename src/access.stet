@@ -12,7 +12,6 @@ import server/http { SignedIn, Staff }
 import server/row_ids { Id }
 import server/tables
 import server/verbs
-import ./writes
 
 // ## Callers
 
@@ -158,15 +157,6 @@ pub Reader is verbs.Caller<Bearer> {
   }
 }
 
-// ## Ending a token
-
-// A close is at read committed, and so doesn't start again. If the token has ended, its commit
-// fails with 404. Asking first would keep the locks for as long as this server took to answer.
-pub fn Controller.hold_token_in_close(self, edit tx: Tx) {
-  writes.hold_token(edit tx, self)
-  tx.must_change("update {@bearer.account()} set token_hash = token_hash")
-}
-
 // ## Tables
 
 pub type Accounts {}
@@ -178,6 +168,9 @@ pub Accounts is row_ids.Table {
 }
 
 pub fn accounts(_: Admin) -> sql.Writable<Accounts, sql.Everyone> { Accounts.rows() }
+
+// It has no row once their token has ended. package.stet keeps this for the close.
+pub fn Controller.own_account(self) -> sql.Writable<Accounts, sql.Everyone> { @bearer.account() }
 
 pub type Departments {}
 Departments is tables.Shared { name = "department" }

@@ -1,23 +1,93 @@
 // Closing a month, which stores every asset's line and every class's movement in one transaction.
 //
-// That runs at read committed, and other writes go on beside it. So it reads only what can't change
-// under it: the entries and classes that were counted as it began, and the closed months, which it
-// has locked.
+// Unlike every other write, that isn't serializable, since a long transaction that reads every
+// entry would keep losing to the short ones. It runs at read committed, and other writes go on
+// beside it. So it reads only what can't change under it: the entries and classes that were counted
+// as it began, and the closed months, which it has locked.
 import error
 import sql { Row }
 import tasks
 import time { YearMonth }
 import server/db { Tx }
+import server/http { Created }
+import server/repeats
 import server/row
-import ./access { Controller }
+import server/verbs { Verbs }
+import ./access { Bearer, Controller }
 import ./balances { Movements }
 import ./books { AssetLine, Booked }
 import ./entry_store
+import ./reports { Report }
 import ./schedule
+import ./writes { NoFields, Writing }
 
-// How many assets are worked out between two statements. The database ends a transaction that's
-// idle for 3 s, and this many of the longest histories take about half a second.
-const batch_size = 25
+pub fn add_routes(edit router: http.Router<Bearer>) {
+  // A close visits every asset, and a batch of long histories needs more than the usual CPU time.
+  router.with(http.Options { time_limit: 30m, cpu: 3s }, group => {
+    group.write("POST /months/:month/close", close)
+  })
+}
+
+// ## The request
+// `writes.add` would make it serializable, so the close handles its own key and token.
+
+// No entry is older, and a first close with a mistyped year couldn't be taken back.
+type MonthToClose = YearMonth where it.year >= 1900
+
+fn close(
+  writing: Writing<Controller>,
+  request: http.Request,
+  month: MonthToClose,
+  _: NoFields,
+) -> Created<Report> {
+  controller = writing.caller
+  key = key_of(controller, request, month)
+  db.read_committed(tx => {
+    is_first = close_once(edit tx, controller, month, key)
+    report = reports.of_month(edit tx, controller.reader(), month)
+    if is_first { check_token_at_commit(edit tx, controller) }
+    Created(report)
+  }) catch e {
+    fail if is_from_token_check(e) { access.token_has_ended() } else { e }
+  }
+}
+
+fn key_of(controller: Controller, request: http.Request, month: YearMonth) -> repeats.Key? {
+  text = try request.header("idempotency-key")
+  if text.is_empty() {
+    fail error.bad_request("The idempotency-key is empty.", code: "odd_key")
+  }
+
+  repeats.key(request, whose: "{controller.id}", text, compared: month)
+}
+
+// Returns false if an earlier request with this key has already closed the month.
+fn close_once(edit tx: Tx, controller: Controller, month: MonthToClose, key: repeats.Key?) -> Bool {
+  outcome = tx.once(key, same => {
+    close_month(edit same, controller, month)
+    month
+  })
+
+  match outcome {
+    :first(_) => true
+    :repeat(_) => false
+    :different => fail error.conflict("That key was for another request.", code: "key_reused")
+    :running => fail repeats.still_running()
+  }
+}
+
+// At read committed, holding a token that has ended doesn't make the close start again. So an
+// update that changes nothing goes with the commit, and fails it unless the account still has the
+// token. Reading the account instead would keep it locked until this server had sent the commit.
+fn check_token_at_commit(edit tx: Tx, controller: Controller) {
+  writes.hold_token(edit tx, controller)
+  tx.must_change("update {controller.own_account()} set token_hash = token_hash")
+}
+
+// `must_change` fails a commit with 404, and nothing else in a close can be missing.
+fn is_from_token_check(e: error.Error) -> Bool { e.status == 404 }
+
+// ## Whether the month may close
 
 // The close that's running holds this advisory lock, which all copies of the server share. Any
 // number would do.
@@ -36,7 +106,7 @@ fn refusal(month: YearMonth, first_open: YearMonth?, this_month: YearMonth) -> R
   if month >= this_month { :not_ended } else { none }
 }
 
-pub fn close(edit tx: Tx, controller: Controller, month: YearMonth) {
+fn close_month(edit tx: Tx, controller: Controller, month: YearMonth) {
   // Waiting for it would hold one of the connections that entries need.
   has_lock = row.required(tx.execute_one<Bool>("select pg_try_advisory_xact_lock({close_lock})"))
   if not has_lock { fail conflict(:close_running) }
@@ -81,6 +151,12 @@ fn counts_purchase_by(edit tx: Tx, controller: Controller, month: YearMonth) -> 
   purchases = controller.counted_entries().where("kind = 'purchase' and date <= {month.last_day()}")
   tx.one<Int>("select id from {purchases} limit 1") is not none
 }
+
+// ## Storing its lines
+
+// How many assets are worked out between two statements. The database ends a transaction that's
+// idle for 3 s, and this many of the longest histories take about half a second.
+const batch_size = 25
 
 fn store_lines(edit tx: Tx, controller: Controller, month: YearMonth) {
   var done_through = 0, moved = Movements()

@@ -13,10 +13,11 @@ import ./access { Bearer, Role }
 import ./accounts
 import ./assets
 import ./classes
+import ./closing
 import ./database
 import ./departments
 import ./entries
-import ./months
+import ./reports
 import ./transfers
 
 fn add_routes(edit router: http.Router<Bearer>) {
@@ -26,7 +27,8 @@ fn add_routes(edit router: http.Router<Bearer>) {
   assets.add_routes(edit router)
   entries.add_routes(edit router)
   transfers.add_routes(edit router)
-  months.add_routes(edit router)
+  closing.add_routes(edit router)
+  reports.add_routes(edit router)
   router.health("/healthz", reaches_database)
 }
 

@@ -1,23 +1,20 @@
-// The routes that close a month and report on it. A report reads only what the close stored.
+// The reports on the closed months. They read only what each close stored.
 import error
 import format { Flat }
 import json { Json }
 import sql { Row }
 import time { YearMonth }
 import server/db { Page, Tx }
-import server/http { Created }
-import server/repeats
+import server/http
 import server/verbs { Verbs }
-import ./access { Accountant, Bearer, Controller, Reader }
+import ./access { Accountant, Bearer, ClosedLines, Reader }
 import ./allocation { Charges }
 import ./balances { Movement }
 import ./books { Summary }
-import ./closing
 import ./paging { Paging }
 import ./postings { ClassMonth, Journal }
 import ./rollforward { ClassPeriod, RollForward }
 import ./schedule { Line }
-import ./writes { NoFields, Writing }
 
 pub fn add_routes(edit router: http.Router<Bearer>) {
   router.query("GET /months", list_months)
@@ -29,67 +26,22 @@ pub fn add_routes(edit router: http.Router<Bearer>) {
     group.query("GET /months/:month/journal", show_journal)
     group.query("GET /rollforward", show_rollforward)
   })
-
-  // A close visits every asset, and a batch of long histories needs more than the usual CPU time.
-  router.with(http.Options { time_limit: 30m, cpu: 3s }, group => {
-    group.write("POST /months/:month/close", close)
-  })
 }
 
-data ClosedMonth is Json, Row { month: YearMonth, closed_by: Int, closed_at: Moment }
-data Report is Json { closed: Flat<ClosedMonth>, summary: Flat<Summary> }
+// ## A month's report
+
+pub data ClosedMonth is Json, Row { month: YearMonth, closed_by: Int, closed_at: Moment }
+pub data Report is Json { closed: Flat<ClosedMonth>, summary: Flat<Summary> }
 
 fn list_months(_: Accountant, edit tx: Tx, paging: Paging) -> Page<ClosedMonth> {
   tx.page<ClosedMonth>(access.closed_months(), "month desc", paging.page())
 }
 
-// No entry is older, and a first close with a mistyped year couldn't be taken back.
-type MonthToClose = YearMonth where it.year >= 1900
-
-// Unlike every other write, this isn't serializable, since a long transaction that reads every
-// entry would keep losing to the short ones. So it can't be a `change`, and handles its own key.
-fn close(
-  admitted: Writing<Controller>,
-  request: http.Request,
-  month: MonthToClose,
-  _: NoFields,
-) -> Created<Report> {
-  controller = admitted.caller
-  key = key_of(controller, request, month)
-  db.read_committed(tx => {
-    outcome = tx.once(key, same => {
-      closing.close(edit same, controller, month)
-      month
-    })
-
-    match outcome {
-      :first(_) | :repeat(_) => {}
-      :different => fail error.conflict("That key was for another request.", code: "key_reused")
-      :running => fail repeats.still_running()
-    }
-
-    closed = report(edit tx, controller.reader(), month)
-    if outcome is :first(_) { controller.hold_token_in_close(edit tx) }
-    Created(closed)
-  }) catch error.Error { status: 404, .. } {
-    fail access.token_has_ended()
-  }
-}
-
-fn key_of(controller: Controller, request: http.Request, month: YearMonth) -> repeats.Key? {
-  text = try request.header("idempotency-key")
-  if text.is_empty() {
-    fail error.bad_request("The idempotency-key is empty.", code: "odd_key")
-  }
-
-  repeats.key(request, whose: "{controller.id}", text, compared: month)
-}
-
 fn show_report(accountant: Accountant, edit tx: Tx, month: YearMonth) -> Report {
-  report(edit tx, accountant.reader(), month)
+  of_month(edit tx, accountant.reader(), month)
 }
 
-fn report(edit tx: Tx, reader: Reader, month: YearMonth) -> Report {
+pub fn of_month(edit tx: Tx, reader: Reader, month: YearMonth) -> Report {
   closed = closed_month(edit tx, month)
   summary = books.summary(
     edit tx,
@@ -103,6 +55,8 @@ fn closed_month(edit tx: Tx, month: YearMonth) -> ClosedMonth {
   tx.one<ClosedMonth>("select * from {access.closed_months()} where month = {month}")
     else fail error.not_found("That month hasn't been closed.")
 }
+
+// ## A month's lines
 
 data Filter is http.Query { only_late: Bool = false, class_id: Int? = none }
 data LineKey is Row { asset_id: Int }
@@ -119,21 +73,7 @@ fn list_lines(
   shares = accountant.reader().closed_shares().where("month = {month}")
   var lines = accountant.reader().closed_lines().where("month = {month}")
   if filter.class_id is some(class_id) { lines = lines.where("class_id = {class_id}") }
-  if filter.only_late {
-    // A late transfer shows only in the shares, and a late disposal may move no money. Nor may a
-    // line that takes back or changes one, which follows a line that has a date, and so opens at 0.
-    lines = lines.where("""
-      catch_up_purchases <> 0 or catch_up_improvements <> 0 or catch_up_expense <> 0
-        or catch_up_disposals <> 0 or catch_up_proceeds <> 0 or disposed_on < {month.first_day()}
-        or exists (
-          select 1 from {shares}
-          where closed_share.asset_id = closed_line.asset_id and closed_share.catch_up <> 0)
-        or (opening = 0 and (
-          select earlier.disposed_on is not null from {accountant.reader().closed_lines()} earlier
-          where earlier.asset_id = closed_line.asset_id and earlier.month < closed_line.month
-          order by earlier.month desc limit 1))
-      """)
-  }
+  if filter.only_late { lines = lines.where(is_late(accountant.reader(), month)) }
 
   page = tx.page<LineKey>(lines, "asset_id", paging.page())
   ids = page.items.map(key => key.asset_id)
@@ -148,6 +88,48 @@ fn list_lines(
     next: page.next,
   }
 }
+
+fn is_late(reader: Reader, month: YearMonth) -> sql.Where<ClosedLines> {
+  """
+    {has_catch_up()} or {has_late_disposal(month)} or {has_late_share(reader, month)}
+      or {changes_shown_disposal(reader)}
+    """
+}
+
+fn has_catch_up() -> sql.Where<ClosedLines> {
+  """
+    (catch_up_purchases <> 0 or catch_up_improvements <> 0 or catch_up_expense <> 0
+      or catch_up_disposals <> 0 or catch_up_proceeds <> 0)
+    """
+}
+
+// It may move no money.
+fn has_late_disposal(month: YearMonth) -> sql.Where<ClosedLines> {
+  "disposed_on < {month.first_day()}"
+}
+
+// A late transfer shows only in the shares.
+fn has_late_share(reader: Reader, month: YearMonth) -> sql.Where<ClosedLines> {
+  shares = reader.closed_shares().where("month = {month}")
+  """
+    exists (
+      select 1 from {shares}
+      where closed_share.asset_id = closed_line.asset_id and closed_share.catch_up <> 0)
+    """
+}
+
+// A line only follows one that has a disposal to take that back or change it, which may move no
+// money either. Such a line opens at 0, and testing that first saves a search for most others.
+fn changes_shown_disposal(reader: Reader) -> sql.Where<ClosedLines> {
+  """
+    (opening = 0 and (
+      select earlier.disposed_on is not null from {reader.closed_lines()} earlier
+      where earlier.asset_id = closed_line.asset_id and earlier.month < closed_line.month
+      order by earlier.month desc limit 1))
+    """
+}
+
+// ## The general ledger
 
 fn show_journal(accountant: Accountant, edit tx: Tx, month: YearMonth) -> Journal {
   _ = closed_month(edit tx, month)
