@@ -1,5 +1,6 @@
-// Who is calling, and which rows they may reach. A statement takes each table from one of these
-// functions, so a handler can only do what its kind of caller may.
+// Who is calling, and which rows they may reach. A statement takes each table from a method of its
+// caller, so a handler can only do what that kind of caller may. Only the tables that every role
+// may read need no caller.
 
 import error
 import json { Json }
@@ -129,8 +130,6 @@ pub Controller is Writer {
   }
 }
 
-pub fn Controller.reader(self) -> Reader { Reader { department_id: none } }
-
 // A bookkeeper or a controller. They may see the whole company's figures.
 pub check Accountant {}
 
@@ -142,8 +141,6 @@ pub Accountant is verbs.Caller<Bearer> {
     Accountant {}
   }
 }
-
-pub fn Accountant.reader(self) -> Reader { Reader { department_id: none } }
 
 // Anyone who may look at assets. Only a manager has a department, which limits what they see.
 pub check Reader { department_id: Int? }
@@ -167,23 +164,12 @@ pub Accounts is row_ids.Table {
   fn column() -> row_ids.Column { Accounts.whole().ids_in("id") }
 }
 
-pub fn accounts(_: Admin) -> sql.Writable<Accounts, sql.Everyone> { Accounts.rows() }
-
-// It has no row once their token has ended. package.stet keeps this for the close.
-pub fn Controller.own_account(self) -> sql.Writable<Accounts, sql.Everyone> { @bearer.account() }
-
 pub type Departments {}
 Departments is tables.Shared { name = "department" }
 
 pub Departments is row_ids.Table {
   Key = Int
   fn column() -> row_ids.Column { Departments.whole().ids_in("id") }
-}
-
-pub fn departments() -> sql.Rows<Departments> { Departments.rows().read_only() }
-
-pub fn departments_for_admin(_: Admin) -> sql.Writable<Departments, sql.Everyone> {
-  Departments.rows()
 }
 
 pub type Classes {}
@@ -194,10 +180,6 @@ pub Classes is row_ids.Table {
   fn column() -> row_ids.Column { Classes.whole().ids_in("id") }
 }
 
-pub fn classes() -> sql.Rows<Classes> { Classes.rows().read_only() }
-
-pub fn Controller.classes(self) -> sql.Writable<Classes, sql.Everyone> { Classes.rows() }
-
 pub type Assets {}
 Assets is tables.Shared { name = "asset" }
 
@@ -206,72 +188,20 @@ pub Assets is row_ids.Table {
   fn column() -> row_ids.Column { Assets.whole().ids_in("id") }
 }
 
-pub fn Bookkeeper.assets(self) -> sql.Writable<Assets, sql.Everyone> { Assets.rows() }
-
-// A manager sees the assets that were ever bought for their department, or offered to it.
-pub fn Reader.assets(self) -> sql.Rows<Assets> {
-  own = @department_id else return Assets.rows().read_only()
-  Assets.rows().read_only().where("""
-    id in (select entry.asset_id from {Entries.rows()} where entry.department_id = {own}
-      union all
-      select transfer.asset_id from {Transfers.rows()} where transfer.department_id = {own})
-    """)
-}
-
 pub type Entries {}
 Entries is tables.Shared { name = "entry" }
-
-pub fn Bookkeeper.entries(self) -> sql.Writable<Entries, sql.Everyone> { Entries.rows() }
-
-pub fn Reader.entries(self) -> sql.Rows<Entries> {
-  if @department_id is none { return Entries.rows().read_only() }
-  Entries.rows().where("asset_id in (select asset.id from {@assets()})").read_only()
-}
-
-// One asset's, if it has been offered to their department. With `in` a list of those assets,
-// Postgres would read the whole list to check each new entry.
-pub fn Manager.entries_of(self, asset_id: Int) -> sql.Writable<Entries, sql.Everyone> {
-  Entries.rows().restrict_to("""
-    asset_id = {asset_id}
-      and exists (select 1 from {@transfers()} where transfer.asset_id = {asset_id})
-    """)
-}
 
 type CountedEntries {}
 CountedEntries is tables.Shared { name = "counted_entry" }
 
-// Those that stood when the latest close began, even if they've been voided since.
-pub fn Controller.counted_entries(self) -> sql.Rows<Entries> {
-  // With `in` or `exists`, Postgres may plan a join that reads the whole table for each batch.
-  Entries.rows()
-    .read_only()
-    .where("(select true from {CountedEntries.rows()} where counted_entry.entry_id = entry.id)")
-}
-
 pub type CountedClasses {}
 CountedClasses is tables.Shared { name = "counted_class" }
-
-// The assets' classes when the latest close began, even if they've been changed since.
-pub fn Controller.counted_classes(self) -> sql.Rows<CountedClasses> {
-  CountedClasses.rows().read_only()
-}
 
 pub type Transfers {}
 
 Transfers is tables.Shared {
   name = "transfer"
   fixed = ["asset_id", "date", "department_id"]
-}
-
-pub fn Bookkeeper.transfers(self) -> sql.Writable<Transfers, sql.Everyone> { Transfers.rows() }
-
-pub fn Manager.transfers(self) -> sql.Writable<Transfers, sql.Everyone> {
-  Transfers.rows().where("department_id = {@department_id}")
-}
-
-pub fn Reader.transfers(self) -> sql.Rows<Transfers> {
-  if @department_id is none { return Transfers.rows().read_only() }
-  Transfers.rows().where("asset_id in (select asset.id from {@assets()})").read_only()
 }
 
 pub type ClosedMonths {}
@@ -289,7 +219,45 @@ ClosedMovements is tables.Shared { name = "closed_movement" }
 pub type ClosedCodes {}
 ClosedCodes is tables.Shared { name = "closed_codes" }
 
+pub type UndatedDisposals {}
+UndatedDisposals is tables.Shared { name = "undated_disposal" }
+
+// ## What every role may read
+
+pub fn departments() -> sql.Rows<Departments> { Departments.rows().read_only() }
+pub fn classes() -> sql.Rows<Classes> { Classes.rows().read_only() }
 pub fn closed_months() -> sql.Rows<ClosedMonths> { ClosedMonths.rows().read_only() }
+
+// ## What an admin may reach
+
+pub fn Admin.accounts(self) -> sql.Writable<Accounts, sql.Everyone> { Accounts.rows() }
+pub fn Admin.departments(self) -> sql.Writable<Departments, sql.Everyone> { Departments.rows() }
+
+// ## What a bookkeeper may change
+
+pub fn Bookkeeper.assets(self) -> sql.Writable<Assets, sql.Everyone> { Assets.rows() }
+pub fn Bookkeeper.entries(self) -> sql.Writable<Entries, sql.Everyone> { Entries.rows() }
+pub fn Bookkeeper.transfers(self) -> sql.Writable<Transfers, sql.Everyone> { Transfers.rows() }
+
+// ## What a manager may change
+
+pub fn Manager.transfers(self) -> sql.Writable<Transfers, sql.Everyone> {
+  Transfers.rows().where("department_id = {@department_id}")
+}
+
+// One asset's, if it has been offered to their department. With `in` a list of those assets,
+// Postgres would read the whole list to check each new entry.
+pub fn Manager.entries_of(self, asset_id: Int) -> sql.Writable<Entries, sql.Everyone> {
+  Entries.rows().restrict_to("""
+    asset_id = {asset_id}
+      and exists (select 1 from {@transfers()} where transfer.asset_id = {asset_id})
+    """)
+}
+
+// ## What a controller may reach
+
+pub fn Controller.reader(self) -> Reader { Reader { department_id: none } }
+pub fn Controller.classes(self) -> sql.Writable<Classes, sql.Everyone> { Classes.rows() }
 
 pub fn Controller.closed_months(self) -> sql.Writable<ClosedMonths, sql.Everyone> {
   ClosedMonths.rows()
@@ -307,26 +275,63 @@ pub fn Controller.closed_movements(self) -> sql.Writable<ClosedMovements, sql.Ev
   ClosedMovements.rows()
 }
 
+// Those that stood when the latest close began, even if they've been voided since.
+pub fn Controller.counted_entries(self) -> sql.Rows<Entries> {
+  // With `in` or `exists`, Postgres may plan a join that reads the whole table for each batch.
+  Entries.rows()
+    .read_only()
+    .where("(select true from {CountedEntries.rows()} where counted_entry.entry_id = entry.id)")
+}
+
+// The assets' classes when the latest close began, even if they've been changed since.
+pub fn Controller.counted_classes(self) -> sql.Rows<CountedClasses> {
+  CountedClasses.rows().read_only()
+}
+
+// It has no row once their token has ended. package.stet keeps this for the close.
+pub fn Controller.own_account(self) -> sql.Writable<Accounts, sql.Everyone> { @bearer.account() }
+
+// ## What an accountant may read
+
+pub fn Accountant.reader(self) -> Reader { Reader { department_id: none } }
+pub fn Accountant.closed_codes(self) -> sql.Rows<ClosedCodes> { ClosedCodes.rows().read_only() }
+
 pub fn Accountant.closed_movements(self) -> sql.Rows<ClosedMovements> {
   ClosedMovements.rows().read_only()
 }
 
-pub fn Accountant.closed_codes(self) -> sql.Rows<ClosedCodes> { ClosedCodes.rows().read_only() }
+// ## What a reader may see
+
+// A manager sees the assets that were ever bought for their department, or offered to it.
+pub fn Reader.assets(self) -> sql.Rows<Assets> {
+  own = @department_id else return Assets.rows().read_only()
+  Assets.rows().read_only().where("""
+    id in (select entry.asset_id from {Entries.rows()} where entry.department_id = {own}
+      union all
+      select transfer.asset_id from {Transfers.rows()} where transfer.department_id = {own})
+    """)
+}
+
+// They see all that belongs to those assets, in any table that has an `asset_id`.
+fn Reader.of_visible_assets<T: sql.Named>(self, rows: sql.Rows<T>) -> sql.Rows<T> {
+  if @department_id is none { return rows }
+  rows.where("asset_id in (select asset.id from {@assets()})")
+}
+
+pub fn Reader.entries(self) -> sql.Rows<Entries> { @of_visible_assets(Entries.rows().read_only()) }
+
+pub fn Reader.transfers(self) -> sql.Rows<Transfers> {
+  @of_visible_assets(Transfers.rows().read_only())
+}
 
 pub fn Reader.closed_lines(self) -> sql.Rows<ClosedLines> {
-  if @department_id is none { return ClosedLines.rows().read_only() }
-  ClosedLines.rows().where("asset_id in (select asset.id from {@assets()})").read_only()
+  @of_visible_assets(ClosedLines.rows().read_only())
 }
 
 pub fn Reader.closed_shares(self) -> sql.Rows<ClosedShares> {
-  if @department_id is none { return ClosedShares.rows().read_only() }
-  ClosedShares.rows().where("asset_id in (select asset.id from {@assets()})").read_only()
+  @of_visible_assets(ClosedShares.rows().read_only())
 }
 
-pub type UndatedDisposals {}
-UndatedDisposals is tables.Shared { name = "undated_disposal" }
-
 pub fn Reader.undated_disposals(self) -> sql.Rows<UndatedDisposals> {
-  if @department_id is none { return UndatedDisposals.rows().read_only() }
-  UndatedDisposals.rows().where("asset_id in (select asset.id from {@assets()})").read_only()
+  @of_visible_assets(UndatedDisposals.rows().read_only())
 }

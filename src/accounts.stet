@@ -27,7 +27,7 @@ data NewAccount is Json { name: Name, role: Role, department_id: Int? = none }
 data Account is Json, Row { id: Id<Accounts>, name: Text, role: Role, department_id: Int? }
 
 fn list_accounts(admin: Admin, paging: Paging) -> Page<Account> {
-  db.page<Account>(access.accounts(admin), "id", paging.page())
+  db.page<Account>(admin.accounts(), "id", paging.page())
 }
 
 fn add_account(admin: Admin, edit tx: Tx, new: NewAccount) -> Created<Account> {
@@ -37,7 +37,7 @@ fn add_account(admin: Admin, edit tx: Tx, new: NewAccount) -> Created<Account> {
 
   if new.department_id is some(id) { departments.check_exists(edit tx, id) }
   Created(row.required(tx.execute_one<Account>("""
-    insert into {access.accounts(admin)} (name, role, department_id)
+    insert into {admin.accounts()} (name, role, department_id)
     values ({new.name}, {new.role}, {new.department_id}) returning *
     """)))
 }
@@ -56,5 +56,5 @@ fn revoke_token(admin: Admin, edit tx: Tx, id: Int, _: NoFields) {
 // Ends the account's token, once the writes that hold it have committed, and stores any new one.
 fn set_token(admin: Admin, edit tx: Tx, id: Int, hash: [u8; 32]?) {
   tx.execute("select wait_for_token({id})")
-  tx.must_change("update {access.accounts(admin)} set token_hash = {hash} where id = {id}")
+  tx.must_change("update {admin.accounts()} set token_hash = {hash} where id = {id}")
 }

@@ -21,7 +21,7 @@ data Department is Json, Row { id: Id<Departments>, name: Text }
 
 fn add_department(admin: Admin, edit tx: Tx, new: NewDepartment) -> Created<Department> {
   added = tx.execute_one<Department>("""
-    insert into {access.departments_for_admin(admin)} (name) values ({new.name})
+    insert into {admin.departments()} (name) values ({new.name})
     on conflict (name) do nothing returning *
     """)
   Created(added else fail error.conflict("A department has that name.", code: "name_taken"))
