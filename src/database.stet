@@ -1,4 +1,5 @@
-// The tables, and the rules that the database itself enforces.
+// The history of the database, in which a later step may replace or drop what an earlier one made.
+// schema.stet has today's tables and checks.
 import server/db
 import server/db_rules
 import server/idempotency_sql
@@ -6,7 +7,7 @@ import server/idempotency_sql
 pub type Migrations {}
 
 // At startup the server runs any of these that it hasn't run before. To change a table, add a step
-// at the end, and never edit one that has run.
+// at the end, and bring schema.stet up to date. Never edit a step that has run.
 pub Migrations is db.Schema {
   steps = [
     // Another app has another id, so neither starts on the other's database. Only change it if you
@@ -161,6 +162,7 @@ pub Migrations is db.Schema {
     // commits. It isn't a db_rules step, since one would add work for each line, and would make
     // entries take turns with a close. A line that's missing counts as zero. 23R01 is the code of a
     // broken rule, which fails with 500, where a broken check would get 400.
+    // check_against_counted_entries replaces the function.
     db.step(
       "check_closed_month",
       """
@@ -245,6 +247,7 @@ pub Migrations is db.Schema {
     // The entries that stood when the latest close began. One statement counts them, so it has all
     // of a correction or none of it. Without `analyze`, a close that follows an import could keep a
     // plan that reads the whole table for each batch.
+    // create_counted_class replaces the function.
     db.step(
       "create_counted_entry",
       """
@@ -397,7 +400,7 @@ pub Migrations is db.Schema {
           gain text not null)
         """,
     ),
-    db_rules.on_update("class_is_final", "asset_class", "false"),
+    db_rules.on_update("class_is_final", "asset_class", "false"),  // A later step drops this.
     db_rules.on_delete("class_is_kept", "asset_class", "false"),
     db.step(
       "add_asset_class_id",
@@ -407,6 +410,7 @@ pub Migrations is db.Schema {
 
     // The class that each asset had when the latest close began. It's counted by the same statement
     // as the entries, so that both are of one moment. An asset never loses its class.
+    // create_closed_codes replaces the function.
     db.step(
       "create_counted_class",
       """
