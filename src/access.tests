@@ -2,7 +2,8 @@ import tasks
 import server/access_test { Customer }
 import server/scenarios { anonymous, served_routes }
 import server/two_worlds
-import ./office { add_account, admin, with_press, with_server }
+import ./testing/bodies
+import ./testing/office { add_account, admin, with_press, with_server }
 
 with scenarios
 
@@ -88,7 +89,7 @@ fn set_up_department(name: Str) -> Customer {
   manager = add_account(name, "manager", department)
   keeper = add_account("{name}-keeper", "bookkeeper")
   own = `"department_id":` + "{department}"
-  asset = keeper.post("/assets", office.press(name).replace(`"department_id":1`, own)).int_at("id")
+  asset = keeper.post("/assets", bodies.press(name).replace(`"department_id":1`, own)).int_at("id")
   for _ in 0..3 {
     _ = keeper.post("/assets/{asset}/transfers", `{"date":"2026-02-01",` + own + "}")
   }
@@ -151,12 +152,12 @@ test "a manager can't tell that another department has an asset, or any of its f
   two_worlds.run(with_server, except: forbidden, worlds => {
     staff = office.add_staff()
     kim = staff.keeper
-    in_lab = office.press("L-1").replace(`"department_id":1`, `"department_id":2`)
+    in_lab = bodies.press("L-1").replace(`"department_id":1`, `"department_id":2`)
     expect kim.post("/assets", in_lab).int_at("id") == 1
     _ = kim.post("/assets/1/transfers", `{"date":"2026-01-20","department_id":2}`)
 
     _ = worlds.secretly(owner: staff.shop, outsiders: [staff.lab], () => {
-      added = kim.post("/assets", office.press())
+      added = kim.post("/assets", bodies.press())
       _ = kim.post("/assets/2/improvements", `{"date":"2026-01-10","amount":120}`)
       _ = kim.post("/assets/2/transfers", `{"date":"2026-01-20","department_id":1}`)
       added

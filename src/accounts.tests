@@ -1,6 +1,6 @@
 import tasks
 import server/scenarios { anonymous }
-import ./office { add_department, admin, with_server }
+import ./testing/office { add_department, admin, with_server }
 
 with scenarios
 

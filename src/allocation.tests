@@ -1,5 +1,5 @@
 import ./history { Entry }
-import ./samples { bought, history_of, moved }
+import ./testing/samples { bought, history_of, moved }
 
 // Divides April's expense, for an asset that starts in department 1.
 fn in_april(expense: Money, transfers: List<Entry>, bought_on: Str = "2026-01-01") -> Text {

@@ -1,5 +1,6 @@
 import server/scenarios
-import ./office { press, with_office }
+import ./testing/bodies { press }
+import ./testing/office { with_office }
 
 with scenarios
 
@@ -73,7 +74,7 @@ test "an asset gets a class when it's bought or later, and nothing else changes 
   with_office(staff => {
     kim = staff.keeper
     staff.add_classes()
-    expect kim.post("/assets", office.in_class(press(), 1)).body
+    expect kim.post("/assets", bodies.in_class(press(), 1)).body
       == `{"id":1,"tag":"P-1","name":"Press","class_id":1}`
     expect kim.put("/assets/1/class", `{"class_id":2}`).body
       == `{"id":1,"tag":"P-1","name":"Press","class_id":2}`
@@ -81,7 +82,7 @@ test "an asset gets a class when it's bought or later, and nothing else changes 
     expect kim.put("/assets/1", `{"tag":"P-2","name":"Saw","class_id":1}`).status() == 400
     expect kim.put("/assets/1", `{"tag":"P-2","name":"Saw"}`).int_at("class_id") == 2
     expect kim.post("/entries/1/void", "").status() == 200
-    expect kim.put("/assets/1/purchase", office.press_purchase).status() == 200
+    expect kim.put("/assets/1/purchase", bodies.press_purchase).status() == 200
     expect staff.shop.get("/assets/1").int_at("class_id") == 2
     expect staff.shop.get("/assets").int_at("items.0.class_id") == 2
   })
@@ -91,10 +92,10 @@ test "a class that's unknown or missing is refused, and changes nothing" {
   with_office(staff => {
     kim = staff.keeper
     staff.add_classes()
-    expect kim.post("/assets", office.in_class(press(), 99)).status() == 400
+    expect kim.post("/assets", bodies.in_class(press(), 99)).status() == 400
     expect kim.put("/assets/1/class", `{"class_id":1}`).status() == 404
 
-    expect kim.post("/assets", office.in_class(press(), 1)).status() == 201
+    expect kim.post("/assets", bodies.in_class(press(), 1)).status() == 201
     for body in [`{"class_id":99}`, `{"class_id":0}`, `{"class_id":null}`, `{}`] {
       expect kim.put("/assets/1/class", body).status() == 400
     }

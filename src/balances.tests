@@ -1,9 +1,7 @@
 import time { YearMonth }
 import ./history { Entry, History }
-import ./samples { bought, improved, sold }
 import ./schedule { Totals }
-
-fn press() -> Entry { bought("2026-01-01", 1300, 100, 12) }
+import ./testing/samples { bought, improved, press, sold }
 
 // March's movements, if the press was in class 1 when February closed, and is now in class 2.
 fn in_march(at_first: [Entry], at_last: [Entry]) -> List<Movement> {

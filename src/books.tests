@@ -6,9 +6,9 @@ import server/scenarios { Reply, TestClient }
 import ./class_model { Change, Placed }
 import ./history { Entry, Purchase, Transfer }
 import ./model { Expected, Position, Season, Step, Terms }
-import ./office { Staff }
 import ./postings { Event, Journal, Kind }
 import ./rollforward { RollForward }
+import ./testing/office { Staff }
 
 with scenarios
 

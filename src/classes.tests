@@ -1,6 +1,7 @@
 import tasks
 import server/scenarios
-import ./office { machines, plant, with_office }
+import ./testing/bodies { machines, plant }
+import ./testing/office { with_office }
 
 with scenarios
 

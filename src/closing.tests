@@ -7,9 +7,11 @@ import ./balances { Movement }
 import ./history { Entry }
 import ./model { Position }
 import ./money
-import ./office { Staff, with_press }
-import ./samples { bought, moved }
 import ./schedule { Line }
+import ./testing/bodies
+import ./testing/office { Staff, with_press }
+import ./testing/printed
+import ./testing/samples { bought, moved, press }
 
 with scenarios
 
@@ -38,7 +40,7 @@ test "a first close needs a standing purchase in or before its month, and a late
     expect staff.close("2027-03").text_at("code") == "not_ended"
     expect staff.keeper.get("/months").int_at("items.size") == 0
 
-    on_last_day = office.press_purchase.replace("01-01", "01-31")
+    on_last_day = bodies.press_purchase.replace("01-01", "01-31")
     expect staff.keeper.put("/assets/1/purchase", on_last_day).int_at("id") == 2
     staff.close_all(["2026-01"])
     expect staff.keeper.post("/entries/2/void", "").status() == 200
@@ -52,7 +54,7 @@ test "a schedule keeps its closed months, and shows a correction in the first op
     expect planned.int_at("closed.size") == 0 and planned.int_at("open.size") == 12
 
     staff.close_all(["2026-01", "2026-02"])
-    dearer = office.press_purchase.replace("1300", "2500")
+    dearer = bodies.press_purchase.replace("1300", "2500")
     expect staff.keeper.put("/assets/1/purchase", dearer).status() == 200
 
     now = staff.shop.get("/assets/1/schedule")
@@ -70,8 +72,8 @@ test "a close stores one movement for each class, however large, over all of its
   with_press(staff => {
     staff.add_classes()
     for at in 0..=batch_size {
-      largest = office.press("A-{at}").replace("1300", "9999999999.99")
-      expect staff.keeper.post("/assets", office.in_class(largest, 2)).status() == 201
+      largest = bodies.press("A-{at}").replace("1300", "9999999999.99")
+      expect staff.keeper.post("/assets", bodies.in_class(largest, 2)).status() == 201
     }
 
     staff.close_all(["2026-01"])
@@ -83,7 +85,7 @@ test "a close stores one movement for each class, however large, over all of its
 test "the database refuses any change to a closed month" {
   with_press(staff => {
     staff.close_all(["2026-01"])
-    _ = staff.keeper.post("/assets", office.press("P-2"))
+    _ = staff.keeper.post("/assets", bodies.press("P-2"))
     move_clock(1s)
 
     expect office.refusal_of("update closed_month set closed_at = now()").contains("month_is_final")
@@ -108,12 +110,12 @@ test "the database refuses any change to a closed month" {
 
 test "a close stores each class's codes, and the database refuses any change to them" {
   with_press(staff => {
-    expect staff.controller.post("/classes", office.machines).status() == 201
+    expect staff.controller.post("/classes", bodies.machines).status() == 201
     staff.close_all(["2026-01"])
     expect test_db.rows("select * from closed_codes")
       == [["2026-01", "1", "1500", "1590", "6100", "2100", "7100"].map(each => some("{each}"))]
 
-    expect staff.controller.post("/classes", office.machines.replace("Machines", "Vans")).status()
+    expect staff.controller.post("/classes", bodies.machines.replace("Machines", "Vans")).status()
       == 201
     move_clock(1s)
     expect office.refusal_of("update closed_codes set cost = '1501'").contains("codes_are_final")
@@ -137,7 +139,7 @@ test "the database keeps a month that has no lines, and a line that has no share
 test "the database refuses a line that's under scrap value, or doesn't add up" {
   with_press(staff => {
     staff.close_all(["2026-01"])
-    _ = staff.keeper.post("/assets", office.press("P-2"))
+    _ = staff.keeper.post("/assets", bodies.press("P-2"))
     for (closing, remaining, scrap, rule) in [
       (9, 9, 10, "stays_above_scrap"),
       (9, 8, 0, "keeps_every_cent"),
@@ -225,7 +227,7 @@ test "the database refuses a month that leaves out a purchase, an improvement or
   with_press(staff => {
     staff.close_all(["2026-01"])
     (path, body) = each(
-      ("/assets", office.press("P-2")),
+      ("/assets", bodies.press("P-2")),
       ("/assets/1/improvements", copy `{"date":"2026-02-28","amount":0.01}`),
       ("/entries/1/void", copy ""),
     )
@@ -271,7 +273,7 @@ test "a close that loses its shares is the server's failure, and leaves the mont
 
 test "whatever the database refuses of a close is the server's failure, and leaves the month open" {
   with_press(staff => {
-    expect staff.keeper.post("/assets", office.press("P-2")).status() == 201
+    expect staff.keeper.post("/assets", bodies.press("P-2")).status() == 201
     added = match each(0..4) {
       0 => office.refusal_of("alter table closed_line add check (closing = 0)")
       1 => office.refusal_of("alter table closed_share add unique (month)")
@@ -338,8 +340,6 @@ test "an entry that's made during a close lands in that month or the next, once"
   })
 }
 
-fn press() -> Entry { bought("2026-01-01", 1300, 100, 12) }
-
 // The press's lines, if January is closed with one list of entries, and February with another.
 fn modeled_lines(at_first: [Entry], at_last: [Entry]) -> List<Line> {
   booked = model.position_after(at_first, YearMonth { year: 2026, month: 1 })
@@ -362,7 +362,7 @@ fn race_close(staff: Staff, changed: [Entry], change: concurrent fn() -> Reply) 
 
 test "a void that's made during a close lands whole in that month or the next" {
   with_press(staff => {
-    _ = staff.keeper.post("/assets", office.press("P-2"))  // so that there's something to close
+    _ = staff.keeper.post("/assets", bodies.press("P-2"))  // so that there's something to close
     race_close(staff, [], () => staff.keeper.post("/entries/1/void", ""))
   })
 }
@@ -386,7 +386,7 @@ test "the books never begin with an empty month, even if their only purchase is 
 // A correction is a void and an entry, and a close must never see just the void.
 test "a purchase that's corrected during a close lands whole in that month or the next" {
   with_press(staff => {
-    dearer = office.press_purchase.replace("1300", "2500")
+    dearer = bodies.press_purchase.replace("1300", "2500")
     changed = [bought("2026-01-01", 2500, 100, 12)]
     race_close(staff, changed, () => staff.keeper.put("/assets/1/purchase", dearer))
   })
@@ -415,7 +415,7 @@ test "a change of class during a close lands whole in that month or the next" {
     staff.close_all(["2026-03"])
     was_counted = staff.keeper.get("/months/2026-02/lines").contains("class_id")
     worn = if was_counted { 100 } else { 200 }
-    expect staff.rollforward("2026-02", "2026-03") == [
+    expect printed.rollforward(staff, "2026-02", "2026-03") == [
       "no class: 1300 0 0 0 -1300 0 | 100 {worn - 100} 0 {-worn} 0 | 0",
       "class 1: 0 0 0 0 1300 1300 | 0 {300 - worn} 0 {worn} 300 | 1000",
       "total: 1300 0 0 0 0 1300 | 100 200 0 0 300 | 1000",
@@ -432,14 +432,14 @@ test "a class that's corrected during a close has all its new codes in that mont
     staff.reclassify(1, 1)
     staff.close_all(["2026-01"])
     (february, _) = simulate(only: [], () => {
-      tasks.all(() => staff.close("2026-02"), () => staff.correct_class(1, office.plant))
+      tasks.all(() => staff.close("2026-02"), () => staff.correct_class(1, bodies.plant))
     })
 
     expect february.status() == 201
-    posted = staff.journal("2026-02")
+    posted = printed.journal(staff, "2026-02")
     expect posted == [as_machines] or posted == [as_plant]
     staff.close_all(["2026-03"])
-    expect staff.journal("2026-03") == [as_plant]
+    expect printed.journal(staff, "2026-03") == [as_plant]
   })
 }
 
@@ -448,16 +448,17 @@ test "a close uses the codes that stood when it began" {
     staff.add_classes()
     staff.reclassify(1, 1)
     staff.close_all(["2026-01"])
-    expect staff.close_around("2026-02", () => staff.correct_class(1, office.plant)).status() == 201
+    expect staff.close_around("2026-02", () => staff.correct_class(1, bodies.plant)).status() == 201
     staff.close_all(["2026-03"])
-    expect staff.journal("2026-02") == [as_machines] and staff.journal("2026-03") == [as_plant]
+    expect printed.journal(staff, "2026-02") == [as_machines]
+      and printed.journal(staff, "2026-03") == [as_plant]
   })
 }
 
 test "no write waits for a close, or makes it start over" {
   with_press(staff => {
     // When the writes come, the close has passed the first asset, and has yet to reach the last.
-    for at in 1..=batch_size { _ = staff.keeper.post("/assets", office.press("A-{at}")) }
+    for at in 1..=batch_size { _ = staff.keeper.post("/assets", bodies.press("A-{at}")) }
     writes = staff.writes_but_close(each(1, batch_size + 1), office.admin())
     january = staff.close_around("2026-01", () => {
       for at, (client, method, path, body) in writes {
@@ -543,7 +544,7 @@ test "a correction of a class doesn't wait for a close that has the same key" {
     staff.add_classes()
     keyed = staff.controller.with_header("idempotency-key", "close")
     january = staff.close_around("2026-01", () => {
-      expect keyed.with_timeout(1s).put("/classes/1", office.plant).end is :status(200)
+      expect keyed.with_timeout(1s).put("/classes/1", bodies.plant).end is :status(200)
     })
 
     expect january.status() == 201
@@ -574,7 +575,7 @@ test "a token ends promptly while its close is held up at the very last, and the
     )
 
     expect ended.end == :status(status)
-    expect cora.put("/classes/1", office.plant).status() == 401
+    expect cora.put("/classes/1", bodies.plant).status() == 401
     expect january.status() == 401
     expect cole.post("/months/2026-01/close", "").json_at("closing") == "1200.00"
   })
@@ -631,16 +632,17 @@ test "a disposal that an old month showed as an amount isn't shown again, and an
     expect staff.keeper.get("/assets/1/schedule").int_at("open.size") == 0
     expect staff.keeper.get("/assets/3/schedule").int_at("open.size") == 1
     staff.close_all(["2026-03", "2026-04"])
-    expect staff.listed("2026-01") == "1, 2, 3, 4" and staff.listed("2026-02") == "2"
-    expect staff.listed("2026-03") == "3 on 2026-02-10, 4"
-    expect staff.listed("2026-04") == "4"
+    expect printed.lines(staff, "2026-01") == "1, 2, 3, 4"
+      and printed.lines(staff, "2026-02") == "2"
+    expect printed.lines(staff, "2026-03") == "3 on 2026-02-10, 4"
+    expect printed.lines(staff, "2026-04") == "4"
 
     // Another date in the same month moves no money.
     expect staff.keeper.post("/entries/5/void", "").status() == 200
     expect staff.keeper.post("/assets/1/disposal", `{"date":"2026-01-21"}`).status() == 201
     staff.close_all(["2026-05", "2026-06"])
-    expect staff.listed("2026-05") == "1 on 2026-01-21, 4"
-    expect staff.listed("2026-06") == "4"
+    expect printed.lines(staff, "2026-05") == "1 on 2026-01-21, 4"
+    expect printed.lines(staff, "2026-06") == "4"
   })
 }
 
@@ -656,13 +658,14 @@ test "a disposal that got another date after the last of the old months is shown
   rows = old_months + if each(true, false) { [redated] } else { [redated, uncounted] }
   office.with_old_rows(steps: 26, rows, staff => {
     staff.close_all(["2026-03"])
-    expect staff.listed("2026-03") == "1 on 2026-01-21, 3 on 2026-02-10, 4"
+    expect printed.lines(staff, "2026-03") == "1 on 2026-01-21, 3 on 2026-02-10, 4"
   })
 }
 
 // The month's total, which is also its only row.
 fn total_in(staff: Staff, month: Str) -> Text {
-  [row, total] = staff.rollforward(month, month) else panic("the old months have no classes")
+  [row, total] =
+    printed.rollforward(staff, month, month) else panic("the old months have no classes")
   expect row == total.replace("total", "no class")
   total.trim_prefix("total: ")
 }
@@ -675,9 +678,9 @@ test "an old disposal counts from the month that showed it, and a worn-out asset
 
     expect total_in(staff, "2026-01") == "0 3600 0 900 0 2700 | 0 2700 0 0 2700 | 0"
     expect total_in(staff, "2026-02") == "2700 0 0 900 0 1800 | 2700 0 900 0 1800 | 0"
-    expect staff.journal("2026-02")
+    expect printed.journal(staff, "2026-02")
       == ["disposal, no class: clearing 50, accumulated 900, cost -900, gain -50"]
-    expect staff.rollforward("2026-03", "2026-03") == [
+    expect printed.rollforward(staff, "2026-03", "2026-03") == [
       "no class: 1800 0 0 0 -1800 0 | 1800 0 0 -1800 0 | 0",
       "class 1: 0 0 0 900 1800 900 | 0 0 900 1800 900 | 0",
       "total: 1800 0 0 900 0 900 | 1800 0 900 0 900 | 0",
@@ -708,7 +711,7 @@ test "an old disposal may be corrected or taken back, in an old month or a new o
     expect total_in(staff, "2026-01") == "0 3600 0 900 0 2700 | 0 2700 0 0 2700 | 0"
     expect total_in(staff, "2026-03") == "1800 0 60 -840 0 2700 | 1800 0 -900 0 2700 | 0"
     expect total_in(staff, "2026-04") == "2700 0 0 -60 0 2760 | 2700 960 900 0 2760 | 0"
-    expect staff.listed("2026-03", only_late: true) == "1, 2"
-    expect staff.listed("2026-04", only_late: true) == "1, 3 on 2026-02-10"
+    expect printed.lines(staff, "2026-03", only_late: true) == "1, 2"
+    expect printed.lines(staff, "2026-04", only_late: true) == "1, 3 on 2026-02-10"
   })
 }

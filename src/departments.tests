@@ -1,5 +1,5 @@
 import server/scenarios
-import ./office { admin, with_server }
+import ./testing/office { admin, with_server }
 
 with scenarios
 

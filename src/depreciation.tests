@@ -1,5 +1,5 @@
 import ./history { Entry }
-import ./samples { bought, history_of, improved, revised, sold }
+import ./testing/samples { bought, history_of, improved, revised, sold }
 
 // The flows of each month, starting with the month of purchase.
 fn monthly(entries: [Entry], months: Int) -> List<Flows> {

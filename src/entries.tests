@@ -1,7 +1,8 @@
 import sql
 import tasks
 import server/scenarios
-import ./office { press_purchase, with_press }
+import ./testing/bodies { press_purchase }
+import ./testing/office { with_press }
 
 with scenarios
 

@@ -1,4 +1,4 @@
-import ./samples { bought, history_of, improved, moved, revised, sold }
+import ./testing/samples { bought, history_of, improved, moved, revised, sold }
 
 fn lathe() -> Entry { bought("2026-01-15", 1000, 100, 12) }
 

@@ -2,8 +2,10 @@ import json
 import tasks
 import server/scenarios { Reply, anonymous, set_peer, wait }
 import ./flows { Flows }
-import ./office { Staff, admin, with_office, with_server }
 import ./schedule { Line, Share }
+import ./testing/bodies
+import ./testing/office { Staff, admin, with_office, with_server }
+import ./testing/printed
 
 with scenarios
 
@@ -22,18 +24,14 @@ test "the health check fails while the database is lost in any way, and then rec
   })
 }
 
-// ## A press and a laptop, from January to October
-// The press is asset 1, and the laptop is asset 2.
-
-const purchase: Str =
-  `{"date":"2026-01-01","cost":1200,"scrap_value":0,"life_months":12,"department_id":1}`
+// ## A mill and a laptop, from January to October
+// The mill is asset 1, and the laptop is asset 2.
 
 const to_lab: Str = `{"date":"2026-01-01","department_id":2}`
 
 fn begin_the_books(staff: Staff) {
-  press = `{"tag":"P-1","name":"Press","purchase":` + purchase + "}"
-  expect staff.keeper.post("/assets", press).status() == 201
-  expect staff.keeper.post("/assets", office.laptop).status() == 201
+  expect staff.keeper.post("/assets", bodies.mill()).status() == 201
+  expect staff.keeper.post("/assets", bodies.laptop).status() == 201
   for month in ["1926-01", "2025-12"] {
     expect staff.close(month).text_at("code") == "nothing_to_close"
   }
@@ -47,13 +45,13 @@ fn try_to_charge_lab(staff: Staff) {
   expect kim.post("/assets/1/transfers", to_lab).status() == 201
   expect staff.lab.post("/transfers/1/reject", "").status() == 200
 
-  for_lab = purchase.replace(`"department_id":1`, `"department_id":2`)
+  for_lab = bodies.mill_purchase.replace(`"department_id":1`, `"department_id":2`)
   entries = kim.get("/assets/1/entries")
   expect kim.put("/assets/1/purchase", for_lab).text_at("code") == "needs_transfer"
   expect kim.get("/assets/1/entries").body == entries.body
   expect kim.post("/entries/1/void", "").status() == 200
   expect kim.put("/assets/1/purchase", for_lab).text_at("code") == "needs_transfer"
-  expect kim.put("/assets/1/purchase", purchase).status() == 200
+  expect kim.put("/assets/1/purchase", bodies.mill_purchase).status() == 200
 
   april = staff.close("2026-04")
   expect april.json_at("departments") == `[{"department_id":1,"expense":100.00,"catch_up":0.00}]`
@@ -69,7 +67,8 @@ fn expect_idle_laptop(staff: Staff, month: Str) {
 }
 
 fn see_the_worn_laptop(staff: Staff) {
-  expect staff.listed("2026-04") == "1, 2" and staff.listed("2026-04", only_late: true) == ""
+  expect printed.lines(staff, "2026-04") == "1, 2"
+    and printed.lines(staff, "2026-04", only_late: true) == ""
   expect_idle_laptop(staff, "2026-04")
   schedule = staff.keeper.get("/assets/2/schedule")
   expect schedule.int_at("closed.size") == 4 and schedule.int_at("open.size") == 1
@@ -87,7 +86,7 @@ fn transfer_and_scrap_late(staff: Staff) -> Int {
   expect may.json_at("opening") == "800.00" and may.json_at("closing") == "700.00"
   expect may.json_at("departments.0") == `{"department_id":1,"expense":0.00,"catch_up":-400.00}`
   expect may.json_at("departments.1") == `{"department_id":2,"expense":100.00,"catch_up":400.00}`
-  expect staff.listed("2026-05", only_late: true) == "1, 2 on 2026-04-20"
+  expect printed.lines(staff, "2026-05", only_late: true) == "1, 2 on 2026-04-20"
   expect_idle_laptop(staff, "2026-05")
   expect staff.keeper.get("/months/2026-04/lines").body == april.body
   disposal.int_at("id")
@@ -101,9 +100,9 @@ fn scrap_again(staff: Staff, disposal_id: Int) {
   staff.close_all(["2026-08"])
   expect staff.close("2026-09").json_at("closing") == "300.00"
 
-  expect ["06", "07", "08", "09"].map(month => staff.listed("2026-{month}"))
+  expect ["06", "07", "08", "09"].map(month => printed.lines(staff, "2026-{month}"))
     == ["1", "1, 2", "1, 2 on 2026-08-05", "1"]
-  expect staff.listed("2026-08", only_late: true) == ""
+  expect printed.lines(staff, "2026-08", only_late: true) == ""
 }
 
 fn close_many_at_once(staff: Staff) {
@@ -120,7 +119,7 @@ fn close_many_at_once(staff: Staff) {
   expect staff.close("2026-10").text_at("code") == "already_closed"
 }
 
-test "a press and a laptop go through ten closes" {
+test "a mill and a laptop go through ten closes" {
   with_office(staff => {
     begin_the_books(staff)
     try_to_charge_lab(staff)
@@ -131,7 +130,7 @@ test "a press and a laptop go through ten closes" {
 }
 
 // ## The general ledger, from January to July
-// The press is asset 1, and the laptop is asset 2. Machines is class 1, and Computers is class 2.
+// The mill is asset 1, and the laptop is asset 2. Machines is class 1, and Computers is class 2.
 
 const journals: List<List<Text>> = [
   [
@@ -170,22 +169,24 @@ const journals: List<List<Text>> = [
 // Closes a month of 2026, and returns its closing value. Every journal so far has to be right.
 fn close_and_post(staff: Staff, month: Int, expected: [List<Text>] = journals) -> Text {
   closing = staff.close("2026-0{month}").json_at("closing")
-  for at in 0..month { expect staff.journal("2026-0{at + 1}") == expected[at] }
+  for at in 0..month {
+    expect printed.journal(staff, "2026-0{at + 1}") == expected[at]
+  }
+
   closing
 }
 
 fn buy_in_classes(staff: Staff) {
   (kim, cora) = (staff.keeper, staff.controller)
   staff.add_classes()
-  expect cora.post("/classes", office.machines).text_at("code") == "name_taken"
-  vans = office.machines.replace("Machines", "Vans")
+  expect cora.post("/classes", bodies.machines).text_at("code") == "name_taken"
+  vans = bodies.machines.replace("Machines", "Vans")
   expect cora.post("/classes", vans.replace(`"cost":"1500",`, "")).status() == 400
   expect kim.post("/classes", vans).status() == 403
 
-  press = `{"tag":"P-1","name":"Press","purchase":` + purchase + "}"
-  expect kim.post("/assets", office.in_class(press, 1)).status() == 201
-  expect kim.post("/assets", office.laptop).status() == 201
-  expect kim.post("/assets", office.in_class(office.press("P-2"), 99)).status() == 400
+  expect kim.post("/assets", bodies.in_class(bodies.mill(), 1)).status() == 201
+  expect kim.post("/assets", bodies.laptop).status() == 201
+  expect kim.post("/assets", bodies.in_class(bodies.mill("M-2"), 99)).status() == 400
   expect close_and_post(staff, 1) == "1700.00"
 }
 
@@ -214,7 +215,7 @@ fn improve_and_transfer_late(staff: Staff) {
 }
 
 fn roll_february_to_march(staff: Staff) {
-  expect staff.rollforward("2026-02", "2026-03") == [
+  expect printed.rollforward(staff, "2026-02", "2026-03") == [
     "no class: 900 0 0 0 -900 0 | 300 0 0 -300 0 | 0",
     "class 1: 1200 0 120 0 0 1320 | 100 230 0 0 330 | 990",
     "class 2: 0 0 0 0 900 900 | 0 600 0 300 900 | 0",
@@ -234,12 +235,13 @@ fn dispose_and_take_back(staff: Staff) {
   }
 
   expect close_and_post(staff, 5) == "770.00"
-  expect staff.listed("2026-05", only_late: true) == "1, 2"
+  expect printed.lines(staff, "2026-05", only_late: true) == "1, 2"
 }
 
 fn roll_may(staff: Staff) {
   figures = "0 0 0 -2220 0 2220 | 0 220 -1230 0 1450 | 770"
-  expect staff.rollforward("2026-05", "2026-05") == ["class 1: {figures}", "total: {figures}"]
+  expect printed.rollforward(staff, "2026-05", "2026-05")
+    == ["class 1: {figures}", "total: {figures}"]
 }
 
 fn reclassify_during_a_close(staff: Staff) {
@@ -247,7 +249,7 @@ fn reclassify_during_a_close(staff: Staff) {
   expect close_and_post(staff, 7) == "550.00"
 }
 
-test "a press and a laptop are posted to the general ledger for seven months" {
+test "a mill and a laptop are posted to the general ledger for seven months" {
   with_office(staff => {
     buy_in_classes(staff)
     classify_the_laptop(staff)
@@ -259,19 +261,19 @@ test "a press and a laptop are posted to the general ledger for seven months" {
 
     roll_february_to_march(staff)
     roll_may(staff)
-    expect staff.rollforward("2026-01", "2026-07").last()
+    expect printed.rollforward(staff, "2026-01", "2026-07").last()
       == "total: 0 2100 120 0 0 2220 | 0 1670 0 0 1670 | 550"
   })
 }
 
 // ## Corrected classes, from January to March
-// The press is asset 1, in class 1, and the laptop is asset 2, in class 2.
+// The mill is asset 1, in class 1, and the laptop is asset 2, in class 2.
 
 fn correct_a_mistyped_class(staff: Staff) {
-  (cora, machines) = (staff.controller, office.machines)
+  (cora, machines) = (staff.controller, bodies.machines)
   mistyped = machines.replace("Machines", "Machnes").replace("6100", "6010")
   expect cora.post("/classes", mistyped).int_at("id") == 1
-  computers = cora.post("/classes", office.computers)
+  computers = cora.post("/classes", bodies.computers)
   for _ in 0..2 { staff.correct_class(1, machines) }
   listed = `[{"id":1,` + "{machines[1..]},{computers.body}]"
   expect cora.get("/classes").json_at("items") == listed
@@ -306,14 +308,13 @@ const corrected_journals: List<List<Text>> = [
 
 fn renumber_between_closes(staff: Staff) {
   kim = staff.keeper
-  press = `{"tag":"P-1","name":"Press","purchase":` + purchase + "}"
-  expect kim.post("/assets", office.in_class(press, 1)).status() == 201
-  expect kim.post("/assets", office.in_class(office.laptop, 2)).status() == 201
-  staff.correct_class(2, office.computers.replace("1600", "1610"))
+  expect kim.post("/assets", bodies.in_class(bodies.mill(), 1)).status() == 201
+  expect kim.post("/assets", bodies.in_class(bodies.laptop, 2)).status() == 201
+  staff.correct_class(2, bodies.computers.replace("1600", "1610"))
   expect close_and_post(staff, 1, corrected_journals) == "1700.00"
 
   schedule = kim.get("/assets/1/schedule").body
-  plant = office.machines.replace("Machines", "Plant").replace("6100", "6120")
+  plant = bodies.machines.replace("Machines", "Plant").replace("6100", "6120")
   staff.correct_class(1, plant.replace("6120", "6110"))
   staff.correct_class(1, plant)
   expect kim.get("/assets/1").int_at("class_id") == 1
@@ -329,7 +330,7 @@ test "classes are corrected between three closes, and each journal keeps its cod
   with_office(staff => {
     correct_a_mistyped_class(staff)
     renumber_between_closes(staff)
-    expect staff.rollforward("2026-01", "2026-03") == [
+    expect printed.rollforward(staff, "2026-01", "2026-03") == [
       "class 1: 0 1200 0 1200 0 0 | 0 200 200 0 0 | 0",
       "class 2: 0 900 0 0 0 900 | 0 900 0 0 900 | 0",
       "total: 0 2100 0 1200 0 900 | 0 1100 200 0 900 | 0",
@@ -338,7 +339,7 @@ test "classes are corrected between three closes, and each journal keeps its cod
 }
 
 // ## Requests that say more than their routes take, in January and February
-// The press is asset 1, and its purchase is entry 1.
+// The mill is asset 1, and its purchase is entry 1.
 
 fn try_dry_runs_of_a_close(staff: Staff) {
   (cora, path, dry_run) = (staff.controller, "/months/2026-01/close", `{"dry_run": true}`)
@@ -376,8 +377,7 @@ fn try_to_qualify_entries(staff: Staff) {
 
 test "a dry run, another date and a reason are refused, and not ignored" {
   with_office(staff => {
-    press = `{"tag":"P-1","name":"Press","purchase":` + purchase + "}"
-    expect staff.keeper.post("/assets", press).status() == 201
+    expect staff.keeper.post("/assets", bodies.mill()).status() == 201
     try_dry_runs_of_a_close(staff)
     try_to_confirm_for_another_date(staff)
     try_to_qualify_entries(staff)
@@ -387,15 +387,11 @@ test "a dry run, another date and a reason are refused, and not ignored" {
 // ## Three mills, from January to June
 // Each has a purchase with the same id as its own.
 
-fn mill(tag: Str, terms: Str = purchase) -> Text {
-  "\{\"tag\":{json.quote(tag)},\"name\":\"Mill\",\"purchase\":{terms}}"
-}
-
-fn late_in_january() -> Text { purchase.replace("01-01", "01-21") }
+fn late_in_january() -> Text { bodies.mill_purchase.replace("01-01", "01-21") }
 
 fn buy_under_similar_tags(staff: Staff) {
   kim = staff.keeper
-  for body in [mill("P-1", late_in_january()), mill("p-1"), mill("P-1 ")] {
+  for body in [bodies.mill("P-1", late_in_january()), bodies.mill("p-1"), bodies.mill("P-1 ")] {
     expect kim.post("/assets", body).status() == 201
   }
 
@@ -445,17 +441,17 @@ fn move_a_purchase_before_its_transfer(staff: Staff) {
   january = staff.close("2026-01")
   expect january.json_at("closing") == "3300.00" and shares_in(january) == [shop, lab]
 
-  expect staff.keeper.put("/assets/1/purchase", purchase).status() == 200
+  expect staff.keeper.put("/assets/1/purchase", bodies.mill_purchase).status() == 200
   february = staff.close("2026-02")
   expect february.json_at("closing") == "3000.00"
   expect json.decode<Flows>(february.json_at("catch_up")) == flows.zero
   expect shares_in(february)
     == [Share { ..shop, catch_up: 64.52 }, Share { ..lab, catch_up: -64.52 }]
-  expect staff.listed("2026-02", only_late: true) == "1"
+  expect printed.lines(staff, "2026-02", only_late: true) == "1"
 }
 
 fn classify_while_void(staff: Staff) {
-  expect staff.controller.post("/classes", office.machines).status() == 201
+  expect staff.controller.post("/classes", bodies.machines).status() == 201
   expect staff.keeper.post("/entries/3/void", "").status() == 200
   march = staff.close("2026-03")
   expect march.json_at("closing") == "1800.00"
@@ -464,12 +460,12 @@ fn classify_while_void(staff: Staff) {
 
   staff.reclassify(3, 1)
   expect staff.close("2026-04").json_at("closing") == "1600.00"
-  expect staff.listed("2026-04") == "1, 2"
-  expect not staff.journal("2026-04").any(posted => posted.contains("class 1"))
+  expect printed.lines(staff, "2026-04") == "1, 2"
+  expect not printed.journal(staff, "2026-04").any(posted => posted.contains("class 1"))
 
-  expect staff.keeper.put("/assets/3/purchase", purchase).status() == 200
+  expect staff.keeper.put("/assets/3/purchase", bodies.mill_purchase).status() == 200
   expect staff.close("2026-05").json_at("closing") == "2100.00"
-  expect staff.journal("2026-05").filter(posted => posted.contains("class 1")) == [
+  expect printed.journal(staff, "2026-05").filter(posted => posted.contains("class 1")) == [
     "addition, class 1: 1500 1200, 2100 -1200",
     "depreciation, class 1: 6100 for 1 500, 1590 -500",
   ]
@@ -479,7 +475,7 @@ fn share_a_key_with_a_close(staff: Staff) {
   keyed = staff.controller.with_header("idempotency-key", "k")
   june = keyed.post("/months/2026-06/close", "")
   expect june.json_at("closing") == "1800.00"
-  expect keyed.post("/classes", office.computers).status() == 201
+  expect keyed.post("/classes", bodies.computers).status() == 201
   again = keyed.post("/months/2026-06/close", `{}`)
   expect (again.status(), again.body) == (201, june.body)
 }

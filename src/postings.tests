@@ -1,12 +1,14 @@
 import server/scenarios
-import ./office { with_press }
+import ./testing/bodies
+import ./testing/office { with_press }
+import ./testing/printed
 
 with scenarios
 
 test "a posting leaves out the class, account or department that it doesn't have" {
   with_press(staff => {
     staff.add_classes()
-    expect staff.keeper.post("/assets", office.in_class(office.press("P-2"), 2)).status() == 201
+    expect staff.keeper.post("/assets", bodies.in_class(bodies.press("P-2"), 2)).status() == 201
     expect staff.keeper.get("/months/2026-01/journal").status() == 404
     staff.close_all(["2026-01"])
 
@@ -21,18 +23,18 @@ test "a posting leaves out the class, account or department that it doesn't have
 test "postings go by event, class and department, and aren't merged if they share a code" {
   with_press(staff => {
     kim = staff.keeper
-    shared = office.machines.replace("1590", "1500").replace("7100", "2100")
+    shared = bodies.machines.replace("1590", "1500").replace("7100", "2100")
     expect staff.controller.post("/classes", shared).status() == 201
-    expect kim.post("/assets", office.in_class(office.press("P-2"), 1)).status() == 201
+    expect kim.post("/assets", bodies.in_class(bodies.press("P-2"), 1)).status() == 201
     staff.close_all(["2026-01"])
 
     staff.reclassify(1, 1)
-    _ = kim.post("/assets", office.press("P-3"))
+    _ = kim.post("/assets", bodies.press("P-3"))
     _ = kim.post("/assets/1/disposal", `{"date":"2026-02-10","proceeds":1000}`)
     _ = kim.post("/assets/2/transfers", `{"date":"2026-02-08","department_id":2}`)
     _ = staff.lab.post("/transfers/1/confirm", "")
     staff.close_all(["2026-02"])
-    expect staff.journal("2026-02") == [
+    expect printed.journal(staff, "2026-02") == [
       "reclassification, no class: cost -1300, accumulated 100",
       "reclassification, class 1: 1500 1300, 1500 -100",
       "addition, no class: cost 1300, clearing -1300",
@@ -54,11 +56,12 @@ test "corrected proceeds and a late transfer are posted, though they change no b
     _ = staff.lab.post("/transfers/1/confirm", "")
     staff.close_all(["2026-03", "2026-04"])
 
-    expect staff.journal("2026-03") == [
+    expect printed.journal(staff, "2026-03") == [
       "depreciation, no class: expense for 1 -100, expense for 2 100",
       "disposal, no class: clearing 30, gain -30",
     ]
-    expect staff.rollforward("2026-03", "2026-04") == ["total: 0 0 0 0 0 0 | 0 0 0 0 0 | 0"]
+    expect printed.rollforward(staff, "2026-03", "2026-04")
+      == ["total: 0 0 0 0 0 0 | 0 0 0 0 0 | 0"]
     expect kim.get("/months/2026-04/journal").body == `{"postings":[]}`
   })
 }
@@ -73,16 +76,16 @@ test "corrected codes are posted to from the next close, and a closed month keep
       "/assets/1/schedule", "/rollforward?from=2026-01&to=2026-01",
     ]
     before = paths.map(path => staff.keeper.get(path).body)
-    staff.correct_class(1, office.plant)
+    staff.correct_class(1, bodies.plant)
     expect paths.map(path => staff.keeper.get(path).body) == before
 
     // What January missed is posted to February's codes.
     _ = staff.keeper.post("/assets/1/improvements", `{"date":"2026-01-10","amount":120}`)
     _ = staff.keeper.post("/assets/1/disposal", `{"date":"2026-02-10","proceeds":1000}`)
     staff.close_all(["2026-02"])
-    staff.correct_class(1, office.machines)
+    staff.correct_class(1, bodies.machines)
     expect staff.keeper.get("/months/2026-01/journal").body == before[2]
-    expect staff.journal("2026-02") == [
+    expect printed.journal(staff, "2026-02") == [
       "addition, class 1: 1510 120, 2110 -120",
       "depreciation, class 1: 6110 for 1 10, 1595 -10",
       "disposal, class 1: 2110 1000, 1595 110, 1510 -1420, 7110 310",
@@ -113,8 +116,8 @@ const old_january: [Sql] = [
 
 test "a month that was closed before codes were stored keeps its journal through a correction" {
   office.with_old_rows(steps: 42, old_january, staff => {
-    staff.correct_class(1, office.plant)
-    expect staff.journal("2026-01") == [
+    staff.correct_class(1, bodies.plant)
+    expect printed.journal(staff, "2026-01") == [
       "addition, class 1: 1500 1300, 2100 -1300",
       "depreciation, class 1: 6100 for 1 100, 1590 -100",
       "disposal, class 1: 2100 1000, 1590 100, 1500 -1300, 7100 200",

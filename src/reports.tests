@@ -1,5 +1,7 @@
 import server/scenarios { Reply }
-import ./office { press, with_press, with_worn_laptop }
+import ./testing/bodies { press }
+import ./testing/office { with_press, with_worn_laptop }
+import ./testing/printed
 
 with scenarios
 
@@ -151,8 +153,9 @@ test "a line that takes back or changes a shown disposal is late, even if no mon
 
     staff.close_all(["2026-06", "2026-07"])
 
-    expect ["04", "05", "06", "07"].map(month => staff.listed("2026-{month}", only_late: true))
-      == ["", "", if is_redated { "1 on 2026-06-05" } else { "1" }, ""]
+    expect ["04", "05", "06", "07"].map(
+      month => printed.lines(staff, "2026-{month}", only_late: true)
+    ) == ["", "", if is_redated { "1 on 2026-06-05" } else { "1" }, ""]
   })
 }
 
@@ -160,7 +163,7 @@ test "a month's lines keep the classes that they were closed with, and can be fi
   with_press(staff => {
     kim = staff.keeper
     staff.add_classes()
-    for tag in ["P-2", "P-3"] { _ = kim.post("/assets", office.in_class(press(tag), 1)) }
+    for tag in ["P-2", "P-3"] { _ = kim.post("/assets", bodies.in_class(press(tag), 1)) }
     staff.close_all(["2026-01"])
     january = kim.get("/months/2026-01/lines")
     expect not january.json_at("items.0").contains("class_id")

@@ -1,5 +1,6 @@
 import server/scenarios
-import ./office { with_press, with_worn_laptop }
+import ./testing/office { with_press, with_worn_laptop }
+import ./testing/printed
 
 with scenarios
 
@@ -44,12 +45,12 @@ test "a class is listed while it has balances, but not if an asset only passed t
     staff.close_all(["2026-04"])
     staff.reclassify(1, 1)
     staff.close_all(["2026-05", "2026-06"])
-    expect staff.rollforward("2026-04", "2026-05") == [
+    expect printed.rollforward(staff, "2026-04", "2026-05") == [
       "no class: 900 0 0 0 -900 0 | 900 0 0 -900 0 | 0",
       "class 1: 0 0 0 0 900 900 | 0 0 0 900 900 | 0",
       "total: 900 0 0 0 0 900 | 900 0 0 0 900 | 0",
     ]
-    expect staff.rollforward("2026-06", "2026-06") == [
+    expect printed.rollforward(staff, "2026-06", "2026-06") == [
       "class 1: 900 0 0 0 0 900 | 900 0 0 0 900 | 0",
       "total: 900 0 0 0 0 900 | 900 0 0 0 900 | 0",
     ]

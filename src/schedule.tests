@@ -1,7 +1,5 @@
 import ./history { Entry }
-import ./samples { bought, improved, moved, revised, sold }
-
-fn press() -> Entry { bought("2026-01-01", 1300, 100, 12) }
+import ./testing/samples { bought, improved, moved, press, revised, sold }
 
 // March's line, when January and February were closed with just the press in them.
 fn in_march(entries: [Entry]) -> Line {

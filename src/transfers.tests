@@ -1,6 +1,6 @@
 import tasks
 import server/scenarios
-import ./office { with_press }
+import ./testing/office { with_press }
 
 with scenarios
 

@@ -1,7 +1,8 @@
 // What has to hold of every write.
 import server/scenarios { BodyType, Call, TestClient, anonymous }
 import server/test_db
-import ./office { Stage, Staff, Write, admin, machines, plant, press, send_during, with_press }
+import ./testing/bodies { machines, plant, press }
+import ./testing/office { Stage, Staff, Write, admin, send_during, with_press }
 
 with scenarios
 
@@ -152,7 +153,7 @@ fn set_up_rivals(staff: Staff) -> List<Rivals> {
   dispose = kim.new_request("POST", "/assets/1/disposal", `{"date":"2026-03-01"}`)
   largest = `{"date":"2026-03-01","amount":9000000000}`
   improve = kim.new_request("POST", "/assets/1/improvements", largest)
-  dearer = office.press_purchase.replace("1300", "9000000000")
+  dearer = bodies.press_purchase.replace("1300", "9000000000")
   keyed = kim.with_header("idempotency-key", "one")
 
   [

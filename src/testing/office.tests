@@ -6,12 +6,9 @@ import tasks
 import server/db { Schema }
 import server/scenarios { Call, Reply, TestClient, as_user, becomes_true, served_routes }
 import server/test_db
-import ./database
-import ./main
-import ./money { Money }
-import ./postings { Journal, Posting }
-import ./rollforward { RollForward }
-import ./schedule { Line }
+import ../database
+import ../main
+import ./bodies { computers, laptop, machines, plant, press, press_purchase }
 
 const admin_token: Str = "the-admin-token-for-tests"
 
@@ -45,64 +42,6 @@ pub fn Staff.close_all(self, months: [Str]) {
   for month in months { expect @close(month).status() == 201 }
 }
 
-// Each of the month's lines by its asset, with its `disposed_on` if it has one.
-pub fn Staff.listed(self, month: Str, only_late: Bool = false) -> Text {
-  page = @keeper.get("/months/{month}/lines?only_late={only_late}")
-  lines = List.filled_by(page.int_at("items.size"), at => {
-    id = page.text_at("items.{at}.asset_id")
-    line = json.decode<Line>(page.json_at("items.{at}"))
-    if line.disposed_on is some(date) { "{id} on {date}" } else { id }
-  })
-
-  lines.join(", ")
-}
-
-fn amounts(values: [Money]) -> Text {
-  values.map(value => value.text().without_trailing_zeros()).join(" ")
-}
-
-fn group(class_id: Int?) -> Text {
-  if class_id is some(id) { "class {id}" } else { "no class" }
-}
-
-// In the order of their sums.
-fn figures(row: rollforward.Row) -> Text {
-  (cost, worn) = (row.cost, row.accumulated)
-  [
-    amounts([
-      cost.opening,
-      cost.purchases,
-      cost.improvements,
-      cost.disposals,
-      cost.reclassified,
-      cost.closing,
-    ]),
-    amounts([worn.opening, worn.expense, worn.disposals, worn.reclassified, worn.closing]),
-    amounts([row.net_value]),
-  ].join(" | ")
-}
-
-// Each row's cost, accumulated depreciation and net value.
-pub fn Staff.rollforward(self, from: Str, to: Str) -> List<Text> {
-  found = json.decode_strict<RollForward>(@keeper.get("/rollforward?from={from}&to={to}").body)
-  found.classes.map(row => "{group(row.class_id)}: {figures(row)}")
-    + ["total: {figures(found.total)}"]
-}
-
-// Its account's code, or its kind if it has none, then any department, and then its amount.
-fn described(posting: Posting) -> Text {
-  department = if posting.department_id is some(id) { " for {id}" } else { "" }
-  "{posting.account else posting.kind.name}{department} {amounts([posting.amount])}"
-}
-
-// The month's postings in order, with those of one event and class together.
-pub fn Staff.journal(self, month: Str) -> List<Text> {
-  found = json.decode_strict<Journal>(@keeper.get("/months/{month}/journal").body)
-  found.postings.chunks_by(each => (each.event, each.class_id)).map(run => {
-    "{run[0].event}, {group(run[0].class_id)}: {run.map(described).join(", ")}"
-  })
-}
-
 pub fn add_staff() -> Staff { staff_of(add_department("Shop"), add_department("Lab")) }
 
 fn staff_of(shop_id: Int, lab_id: Int) -> Staff {
@@ -132,14 +71,6 @@ pub fn with_old_rows(steps: Int, rows: [Sql], scene: fn(Staff)) {
   )
 }
 
-// It costs the shop 100.00 in each month of 2026.
-pub const press_purchase: Str =
-  `{"date":"2026-01-01","cost":1300,"scrap_value":100,"life_months":12,"department_id":1}`
-
-pub fn press(tag: Str = "P-1") -> Text {
-  "\{\"tag\":{json.quote(tag)},\"name\":\"Press\",\"purchase\":{press_purchase}}"
-}
-
 // The press is asset 1, and its purchase is entry 1.
 pub fn with_press(scene: fn(Staff)) {
   with_office(staff => {
@@ -147,10 +78,6 @@ pub fn with_press(scene: fn(Staff)) {
     scene(staff)
   })
 }
-
-// It's worn down to zero by the end of March 2026.
-pub const laptop: Text = `{"tag":"L-1","name":"Laptop","purchase":`
-  + `{"date":"2026-01-01","cost":900,"scrap_value":0,"life_months":3,"department_id":1}}`
 
 // The laptop is asset 1, and its purchase is entry 1. January to March are closed.
 pub fn with_worn_laptop(scene: fn(Staff)) {
@@ -160,16 +87,6 @@ pub fn with_worn_laptop(scene: fn(Staff)) {
     scene(staff)
   })
 }
-
-pub const machines: Text = `{"name":"Machines","accounts":`
-  + `{"cost":"1500","accumulated":"1590","expense":"6100","clearing":"2100","gain":"7100"}}`
-
-pub const computers: Text = `{"name":"Computers","accounts":`
-  + `{"cost":"1600","accumulated":"1690","expense":"6200","clearing":"2100","gain":"7100"}}`
-
-// It differs from Machines in its name and in every code.
-pub const plant: Text = `{"name":"Plant","accounts":`
-  + `{"cost":"1510","accumulated":"1595","expense":"6110","clearing":"2110","gain":"7110"}}`
 
 // Machines is class 1, and Computers is class 2.
 pub fn Staff.add_classes(self) {
@@ -181,9 +98,6 @@ pub fn Staff.correct_class(self, id: Int, body: Str) {
   reply = @controller.put("/classes/{id}", body)
   expect reply.status() == 200 and reply.body == "\{\"id\":{id},{body[1..]}"
 }
-
-// Adds a class to the body of a new asset.
-pub fn in_class(asset: Str, class_id: Int) -> Text { "\{\"class_id\":{class_id},{asset[1..]}" }
 
 pub fn Staff.reclassify(self, asset_id: Int, class_id: Int) {
   body = json.object().put("class_id", class_id).finish()

@@ -1,9 +1,9 @@
 // Entries for tests.
 import time { Date }
-import ./history {
+import ../history {
   Disposal, Entry, EntryDate, History, Improvement, Life, Purchase, Revision, Transfer,
 }
-import ./money { Amount, Price }
+import ../money { Amount, Price }
 
 fn day(text: Str) -> EntryDate { Date.read(text) else panic("a test's date is valid") }
 
@@ -11,6 +11,9 @@ fn day(text: Str) -> EntryDate { Date.read(text) else panic("a test's date is va
 pub fn bought(date: Str, cost: Price, scrap_value: Amount, life_months: Life) -> Entry {
   :purchase(Purchase { date: day(date), cost, scrap_value, life_months, department_id: 1 })
 }
+
+// The purchase that `bodies.press` makes.
+pub fn press() -> Entry { bought("2026-01-01", 1300, 100, 12) }
 
 pub fn improved(date: Str, amount: Price) -> Entry {
   :improvement(Improvement { date: day(date), amount })
