@@ -2,6 +2,7 @@ import tasks
 import server/access_test { Customer }
 import server/scenarios { anonymous, served_routes }
 import server/two_worlds
+import ./testing/backdoor
 import ./testing/bodies
 import ./testing/office { add_account, admin, with_press, with_server }
 
@@ -164,7 +165,7 @@ test "a manager can't tell that another department has an asset, or any of its f
     })
 
     // Ids count up, so their gaps do tell how many entries others have, as README.md says.
-    expect office.refusal_of("alter sequence entry_id_seq restart with 10") == "it was accepted"
+    backdoor.run("alter sequence entry_id_seq restart with 10")
     staff.close_all(["2026-01"])
 
     expect staff.lab.post("/transfers/2/confirm", "").status() == 404

@@ -1,5 +1,7 @@
 import server/scenarios
+import ./testing/backdoor
 import ./testing/bodies { press }
+import ./testing/holds
 import ./testing/office { with_office }
 
 with scenarios
@@ -20,7 +22,7 @@ test "a bookkeeper enters a purchase under a tag of its own" {
 
 test "a change of tag that loses its race with a purchase is told that the tag is taken" {
   office.with_press(staff => {
-    (bought, relabeled) = office.send_during(
+    (bought, relabeled) = holds.send_during(
       staff.keeper.new_request("POST", "/assets", press("P-2")),
       :writing,
       staff.keeper.new_request("PUT", "/assets/1", `{"tag":"P-2","name":"Saw"}`),
@@ -34,7 +36,7 @@ test "a change of tag that loses its race with a purchase is told that the tag i
 
 test "the database refuses a second asset with the same tag" {
   with_office(_ => {
-    expect office.refusal_of("insert into asset (tag, name) values ('P-1', 'a'), ('P-1', 'b')")
+    expect backdoor.refusal_of("insert into asset (tag, name) values ('P-1', 'a'), ('P-1', 'b')")
       .contains("asset_by_tag")
   })
 }

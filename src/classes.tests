@@ -1,5 +1,6 @@
 import tasks
 import server/scenarios
+import ./testing/backdoor
 import ./testing/bodies { machines, plant }
 import ./testing/office { with_office }
 
@@ -144,7 +145,7 @@ test "two classes can't swap names at once" {
 test "the database refuses to delete a class, or to give two the same name" {
   with_office(staff => {
     staff.add_classes()
-    expect office.refusal_of("update asset_class set name = 'Vans'").contains("class_by_name")
-    expect office.refusal_of("delete from asset_class").contains("class_is_kept")
+    expect backdoor.refusal_of("update asset_class set name = 'Vans'").contains("class_by_name")
+    expect backdoor.refusal_of("delete from asset_class").contains("class_is_kept")
   })
 }

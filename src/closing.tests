@@ -8,9 +8,12 @@ import ./history { Entry }
 import ./model { Position }
 import ./money
 import ./schedule { Line }
+import ./testing/backdoor
 import ./testing/bodies
+import ./testing/holds
 import ./testing/office { Staff, with_press }
 import ./testing/printed
+import ./testing/sample_writes
 import ./testing/samples { bought, moved, press }
 
 with scenarios
@@ -88,23 +91,26 @@ test "the database refuses any change to a closed month" {
     _ = staff.keeper.post("/assets", bodies.press("P-2"))
     move_clock(1s)
 
-    expect office.refusal_of("update closed_month set closed_at = now()").contains("month_is_final")
-    expect office.refusal_of("update closed_line set proceeds = 1").contains("line_is_final")
-    expect office.refusal_of("update closed_share set expense = 1").contains("share_is_final")
-    expect office.refusal_of("delete from closed_share").contains("share_is_kept")
-    expect office.refusal_of("insert into closed_share values (1, '2026-01', 2, 0, 0)")
+    expect backdoor.refusal_of("update closed_month set closed_at = now()")
+      .contains("month_is_final")
+    expect backdoor.refusal_of("update closed_line set proceeds = 1").contains("line_is_final")
+    expect backdoor.refusal_of("update closed_share set expense = 1").contains("share_is_final")
+    expect backdoor.refusal_of("delete from closed_share").contains("share_is_kept")
+    expect backdoor.refusal_of("insert into closed_share values (1, '2026-01', 2, 0, 0)")
       .contains("share_is_on_time")
 
-    late_line = office.refusal_of(
+    late_line = backdoor.refusal_of(
       "insert into closed_line values (2, '2026-01', 0,0,0,0,0,0,0,0,0,0,0,0,0,0,0,0)"
     )
     expect late_line.contains("line_is_on_time")
 
     staff.add_classes()
-    expect office.refusal_of("update closed_movement set expense = 1").contains("movement_is_final")
-    expect office.refusal_of("delete from closed_movement").contains("movement_is_kept")
-    expect office.refusal_of("insert into closed_movement values ('2026-01', 1, 0,0,0,0, 0,0,0, 0)")
-      .contains("movement_is_on_time")
+    expect backdoor.refusal_of("update closed_movement set expense = 1")
+      .contains("movement_is_final")
+    expect backdoor.refusal_of("delete from closed_movement").contains("movement_is_kept")
+    expect backdoor.refusal_of(
+      "insert into closed_movement values ('2026-01', 1, 0,0,0,0, 0,0,0, 0)"
+    ).contains("movement_is_on_time")
   })
 }
 
@@ -118,9 +124,9 @@ test "a close stores each class's codes, and the database refuses any change to 
     expect staff.controller.post("/classes", bodies.machines.replace("Machines", "Vans")).status()
       == 201
     move_clock(1s)
-    expect office.refusal_of("update closed_codes set cost = '1501'").contains("codes_are_final")
-    expect office.refusal_of("delete from closed_codes").contains("codes_are_kept")
-    expect office.refusal_of("insert into closed_codes values ('2026-01', 2, 1, 1, 1, 1, 1)")
+    expect backdoor.refusal_of("update closed_codes set cost = '1501'").contains("codes_are_final")
+    expect backdoor.refusal_of("delete from closed_codes").contains("codes_are_kept")
+    expect backdoor.refusal_of("insert into closed_codes values ('2026-01', 2, 1, 1, 1, 1, 1)")
       .contains("codes_are_on_time")
   })
 }
@@ -130,9 +136,9 @@ test "the database keeps a month that has no lines, and a line that has no share
   with_press(staff => {
     _ = staff.keeper.post("/assets/1/disposal", `{"date":"2026-01-02"}`)
     staff.close_all(["2026-01", "2026-02"])
-    expect office.refusal_of("delete from closed_month where month = '2026-02'")
+    expect backdoor.refusal_of("delete from closed_month where month = '2026-02'")
       .contains("month_is_kept")
-    expect office.refusal_of("delete from closed_line").contains("line_is_kept")
+    expect backdoor.refusal_of("delete from closed_line").contains("line_is_kept")
   })
 }
 
@@ -145,7 +151,7 @@ test "the database refuses a line that's under scrap value, or doesn't add up" {
       (9, 8, 0, "keeps_every_cent"),
       (8, 9, 0, "reconciles"),
     ] {
-      why = office.refusal_of("""
+      why = backdoor.refusal_of("""
         insert into closed_line
         values (2, '2026-01', 0, 10,0,1,0,0, 0,0,0,0,0, {closing}, 10, 1, {remaining}, {scrap})
         """)
@@ -154,8 +160,8 @@ test "the database refuses a line that's under scrap value, or doesn't add up" {
   })
 }
 
-// Closes February behind the server's back, with a line for the press if `lines` is 1. It's right
-// with the defaults, if January is closed and nothing more has been entered.
+// A statement that closes February, with a line for the press if `lines` is 1. It's right with the
+// defaults, if January is closed and nothing more has been entered.
 fn close_by_hand(
   month: Str = "2026-02",
   lines: Int = 1,
@@ -164,8 +170,8 @@ fn close_by_hand(
   share_of_catch_up: Int = 0,
   class_id: Int? = none,
   movement: Movement = Movement { expense: 100 },
-) -> Text {
-  office.refusal_of("""
+) -> sql.Statement {
+  """
     with closed as (insert into closed_month (month, closed_by) values ({month}, 1)),
     line as (
       insert into closed_line
@@ -177,18 +183,18 @@ fn close_by_hand(
         {movement.expense}, {movement.accumulated_disposals}, 0, {movement.proceeds}
       from line)
     insert into closed_share select asset_id, month, 1, {share}, {share_of_catch_up} from line
-    """)
+    """
 }
 
 test "the database refuses a month that doesn't follow on from the last" {
   with_press(staff => {
     staff.close_all(["2026-01"])
-    expect close_by_hand(month: "2026-03").contains("month_is_next")
-    expect close_by_hand(opening: 1201).contains("opens_at_last_close")
-    expect close_by_hand(lines: 0).contains("opens_at_last_close")
-    expect close_by_hand(share: 99).contains("shares_add_up")
-    expect close_by_hand(share_of_catch_up: 1).contains("shares_add_up")
-    expect close_by_hand() == "it was accepted"
+    expect backdoor.refusal_of(close_by_hand(month: "2026-03")).contains("month_is_next")
+    expect backdoor.refusal_of(close_by_hand(opening: 1201)).contains("opens_at_last_close")
+    expect backdoor.refusal_of(close_by_hand(lines: 0)).contains("opens_at_last_close")
+    expect backdoor.refusal_of(close_by_hand(share: 99)).contains("shares_add_up")
+    expect backdoor.refusal_of(close_by_hand(share_of_catch_up: 1)).contains("shares_add_up")
+    backdoor.run(close_by_hand())
   })
 }
 
@@ -204,12 +210,12 @@ test "the database refuses a month whose classes or movements don't match its li
       (Movement { ..right, cost_reclassified: 1 }, "reclassified_cancels"),
       (Movement { ..right, cost_disposals: 1, accumulated_disposals: 1 }, "explains_balances"),
     ] {
-      expect close_by_hand(movement: movement).contains(rule)
+      expect backdoor.refusal_of(close_by_hand(movement: movement)).contains(rule)
     }
 
-    expect close_by_hand(class_id: 1).contains("moves_as_lines_do")
+    expect backdoor.refusal_of(close_by_hand(class_id: 1)).contains("moves_as_lines_do")
     staff.reclassify(1, 1)
-    expect close_by_hand().contains("has_counted_class")
+    expect backdoor.refusal_of(close_by_hand()).contains("has_counted_class")
     staff.close_all(["2026-02"])
   })
 }
@@ -218,7 +224,7 @@ test "the database refuses a month whose classes or movements don't match its li
 test "the database refuses a month before the first, even if there's nothing in it" {
   empty: Sql = "insert into closed_month (month, closed_by) values ('2025-12', 1)"
   office.with_old_rows(steps: 26, [empty], staff => {
-    expect close_by_hand(month: "2025-11", lines: 0).contains("month_is_next")
+    expect backdoor.refusal_of(close_by_hand(month: "2025-11", lines: 0)).contains("month_is_next")
     staff.close_all(["2026-01"])
   })
 }
@@ -232,7 +238,7 @@ test "the database refuses a month that leaves out a purchase, an improvement or
       ("/entries/1/void", copy ""),
     )
     expect staff.keeper.post(path, body).status() < 300
-    expect close_by_hand().contains("books_every_cost")
+    expect backdoor.refusal_of(close_by_hand()).contains("books_every_cost")
     staff.close_all(["2026-02"])
   })
 }
@@ -243,7 +249,8 @@ test "the database refuses a month that leaves out a worn-out asset, or its disp
       expect staff.keeper.post("/assets/1/disposal", `{"date":"2026-04-30"}`).status() == 201
     }
 
-    expect close_by_hand(month: "2026-04", lines: 0).contains("lists_every_asset")
+    expect backdoor.refusal_of(close_by_hand(month: "2026-04", lines: 0))
+      .contains("lists_every_asset")
     staff.close_all(["2026-04"])
   })
 }
@@ -252,19 +259,18 @@ test "the database refuses a line that lacks its disposal's date" {
   with_press(staff => {
     staff.close_all(["2026-01"])
     expect staff.keeper.post("/assets/1/disposal", `{"date":"2026-02-28"}`).status() == 201
-    expect close_by_hand().contains("lists_every_asset")
+    expect backdoor.refusal_of(close_by_hand()).contains("lists_every_asset")
   })
 }
 
 test "a close that loses its shares is the server's failure, and leaves the month open" {
   with_press(staff => {
-    expect office.refusal_of("create rule lose as on insert to closed_share do instead nothing")
-      == "it was accepted"
+    backdoor.run("create rule lose as on insert to closed_share do instead nothing")
     expect staff.close("2026-01").status() == 500
     expect staff.keeper.get("/months/2026-01").status() == 404
 
     // The server's connections have prepared the insert as nothing, so it needs new ones.
-    expect office.refusal_of("drop rule lose on closed_share") == "it was accepted"
+    backdoor.run("drop rule lose on closed_share")
     kill()
     start([])
     staff.close_all(["2026-01"])
@@ -274,16 +280,13 @@ test "a close that loses its shares is the server's failure, and leaves the mont
 test "whatever the database refuses of a close is the server's failure, and leaves the month open" {
   with_press(staff => {
     expect staff.keeper.post("/assets", bodies.press("P-2")).status() == 201
-    added = match each(0..4) {
-      0 => office.refusal_of("alter table closed_line add check (closing = 0)")
-      1 => office.refusal_of("alter table closed_share add unique (month)")
-      2 => office.refusal_of(
-        "alter table closed_month add foreign key (closed_by) references asset"
-      )
-      else => office.refusal_of("alter table closed_share add column note text not null")
+    match each(0..4) {
+      0 => backdoor.run("alter table closed_line add check (closing = 0)")
+      1 => backdoor.run("alter table closed_share add unique (month)")
+      2 => backdoor.run("alter table closed_month add foreign key (closed_by) references asset")
+      else => backdoor.run("alter table closed_share add column note text not null")
     }
 
-    expect added == "it was accepted"
     expect staff.close("2026-01").status() == 500
     expect staff.keeper.get("/months/2026-01").status() == 404
   })
@@ -448,7 +451,8 @@ test "a close uses the codes that stood when it began" {
     staff.add_classes()
     staff.reclassify(1, 1)
     staff.close_all(["2026-01"])
-    expect staff.close_around("2026-02", () => staff.correct_class(1, bodies.plant)).status() == 201
+    expect holds.close_around(staff, "2026-02", () => staff.correct_class(1, bodies.plant)).status()
+      == 201
     staff.close_all(["2026-03"])
     expect printed.journal(staff, "2026-02") == [as_machines]
       and printed.journal(staff, "2026-03") == [as_plant]
@@ -459,8 +463,12 @@ test "no write waits for a close, or makes it start over" {
   with_press(staff => {
     // When the writes come, the close has passed the first asset, and has yet to reach the last.
     for at in 1..=batch_size { _ = staff.keeper.post("/assets", bodies.press("A-{at}")) }
-    writes = staff.writes_but_close(each(1, batch_size + 1), office.admin())
-    january = staff.close_around("2026-01", () => {
+    writes = sample_writes.all_but_close(staff, each(1, batch_size + 1), office.admin())
+
+    // This counts how often the close began, since a rollback doesn't undo a sequence.
+    backdoor.run("create sequence tries")
+    backdoor.run("alter table closed_month add column try bigint default nextval('tries')")
+    january = holds.close_around(staff, "2026-01", () => {
       for at, (client, method, path, body) in writes {
         keyed = client.with_header("idempotency-key", "write-{at}").with_timeout(1s)
         expect keyed.call(method, path, body).end is :status(200 | 201 | 204)
@@ -476,7 +484,7 @@ test "no write waits for a close, or makes it start over" {
 
 test "closes that are sent during another are refused at once, and hold up no entry" {
   with_press(staff => {
-    january = staff.close_around("2026-01", () => {
+    january = holds.close_around(staff, "2026-01", () => {
       (codes, entered) = tasks.all(
         () => tasks.map_index(20, _ => {
           refused = staff.controller.with_timeout(1s).post("/months/2026-01/close", "")
@@ -506,7 +514,7 @@ test "any other close is refused while one runs, whatever its month, sender or k
       cole.with_header("idempotency-key", "close"),
     ]
 
-    january = staff.close_around("2026-01", () => {
+    january = holds.close_around(staff, "2026-01", () => {
       for sender in senders {
         for month in ["1926-01", "2026-01", "2026-02", "2026-05", "2027-03"] {
           refused = sender.with_timeout(100ms).post("/months/{month}/close", "")
@@ -524,7 +532,7 @@ test "retries of a close that's running wait for its report, and hold up no entr
   with_press(staff => {
     keyed = staff.controller.with_header("idempotency-key", "close")
     (january, retries) = tasks.all(
-      () => staff.close_around("2026-01", () => {
+      () => holds.close_around(staff, "2026-01", () => {
         _ = tasks.sleep(2s)
         entered = staff.keeper.with_timeout(1s).post("/assets/1/improvements", in_january)
         expect entered.end is :status(201)
@@ -543,7 +551,7 @@ test "a correction of a class doesn't wait for a close that has the same key" {
   with_press(staff => {
     staff.add_classes()
     keyed = staff.controller.with_header("idempotency-key", "close")
-    january = staff.close_around("2026-01", () => {
+    january = holds.close_around(staff, "2026-01", () => {
       expect keyed.with_timeout(1s).put("/classes/1", bodies.plant).end is :status(200)
     })
 
@@ -553,7 +561,7 @@ test "a correction of a class doesn't wait for a close that has the same key" {
 
 test "a controller who's revoked during a close loses access at once, and the month stays open" {
   with_press(staff => {
-    january = staff.close_around("2026-01", () => {
+    january = holds.close_around(staff, "2026-01", () => {
       expect office.admin().with_timeout(1s).delete("/accounts/3/token").end is :status(204)
     })
 
@@ -568,7 +576,7 @@ test "a token ends promptly while its close is held up at the very last, and the
     cole = office.add_account("cole", "controller")
     cora = each(copy staff.controller, staff.controller.with_header("idempotency-key", "close"))
     (method, status) = each(("DELETE", 204), ("POST", 201))
-    (january, ended) = office.send_during(
+    (january, ended) = holds.send_during(
       cora.new_request("POST", "/months/2026-01/close", ""),
       :committing,
       office.admin().with_timeout(2s).new_request(method, "/accounts/3/token", ""),

@@ -1,6 +1,7 @@
 import sql
 import tasks
 import server/scenarios
+import ./testing/backdoor
 import ./testing/bodies { press_purchase }
 import ./testing/office { with_press }
 
@@ -102,7 +103,7 @@ test "a correction of the department that was entered before the rule still stan
 test "the database refuses to put a purchase back for another department" {
   with_press(staff => {
     expect staff.keeper.post("/entries/1/void", "").status() == 200
-    expect office.refusal_of("""
+    expect backdoor.refusal_of("""
       insert into entry (asset_id, kind, date, cost, scrap_value, life_months, department_id, entered_by)
       values (1, 'purchase', '2026-01-01', 1300, 100, 12, 2, 2)
       """)
@@ -112,9 +113,9 @@ test "the database refuses to put a purchase back for another department" {
 
 test "the database refuses to edit an entry, or to take back its void" {
   with_press(staff => {
-    expect office.refusal_of("update entry set cost = 1400").contains("entry_is_only_voided")
+    expect backdoor.refusal_of("update entry set cost = 1400").contains("entry_is_only_voided")
     expect staff.keeper.post("/entries/1/void", "").status() == 200
-    expect office.refusal_of("update entry set voided_by = null, voided_at = null")
+    expect backdoor.refusal_of("update entry set voided_by = null, voided_at = null")
       .contains("entry_is_only_voided")
   })
 }

@@ -4,6 +4,7 @@ import server/scenarios { Reply, anonymous, set_peer, wait }
 import ./flows { Flows }
 import ./schedule { Line, Share }
 import ./testing/bodies
+import ./testing/holds
 import ./testing/office { Staff, admin, with_office, with_server }
 import ./testing/printed
 
@@ -106,7 +107,7 @@ fn scrap_again(staff: Staff, disposal_id: Int) {
 }
 
 fn close_many_at_once(staff: Staff) {
-  october = staff.close_around("2026-10", () => {
+  october = holds.close_around(staff, "2026-10", () => {
     (refused, entered) = tasks.all(
       () => tasks.map_index(20, _ => staff.close("2026-10")),
       () => staff.keeper.post("/assets/1/improvements", `{"date":"2026-11-02","amount":60}`),
@@ -245,7 +246,7 @@ fn roll_may(staff: Staff) {
 }
 
 fn reclassify_during_a_close(staff: Staff) {
-  expect staff.close_around("2026-06", () => staff.reclassify(1, 2)).status() == 201
+  expect holds.close_around(staff, "2026-06", () => staff.reclassify(1, 2)).status() == 201
   expect close_and_post(staff, 7) == "550.00"
 }
 

@@ -1,5 +1,6 @@
 import tasks
 import server/scenarios
+import ./testing/backdoor
 import ./testing/office { with_press }
 
 with scenarios
@@ -64,7 +65,7 @@ test "a transfer that's confirmed and canceled at once ends up as just one of th
 
 test "the database refuses a transfer that its receiver didn't enter" {
   with_press(_ => {
-    expect office.refusal_of("""
+    expect backdoor.refusal_of("""
       insert into entry (asset_id, kind, date, department_id, entered_by)
       select 1, 'transfer', '2026-04-11', 2, id from account where name = 'sam'
       """)
@@ -78,10 +79,10 @@ test "the database refuses to change a confirmed transfer, or to make one of ano
     _ = staff.keeper.post("/assets/1/transfers", to_lab)
     expect staff.lab.post("/transfers/1/confirm", "").status() == 200
     for why in [
-      office.refusal_of("update entry set department_id = 1 where id = 2"),
-      office.refusal_of("update entry set date = '2026-01-01' where id = 2"),
-      office.refusal_of("update entry set voided_by = 1, voided_at = now() where id = 2"),
-      office.refusal_of("""
+      backdoor.refusal_of("update entry set department_id = 1 where id = 2"),
+      backdoor.refusal_of("update entry set date = '2026-01-01' where id = 2"),
+      backdoor.refusal_of("update entry set voided_by = 1, voided_at = now() where id = 2"),
+      backdoor.refusal_of("""
         update entry set kind = 'transfer', cost = null, scrap_value = null, life_months = null
         where id = 1
         """),
@@ -89,6 +90,6 @@ test "the database refuses to change a confirmed transfer, or to make one of ano
       expect why.contains("entry_is_only_voided")
     }
 
-    expect office.refusal_of("delete from entry where id = 2").contains("entry_is_kept")
+    expect backdoor.refusal_of("delete from entry where id = 2").contains("entry_is_kept")
   })
 }

@@ -1,16 +1,13 @@
 // What has to hold of every write.
 import server/scenarios { BodyType, Call, TestClient, anonymous }
 import server/test_db
+import ./testing/backdoor
 import ./testing/bodies { machines, plant, press }
-import ./testing/office { Stage, Staff, Write, admin, send_during, with_press }
+import ./testing/holds { Stage, send_during }
+import ./testing/office { Staff, admin, with_press }
+import ./testing/sample_writes { every_write }
 
 with scenarios
-
-// One for each route. They succeed if they're sent in order.
-fn every_write(staff: Staff, by_admin: TestClient) -> List<Write> {
-  close: Write = (staff.controller, "POST", "/months/2026-01/close", "")
-  [close] + staff.writes_but_close(1, by_admin)
-}
 
 // ## Bodies and queries
 
@@ -189,7 +186,7 @@ test "of two writes that can't both be made, the loser gets the code that it wou
 
 test "a conflict that no route expects has a code too, and changes nothing" {
   with_press(staff => {
-    expect office.refusal_of("create unique index on asset (name)") == "it was accepted"
+    backdoor.run("create unique index on asset (name)")
     refused = staff.keeper.post("/assets", press("P-2"))
     expect refused.status() == 409 and refused.text_at("code") == "conflict"
     expect staff.keeper.get("/assets").int_at("items.size") == 1
