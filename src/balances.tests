@@ -1,7 +1,7 @@
 import time { YearMonth }
 import ./history { Entry, History }
 import ./schedule { Totals }
-import ./testing/samples { bought, improved, press, sold }
+import ./testing/samples { improved, press, sold }
 
 // March's movements, if the press was in class 1 when February closed, and is now in class 2.
 fn in_march(at_first: [Entry], at_last: [Entry]) -> List<Movement> {

@@ -1,7 +1,7 @@
 import json
 import sql
 import tasks
-import server/scenarios { Reply, TestClient, kill, move_clock, served_routes, start }
+import server/scenarios { Reply, TestClient, kill, move_clock, start }
 import server/test_db
 import ./balances { Movement }
 import ./history { Entry }
@@ -217,15 +217,6 @@ test "the database refuses a month whose classes or movements don't match its li
     staff.reclassify(1, 1)
     expect backdoor.refusal_of(close_by_hand()).contains("has_counted_class")
     staff.close_all(["2026-02"])
-  })
-}
-
-// An older build could begin with an empty month. After any other, another rule would refuse first.
-test "the database refuses a month before the first, even if there's nothing in it" {
-  empty: Sql = "insert into closed_month (month, closed_by) values ('2025-12', 1)"
-  office.with_old_rows(steps: 26, [empty], staff => {
-    expect backdoor.refusal_of(close_by_hand(month: "2025-11", lines: 0)).contains("month_is_next")
-    staff.close_all(["2026-01"])
   })
 }
 
@@ -604,122 +595,5 @@ test "whatever fails, retrying an entry and a close makes each exactly once" {
       == 201
     expect staff.close("2026-02").json_at("closing") == "1200.00"
     expect keeper.get("/assets/1/entries").int_at("items.size") == 2
-  })
-}
-
-// January and February, as a build from before `disposed_on` closed them. Each asset cost 900.00
-// over one month. 1 was disposed of at that value, and the others were worn down to zero. Then 2
-// was sold for 50.00, 3 was scrapped for nothing, and 4 was kept. The disposal of 1 is entry 5.
-const old_months: [Sql] = [
-  """
-    insert into asset (tag, name) select n, 'Laptop' from generate_series(2, 4) n;
-    insert into entry (asset_id, kind, date, cost, scrap_value, life_months, department_id, entered_by)
-      select id, 'purchase', '2026-01-01', 900, 0, 1, 1, 1 from asset order by id;
-    insert into entry (asset_id, kind, date, proceeds, entered_by)
-      values (1, 'disposal', '2026-01-20', 0, 1), (2, 'disposal', '2026-02-10', 50, 1),
-        (3, 'disposal', '2026-02-10', 0, 1)
-    """,
-  """
-    with closed as (insert into closed_month (month, closed_by) values ('2026-01', 1)),
-    lines as (
-      insert into closed_line values
-        (1, '2026-01', 0, 900,0,0,900,0, 0,0,0,0,0, 0, 900, 0, 900, 0),
-        (2, '2026-01', 0, 900,0,900,0,0, 0,0,0,0,0, 0, 900, 900, 0, 0),
-        (3, '2026-01', 0, 900,0,900,0,0, 0,0,0,0,0, 0, 900, 900, 0, 0),
-        (4, '2026-01', 0, 900,0,900,0,0, 0,0,0,0,0, 0, 900, 900, 0, 0))
-    insert into closed_share select n, '2026-01', 1, 900, 0 from generate_series(2, 4) n
-    """,
-  """
-    with closed as (insert into closed_month (month, closed_by) values ('2026-02', 1))
-    insert into closed_line values (2, '2026-02', 0, 0,0,0,0,50, 0,0,0,0,0, 0, 900, 900, 0, 0)
-    """,
-]
-
-test "a disposal that an old month showed as an amount isn't shown again, and any other is" {
-  office.with_old_rows(steps: 26, old_months, staff => {
-    expect staff.keeper.get("/assets/1/schedule").int_at("open.size") == 0
-    expect staff.keeper.get("/assets/3/schedule").int_at("open.size") == 1
-    staff.close_all(["2026-03", "2026-04"])
-    expect printed.lines(staff, "2026-01") == "1, 2, 3, 4"
-      and printed.lines(staff, "2026-02") == "2"
-    expect printed.lines(staff, "2026-03") == "3 on 2026-02-10, 4"
-    expect printed.lines(staff, "2026-04") == "4"
-
-    // Another date in the same month moves no money.
-    expect staff.keeper.post("/entries/5/void", "").status() == 200
-    expect staff.keeper.post("/assets/1/disposal", `{"date":"2026-01-21"}`).status() == 201
-    staff.close_all(["2026-05", "2026-06"])
-    expect printed.lines(staff, "2026-05") == "1 on 2026-01-21, 4"
-    expect printed.lines(staff, "2026-06") == "4"
-  })
-}
-
-test "a disposal that got another date after the last of the old months is shown" {
-  redated: Sql = """
-    update entry set voided_by = 1, voided_at = now() where id = 5;
-    insert into entry (asset_id, kind, date, proceeds, entered_by, entered_at)
-      values (1, 'disposal', '2026-01-21', 0, 1, now() + interval '1 minute')
-    """
-
-  // Still older builds didn't count a close's entries.
-  uncounted: Sql = "delete from counted_entry"
-  rows = old_months + if each(true, false) { [redated] } else { [redated, uncounted] }
-  office.with_old_rows(steps: 26, rows, staff => {
-    staff.close_all(["2026-03"])
-    expect printed.lines(staff, "2026-03") == "1 on 2026-01-21, 3 on 2026-02-10, 4"
-  })
-}
-
-// The month's total, which is also its only row.
-fn total_in(staff: Staff, month: Str) -> Text {
-  [row, total] =
-    printed.rollforward(staff, month, month) else panic("the old months have no classes")
-  expect row == total.replace("total", "no class")
-  total.trim_prefix("total: ")
-}
-
-test "an old disposal counts from the month that showed it, and a worn-out asset keeps its balances" {
-  office.with_old_rows(steps: 26, old_months, staff => {
-    staff.add_classes()
-    for asset_id in 1..=4 { staff.reclassify(asset_id, 1) }
-    staff.close_all(["2026-03"])
-
-    expect total_in(staff, "2026-01") == "0 3600 0 900 0 2700 | 0 2700 0 0 2700 | 0"
-    expect total_in(staff, "2026-02") == "2700 0 0 900 0 1800 | 2700 0 900 0 1800 | 0"
-    expect printed.journal(staff, "2026-02")
-      == ["disposal, no class: clearing 50, accumulated 900, cost -900, gain -50"]
-    expect printed.rollforward(staff, "2026-03", "2026-03") == [
-      "no class: 1800 0 0 0 -1800 0 | 1800 0 0 -1800 0 | 0",
-      "class 1: 0 0 0 900 1800 900 | 0 0 900 1800 900 | 0",
-      "total: 1800 0 0 900 0 900 | 1800 0 900 0 900 | 0",
-    ]
-  })
-}
-
-// The same build's March. Asset 1 got a late improvement, and the sale of 2 was voided.
-const old_march: [Sql] = [
-  """
-    insert into entry (asset_id, kind, date, amount, entered_by)
-      values (1, 'improvement', '2026-01-10', 60, 1);
-    update entry set voided_by = 1, voided_at = now() where id = 6
-    """,
-  """
-    with closed as (insert into closed_month (month, closed_by) values ('2026-03', 1))
-    insert into closed_line values
-      (1, '2026-03', 0, 0,0,0,0,0, 0,60,0,60,0, 0, 960, 0, 960, 0),
-      (2, '2026-03', 0, 0,0,0,0,0, 0,0,0,0,-50, 0, 900, 900, 0, 0)
-    """,
-]
-
-test "an old disposal may be corrected or taken back, in an old month or a new one" {
-  office.with_old_rows(steps: 26, old_months + old_march, staff => {
-    expect staff.keeper.post("/entries/5/void", "").status() == 200
-    staff.close_all(["2026-04"])
-
-    expect total_in(staff, "2026-01") == "0 3600 0 900 0 2700 | 0 2700 0 0 2700 | 0"
-    expect total_in(staff, "2026-03") == "1800 0 60 -840 0 2700 | 1800 0 -900 0 2700 | 0"
-    expect total_in(staff, "2026-04") == "2700 0 0 -60 0 2760 | 2700 960 900 0 2760 | 0"
-    expect printed.lines(staff, "2026-03", only_late: true) == "1, 2"
-    expect printed.lines(staff, "2026-04", only_late: true) == "1, 3 on 2026-02-10"
   })
 }

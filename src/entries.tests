@@ -1,8 +1,7 @@
-import sql
 import tasks
 import server/scenarios
 import ./testing/backdoor
-import ./testing/bodies { press_purchase }
+import ./testing/bodies { press_purchase, press_purchase_for }
 import ./testing/office { with_press }
 
 with scenarios
@@ -66,37 +65,17 @@ test "a correction can't charge a department that rejected the asset" {
     expect staff.lab.post("/transfers/1/reject", "").status() == 200
 
     listed = kim.get("/assets/1/entries")
-    refused = kim.put("/assets/1/purchase", purchase_for(2))
+    refused = kim.put("/assets/1/purchase", press_purchase_for(2))
     expect refused.status() == 409 and refused.text_at("code") == "needs_transfer"
-    expect kim.put("/assets/1/purchase", purchase_for(9)).status() == 400
-    expect kim.put("/assets/9/purchase", purchase_for(2)).status() == 404
+    expect kim.put("/assets/1/purchase", press_purchase_for(9)).status() == 400
+    expect kim.put("/assets/9/purchase", press_purchase_for(2)).status() == 404
     expect kim.get("/assets/1/entries").body == listed.body
 
     expect kim.post("/entries/1/void", "").status() == 200
-    expect kim.put("/assets/1/purchase", purchase_for(2)).text_at("code") == "needs_transfer"
-    expect kim.put("/assets/1/purchase", purchase_for(1)).status() == 200
+    expect kim.put("/assets/1/purchase", press_purchase_for(2)).text_at("code") == "needs_transfer"
+    expect kim.put("/assets/1/purchase", press_purchase_for(1)).status() == 200
     expect staff.close("2026-04").json_at("departments")
       == `[{"department_id":1,"expense":100.00,"catch_up":0.00}]`
-  })
-}
-
-fn purchase_for(department_id: Int) -> Text {
-  press_purchase.replace(`"department_id":1`, `"department_id":` + "{department_id}")
-}
-
-test "a correction of the department that was entered before the rule still stands" {
-  corrected: Sql = """
-    insert into entry
-      (asset_id, kind, date, cost, scrap_value, life_months, department_id, entered_by, voided_by,
-        voided_at)
-    values (1, 'purchase', '2026-01-01', 1300, 100, 12, 1, 1, 1, now()),
-      (1, 'purchase', '2026-01-01', 1300, 100, 12, 2, 1, null, null)
-    """
-  office.with_old_rows(steps: 26, [corrected], staff => {
-    expect staff.close("2026-01").int_at("departments.0.department_id") == 2
-    expect staff.keeper.put("/assets/1/purchase", purchase_for(1)).text_at("code")
-      == "needs_transfer"
-    expect staff.keeper.put("/assets/1/purchase", purchase_for(2)).status() == 200
   })
 }
 

@@ -92,35 +92,3 @@ test "corrected codes are posted to from the next close, and a closed month keep
     ]
   })
 }
-
-// January, as a build that didn't store a month's codes closed it. The press is in Machines.
-const old_january: [Sql] = [
-  """
-    insert into asset_class (name, cost, accumulated, expense, clearing, gain)
-      values ('Machines', '1500', '1590', '6100', '2100', '7100');
-    update asset set class_id = 1;
-    insert into entry (asset_id, kind, date, cost, scrap_value, life_months, department_id, entered_by)
-      values (1, 'purchase', '2025-12-01', 1300, 100, 12, 1, 1);
-    insert into entry (asset_id, kind, date, proceeds, entered_by)
-      values (1, 'disposal', '2026-01-10', 1000, 1)
-    """,
-  """
-    with closed as (insert into closed_month (month, closed_by) values ('2026-01', 1)),
-    line as (
-      insert into closed_line values
-        (1, '2026-01', 0, 0,0,0,1200,1000, 1300,0,100,0,0, 0, 1300, 100, 1200, 100, '2026-01-10', 1)),
-    moved as (insert into closed_movement values ('2026-01', 1, 1300, 0, 1300, 0, 100, 100, 0, 1000))
-    insert into closed_share values (1, '2026-01', 1, 0, 100)
-    """,
-]
-
-test "a month that was closed before codes were stored keeps its journal through a correction" {
-  office.with_old_rows(steps: 42, old_january, staff => {
-    staff.correct_class(1, bodies.plant)
-    expect printed.journal(staff, "2026-01") == [
-      "addition, class 1: 1500 1300, 2100 -1300",
-      "depreciation, class 1: 6100 for 1 100, 1590 -100",
-      "disposal, class 1: 2100 1000, 1590 100, 1500 -1300, 7100 200",
-    ]
-  })
-}

@@ -1,8 +1,8 @@
 // What has to hold of every write.
-import server/scenarios { BodyType, Call, TestClient, anonymous }
+import server/scenarios { BodyType, Call, anonymous }
 import server/test_db
 import ./testing/backdoor
-import ./testing/bodies { machines, plant, press }
+import ./testing/bodies { plant, press }
 import ./testing/holds { Stage, send_during }
 import ./testing/office { Staff, admin, with_press }
 import ./testing/sample_writes { every_write }

@@ -9,6 +9,10 @@ fn asset(tag: Str, name: Str, purchase: Str) -> Text {
 pub const press_purchase: Str =
   `{"date":"2026-01-01","cost":1300,"scrap_value":100,"life_months":12,"department_id":1}`
 
+pub fn press_purchase_for(department_id: Int) -> Text {
+  press_purchase.replace(`"department_id":1`, `"department_id":` + "{department_id}")
+}
+
 pub fn press(tag: Str = "P-1") -> Text { asset(tag, "Press", press_purchase) }
 
 // It also costs 100.00 in each month of 2026, but leaves nothing.

@@ -1,7 +1,6 @@
 // What the scenes share. A scene runs the real server beside an empty database, on a simulated
 // network, and on a clock that starts on 2027-03-01.
 import json
-import sql
 import server/db { Schema }
 import server/scenarios { Reply, TestClient, as_user }
 import server/test_db
@@ -10,9 +9,10 @@ import ../main
 import ./bodies { computers, laptop, machines, press }
 
 const admin_token: Str = "the-admin-token-for-tests"
+pub const settings: [Str] = ["ADMIN_TOKEN={admin_token}"]
 
 pub fn with_server(scene: fn()) {
-  test_db.run(main.main, database.Migrations.steps, settings: ["ADMIN_TOKEN={admin_token}"], scene)
+  test_db.run(main.main, database.Migrations.steps, settings: settings, scene)
 }
 
 pub fn with_token(name: Str, token: Str) -> TestClient {
@@ -43,7 +43,7 @@ pub fn Staff.close_all(self, months: [Str]) {
 
 pub fn add_staff() -> Staff { staff_of(add_department("Shop"), add_department("Lab")) }
 
-fn staff_of(shop_id: Int, lab_id: Int) -> Staff {
+pub fn staff_of(shop_id: Int, lab_id: Int) -> Staff {
   Staff {
     keeper: add_account("kim", "bookkeeper"),
     controller: add_account("cora", "controller"),
@@ -53,22 +53,6 @@ fn staff_of(shop_id: Int, lab_id: Int) -> Staff {
 }
 
 pub fn with_office(scene: fn(Staff)) { with_server(() => scene(add_staff())) }
-
-// Starts on what a build with only the first `steps` migrations left: the two departments, one
-// asset, and `rows`.
-pub fn with_old_rows(steps: Int, rows: [Sql], scene: fn(Staff)) {
-  base: List<Sql> = [
-    "insert into department (name) values ('Shop'), ('Lab')",
-    "insert into asset (tag, name) values ('P-1', 'Press')",
-  ]
-  test_db.run(
-    main.main,
-    database.Migrations.steps[..steps],
-    settings: ["ADMIN_TOKEN={admin_token}"],
-    inserts: base + rows,
-    () => scene(staff_of(1, 2)),
-  )
-}
 
 // The press is asset 1, and its purchase is entry 1.
 pub fn with_press(scene: fn(Staff)) {
