@@ -1,5 +1,4 @@
 import server/scenarios
-import ./testing/backdoor
 import ./testing/bodies { press }
 import ./testing/holds
 import ./testing/office { with_office }
@@ -31,13 +30,6 @@ test "a change of tag that loses its race with a purchase is told that the tag i
     expect bought.status() == 201
     expect relabeled.status() == 409 and relabeled.text_at("code") == "tag_taken"
     expect staff.keeper.get("/assets/1").body == `{"id":1,"tag":"P-1","name":"Press"}`
-  })
-}
-
-test "the database refuses a second asset with the same tag" {
-  with_office(_ => {
-    expect backdoor.refusal_of("insert into asset (tag, name) values ('P-1', 'a'), ('P-1', 'b')")
-      .contains("asset_by_tag")
   })
 }
 

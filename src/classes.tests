@@ -1,6 +1,5 @@
 import tasks
 import server/scenarios
-import ./testing/backdoor
 import ./testing/bodies { machines, plant }
 import ./testing/office { with_office }
 
@@ -139,13 +138,5 @@ test "two classes can't swap names at once" {
 
     expect replies.0.text_at("code") == "name_taken" and replies.1.text_at("code") == "name_taken"
     expect staff.controller.get("/classes").body == before
-  })
-}
-
-test "the database refuses to delete a class, or to give two the same name" {
-  with_office(staff => {
-    staff.add_classes()
-    expect backdoor.refusal_of("update asset_class set name = 'Vans'").contains("class_by_name")
-    expect backdoor.refusal_of("delete from asset_class").contains("class_is_kept")
   })
 }

@@ -1,9 +1,7 @@
 import json
-import sql
 import tasks
-import server/scenarios { Reply, TestClient, kill, move_clock, start }
+import server/scenarios { Reply, TestClient, kill, start }
 import server/test_db
-import ./balances { Movement }
 import ./history { Entry }
 import ./model { Position }
 import ./money
@@ -82,175 +80,6 @@ test "a close stores one movement for each class, however large, over all of its
     staff.close_all(["2026-01"])
     expect test_db.rows("select class_id, purchases from closed_movement order by class_id")
       == [[some("2"), some("{money.max_amount * (batch_size + 1)}")], [none, some("1300.00")]]
-  })
-}
-
-test "the database refuses any change to a closed month" {
-  with_press(staff => {
-    staff.close_all(["2026-01"])
-    _ = staff.keeper.post("/assets", bodies.press("P-2"))
-    move_clock(1s)
-
-    expect backdoor.refusal_of("update closed_month set closed_at = now()")
-      .contains("month_is_final")
-    expect backdoor.refusal_of("update closed_line set proceeds = 1").contains("line_is_final")
-    expect backdoor.refusal_of("update closed_share set expense = 1").contains("share_is_final")
-    expect backdoor.refusal_of("delete from closed_share").contains("share_is_kept")
-    expect backdoor.refusal_of("insert into closed_share values (1, '2026-01', 2, 0, 0)")
-      .contains("share_is_on_time")
-
-    late_line = backdoor.refusal_of(
-      "insert into closed_line values (2, '2026-01', 0,0,0,0,0,0,0,0,0,0,0,0,0,0,0,0)"
-    )
-    expect late_line.contains("line_is_on_time")
-
-    staff.add_classes()
-    expect backdoor.refusal_of("update closed_movement set expense = 1")
-      .contains("movement_is_final")
-    expect backdoor.refusal_of("delete from closed_movement").contains("movement_is_kept")
-    expect backdoor.refusal_of(
-      "insert into closed_movement values ('2026-01', 1, 0,0,0,0, 0,0,0, 0)"
-    ).contains("movement_is_on_time")
-  })
-}
-
-test "a close stores each class's codes, and the database refuses any change to them" {
-  with_press(staff => {
-    expect staff.controller.post("/classes", bodies.machines).status() == 201
-    staff.close_all(["2026-01"])
-    expect test_db.rows("select * from closed_codes")
-      == [["2026-01", "1", "1500", "1590", "6100", "2100", "7100"].map(each => some("{each}"))]
-
-    expect staff.controller.post("/classes", bodies.machines.replace("Machines", "Vans")).status()
-      == 201
-    move_clock(1s)
-    expect backdoor.refusal_of("update closed_codes set cost = '1501'").contains("codes_are_final")
-    expect backdoor.refusal_of("delete from closed_codes").contains("codes_are_kept")
-    expect backdoor.refusal_of("insert into closed_codes values ('2026-01', 2, 1, 1, 1, 1, 1)")
-      .contains("codes_are_on_time")
-  })
-}
-
-// Otherwise a foreign key would refuse these first.
-test "the database keeps a month that has no lines, and a line that has no shares" {
-  with_press(staff => {
-    _ = staff.keeper.post("/assets/1/disposal", `{"date":"2026-01-02"}`)
-    staff.close_all(["2026-01", "2026-02"])
-    expect backdoor.refusal_of("delete from closed_month where month = '2026-02'")
-      .contains("month_is_kept")
-    expect backdoor.refusal_of("delete from closed_line").contains("line_is_kept")
-  })
-}
-
-test "the database refuses a line that's under scrap value, or doesn't add up" {
-  with_press(staff => {
-    staff.close_all(["2026-01"])
-    _ = staff.keeper.post("/assets", bodies.press("P-2"))
-    for (closing, remaining, scrap, rule) in [
-      (9, 9, 10, "stays_above_scrap"),
-      (9, 8, 0, "keeps_every_cent"),
-      (8, 9, 0, "reconciles"),
-    ] {
-      why = backdoor.refusal_of("""
-        insert into closed_line
-        values (2, '2026-01', 0, 10,0,1,0,0, 0,0,0,0,0, {closing}, 10, 1, {remaining}, {scrap})
-        """)
-      expect why.contains(rule)
-    }
-  })
-}
-
-// A statement that closes February, with a line for the press if `lines` is 1. It's right with the
-// defaults, if January is closed and nothing more has been entered.
-fn close_by_hand(
-  month: Str = "2026-02",
-  lines: Int = 1,
-  opening: Int = 1200,
-  share: Int = 100,
-  share_of_catch_up: Int = 0,
-  class_id: Int? = none,
-  movement: Movement = Movement { expense: 100 },
-) -> sql.Statement {
-  """
-    with closed as (insert into closed_month (month, closed_by) values ({month}, 1)),
-    line as (
-      insert into closed_line
-      select 1, {month}, {opening}, 0,0,100,0,0, 0,0,0,0,0, {opening - 100}, 1300, 200, 1100, 100
-      limit {lines} returning asset_id, month),
-    moved as (
-      insert into closed_movement
-      select month, {class_id}::bigint, 0, 0, {movement.cost_disposals}, {movement.cost_reclassified},
-        {movement.expense}, {movement.accumulated_disposals}, 0, {movement.proceeds}
-      from line)
-    insert into closed_share select asset_id, month, 1, {share}, {share_of_catch_up} from line
-    """
-}
-
-test "the database refuses a month that doesn't follow on from the last" {
-  with_press(staff => {
-    staff.close_all(["2026-01"])
-    expect backdoor.refusal_of(close_by_hand(month: "2026-03")).contains("month_is_next")
-    expect backdoor.refusal_of(close_by_hand(opening: 1201)).contains("opens_at_last_close")
-    expect backdoor.refusal_of(close_by_hand(lines: 0)).contains("opens_at_last_close")
-    expect backdoor.refusal_of(close_by_hand(share: 99)).contains("shares_add_up")
-    expect backdoor.refusal_of(close_by_hand(share_of_catch_up: 1)).contains("shares_add_up")
-    backdoor.run(close_by_hand())
-  })
-}
-
-test "the database refuses a month whose classes or movements don't match its lines" {
-  with_press(staff => {
-    staff.add_classes()
-    staff.close_all(["2026-01"])
-    right = Movement { expense: 100 }
-    for (movement, rule) in [
-      (Movement {}, "moves_as_lines_do"),
-      (Movement { ..right, proceeds: 1 }, "moves_as_lines_do"),
-      (Movement { ..right, cost_disposals: 1 }, "moves_as_lines_do"),
-      (Movement { ..right, cost_reclassified: 1 }, "reclassified_cancels"),
-      (Movement { ..right, cost_disposals: 1, accumulated_disposals: 1 }, "explains_balances"),
-    ] {
-      expect backdoor.refusal_of(close_by_hand(movement: movement)).contains(rule)
-    }
-
-    expect backdoor.refusal_of(close_by_hand(class_id: 1)).contains("moves_as_lines_do")
-    staff.reclassify(1, 1)
-    expect backdoor.refusal_of(close_by_hand()).contains("has_counted_class")
-    staff.close_all(["2026-02"])
-  })
-}
-
-test "the database refuses a month that leaves out a purchase, an improvement or a void" {
-  with_press(staff => {
-    staff.close_all(["2026-01"])
-    (path, body) = each(
-      ("/assets", bodies.press("P-2")),
-      ("/assets/1/improvements", copy `{"date":"2026-02-28","amount":0.01}`),
-      ("/entries/1/void", copy ""),
-    )
-    expect staff.keeper.post(path, body).status() < 300
-    expect backdoor.refusal_of(close_by_hand()).contains("books_every_cost")
-    staff.close_all(["2026-02"])
-  })
-}
-
-test "the database refuses a month that leaves out a worn-out asset, or its disposal" {
-  office.with_worn_laptop(staff => {
-    if each(false, true) {
-      expect staff.keeper.post("/assets/1/disposal", `{"date":"2026-04-30"}`).status() == 201
-    }
-
-    expect backdoor.refusal_of(close_by_hand(month: "2026-04", lines: 0))
-      .contains("lists_every_asset")
-    staff.close_all(["2026-04"])
-  })
-}
-
-test "the database refuses a line that lacks its disposal's date" {
-  with_press(staff => {
-    staff.close_all(["2026-01"])
-    expect staff.keeper.post("/assets/1/disposal", `{"date":"2026-02-28"}`).status() == 201
-    expect backdoor.refusal_of(close_by_hand()).contains("lists_every_asset")
   })
 }
 

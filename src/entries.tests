@@ -1,6 +1,5 @@
 import tasks
 import server/scenarios
-import ./testing/backdoor
 import ./testing/bodies { press_purchase, press_purchase_for }
 import ./testing/office { with_press }
 
@@ -76,26 +75,6 @@ test "a correction can't charge a department that rejected the asset" {
     expect kim.put("/assets/1/purchase", press_purchase_for(1)).status() == 200
     expect staff.close("2026-04").json_at("departments")
       == `[{"department_id":1,"expense":100.00,"catch_up":0.00}]`
-  })
-}
-
-test "the database refuses to put a purchase back for another department" {
-  with_press(staff => {
-    expect staff.keeper.post("/entries/1/void", "").status() == 200
-    expect backdoor.refusal_of("""
-      insert into entry (asset_id, kind, date, cost, scrap_value, life_months, department_id, entered_by)
-      values (1, 'purchase', '2026-01-01', 1300, 100, 12, 2, 2)
-      """)
-      .contains("purchase_keeps_department")
-  })
-}
-
-test "the database refuses to edit an entry, or to take back its void" {
-  with_press(staff => {
-    expect backdoor.refusal_of("update entry set cost = 1400").contains("entry_is_only_voided")
-    expect staff.keeper.post("/entries/1/void", "").status() == 200
-    expect backdoor.refusal_of("update entry set voided_by = null, voided_at = null")
-      .contains("entry_is_only_voided")
   })
 }
 

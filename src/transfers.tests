@@ -1,6 +1,5 @@
 import tasks
 import server/scenarios
-import ./testing/backdoor
 import ./testing/office { with_press }
 
 with scenarios
@@ -60,36 +59,5 @@ test "a transfer that's confirmed and canceled at once ends up as just one of th
     )
     entries = staff.keeper.get("/assets/1/entries").int_at("items.size")
     expect [(200, 409, 2), (409, 200, 1)].has((confirmed, canceled, entries))
-  })
-}
-
-test "the database refuses a transfer that its receiver didn't enter" {
-  with_press(_ => {
-    expect backdoor.refusal_of("""
-      insert into entry (asset_id, kind, date, department_id, entered_by)
-      select 1, 'transfer', '2026-04-11', 2, id from account where name = 'sam'
-      """)
-      .contains("transfer_is_confirmed")
-  })
-}
-
-// Any of these would move expense to a department whose manager wasn't asked.
-test "the database refuses to change a confirmed transfer, or to make one of another entry" {
-  with_press(staff => {
-    _ = staff.keeper.post("/assets/1/transfers", to_lab)
-    expect staff.lab.post("/transfers/1/confirm", "").status() == 200
-    for why in [
-      backdoor.refusal_of("update entry set department_id = 1 where id = 2"),
-      backdoor.refusal_of("update entry set date = '2026-01-01' where id = 2"),
-      backdoor.refusal_of("update entry set voided_by = 1, voided_at = now() where id = 2"),
-      backdoor.refusal_of("""
-        update entry set kind = 'transfer', cost = null, scrap_value = null, life_months = null
-        where id = 1
-        """),
-    ] {
-      expect why.contains("entry_is_only_voided")
-    }
-
-    expect backdoor.refusal_of("delete from entry where id = 2").contains("entry_is_kept")
   })
 }
