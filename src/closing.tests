@@ -379,36 +379,6 @@ test "a correction of a class doesn't wait for a close that has the same key" {
   })
 }
 
-test "a controller who's revoked during a close loses access at once, and the month stays open" {
-  with_press(staff => {
-    january = holds.close_around(staff, "2026-01", () => {
-      expect office.admin().with_timeout(1s).delete("/accounts/3/token").end is :status(204)
-    })
-
-    expect january.status() == 401
-    expect staff.keeper.get("/months/2026-01").status() == 404
-  })
-}
-
-test "a token ends promptly while its close is held up at the very last, and the month stays open" {
-  with_press(staff => {
-    staff.add_classes()
-    cole = office.add_account("cole", "controller")
-    cora = each(copy staff.controller, staff.controller.with_header("idempotency-key", "close"))
-    (method, status) = each(("DELETE", 204), ("POST", 201))
-    (january, ended) = holds.send_during(
-      cora.new_request("POST", "/months/2026-01/close", ""),
-      :committing,
-      office.admin().with_timeout(2s).new_request(method, "/accounts/3/token", ""),
-    )
-
-    expect ended.end == :status(status)
-    expect cora.put("/classes/1", bodies.plant).status() == 401
-    expect january.status() == 401
-    expect cole.post("/months/2026-01/close", "").json_at("closing") == "1200.00"
-  })
-}
-
 test "whatever fails, retrying an entry and a close makes each exactly once" {
   set_time_limit(5m)
   with_press(staff => {

@@ -1,4 +1,4 @@
-// What has to hold of every write.
+// What has to hold of every write. tokens.tests has those whose tokens end.
 import server/scenarios { BodyType, Call, anonymous }
 import server/test_db
 import ./testing/backdoor
@@ -86,43 +86,6 @@ test "a read still ignores a query that it doesn't know" {
         expect client.call(method, "{path}?dry_run=true", "").status() == 200
       }
     }
-  })
-}
-
-// ## Tokens
-
-const account_ids: Map<Text, Int> = Map.of_pairs([("kim", 2), ("cora", 3), ("lee", 5), ("eve", 6)])
-
-test "a token ends promptly wherever its write is held up, and that write saves nothing" {
-  with_press(staff => {
-    writes = every_write(staff, office.add_account("eve", "admin"))
-    at = each(0..writes.size)
-    for (client, method, path, body) in writes[..at] {
-      expect client.call(method, path, body).status() < 300
-    }
-
-    (client, method, path, body) = writes[at]
-    id = account_ids[client.name]
-    before = test_db.read_rows()
-    (held, ended) = send_during(
-      client.new_request(method, path, body),
-      each(Stage.all),
-      admin().with_timeout(2s).new_request(each("DELETE", "POST"), "/accounts/{id}/token", ""),
-    )
-
-    expect ended.end is :status(201 | 204)
-    expect (method, path, held.status()) == (method, path, 401)
-    after = test_db.read_rows()
-    expect after.size == before.size
-    expect after.filter(row => not before.has(row)).map(row => row.table) == ["account"]
-  })
-}
-
-test "an admin can end their own token" {
-  with_press(_ => {
-    eve = office.add_account("eve", "admin")
-    expect eve.call(each("DELETE", "POST"), "/accounts/6/token", "").status() < 300
-    expect eve.get("/accounts").status() == 401
   })
 }
 
