@@ -1,7 +1,7 @@
 import server/scenarios
 import ./testing/bodies { press }
 import ./testing/holds
-import ./testing/office { with_office }
+import ./testing/office { with_office, with_press }
 
 with scenarios
 
@@ -95,5 +95,25 @@ test "a class that's unknown or missing is refused, and changes nothing" {
     }
 
     expect kim.get("/assets/1").int_at("class_id") == 1
+  })
+}
+
+test "a schedule keeps its closed months, and shows a correction in the first open one" {
+  with_press(staff => {
+    planned = staff.shop.get("/assets/1/schedule")
+    expect planned.int_at("closed.size") == 0 and planned.int_at("open.size") == 12
+
+    staff.close_all(["2026-01", "2026-02"])
+    dearer = bodies.press_purchase.replace("1300", "2500")
+    expect staff.keeper.put("/assets/1/purchase", dearer).status() == 200
+
+    now = staff.shop.get("/assets/1/schedule")
+    expect now.json_at("closed") == "[{planned.json_at("open.0")},{planned.json_at("open.1")}]"
+    expect now.text_at("open.0.month") == "2026-03" and now.json_at("open.0.opening") == "1100.00"
+    expect now.json_at("open.0.catch_up.purchases") == "1200.00"
+    expect now.json_at("open.0.departments")
+      == `[{"department_id":1,"expense":200.00,"catch_up":200.00}]`
+    expect now.json_at("open.9.closing") == "100.00"
+    expect staff.lab.get("/assets/1/schedule").status() == 404
   })
 }

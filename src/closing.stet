@@ -156,7 +156,7 @@ fn counts_purchase_by(edit tx: Tx, controller: Controller, month: YearMonth) -> 
 
 // How many assets are worked out between two statements. The database ends a transaction that's
 // idle for 3 s, and this many of the longest histories take about half a second.
-const batch_size = 25
+pub const batch_size = 25
 
 fn store_lines(edit tx: Tx, controller: Controller, month: YearMonth) {
   var done_through = 0, moved = Movements()
