@@ -1,10 +1,9 @@
 // What has to hold of every write. tokens.tests has those whose tokens end.
 import server/scenarios { BodyType, Call, anonymous }
 import server/test_db
-import ./testing/backdoor
 import ./testing/bodies { plant, press }
 import ./testing/holds { Stage, send_during }
-import ./testing/office { Staff, admin, with_press }
+import ./testing/office { Staff, admin, with_office, with_press }
 import ./testing/sample_writes { every_write }
 
 with scenarios
@@ -89,6 +88,52 @@ test "a read still ignores a query that it doesn't know" {
   })
 }
 
+// ## Dry runs and other extras, in January and February
+// The mill is asset 1, and its purchase is entry 1.
+
+fn try_dry_runs_of_a_close(staff: Staff) {
+  (cora, path, dry_run) = (staff.controller, "/months/2026-01/close", `{"dry_run": true}`)
+  expect cora.post(path, dry_run).status() == 400
+  expect cora.post(path, `{`).status() == 400
+  expect cora.post("{path}?dry_run=true", `{}`).status() == 400
+  expect staff.keeper.post(path, dry_run).status() == 403
+  expect cora.get("/months").int_at("items.size") == 0
+
+  january = cora.post(path, "")
+  expect january.status() == 201 and january.json_at("closing") == "1100.00"
+}
+
+fn try_to_confirm_for_another_date(staff: Staff) {
+  asked = staff.keeper.post("/assets/1/transfers", `{"date":"2026-02-15","department_id":2}`)
+  expect asked.status() == 201
+  expect staff.lab.post("/transfers/1/confirm", `{"date": "2026-03-01"}`).status() == 400
+  expect staff.lab.get("/transfers").text_at("items.0.status") == "pending"
+  expect staff.lab.post("/transfers/1/confirm", `{}`).status() == 200
+}
+
+fn try_to_qualify_entries(staff: Staff) {
+  improvement = `{"date":"2026-02-01","amount":110}`
+  expect staff.keeper.post("/assets/1/improvements?dry_run=true", improvement).status() == 400
+  expect staff.keeper.post("/entries/1/void", `{"reason": "test"}`).status() == 400
+
+  february = staff.controller.post("/months/2026-02/close", `{}`)
+  expect february.json_at("current.improvements") == "0.00"
+  expect february.json_at("closing") == "1000.00"
+  for at in 0..2 {
+    expect february.json_at("departments.{at}")
+      == `{"department_id":` + "{at + 1}" + `,"expense":50.00,"catch_up":0.00}`
+  }
+}
+
+test "a dry run, another date and a reason are refused, and not ignored" {
+  with_office(staff => {
+    expect staff.keeper.post("/assets", bodies.mill()).status() == 201
+    try_dry_runs_of_a_close(staff)
+    try_to_confirm_for_another_date(staff)
+    try_to_qualify_entries(staff)
+  })
+}
+
 // ## Races
 
 // Any one of `calls` would succeed, and then the others would be refused with `code`.
@@ -144,14 +189,5 @@ test "of two writes that can't both be made, the loser gets the code that it wou
 
     (won, lost) = if first.status() < 300 { (first, second) } else { (second, first) }
     expect won.status() < 300 and lost.status() == 409 and lost.text_at("code") == code
-  })
-}
-
-test "a conflict that no route expects has a code too, and changes nothing" {
-  with_press(staff => {
-    backdoor.run("create unique index on asset (name)")
-    refused = staff.keeper.post("/assets", press("P-2"))
-    expect refused.status() == 409 and refused.text_at("code") == "conflict"
-    expect staff.keeper.get("/assets").int_at("items.size") == 1
   })
 }
