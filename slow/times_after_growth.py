@@ -1,4 +1,4 @@
-#!/usr/bin/env python3
+#!/usr/bin/env -S python3 -B
 # Times what test/after_trial.py and test/reorganization.py count in pages. Here everything goes
 # through the server, and autovacuum tends the database as it pleases. That takes several minutes,
 # and a quiet machine. It needs PROGRAM, PORT and an empty DATABASE_URL, as the scripts in test/ do.
@@ -8,19 +8,18 @@ from concurrent.futures import ThreadPoolExecutor
 from contextlib import contextmanager
 from pathlib import Path
 
-sys.dont_write_bytecode = True
 sys.path.append(str(Path(__file__).resolve().parent.parent / "test"))
-from after_trial import check_figures, empty_database
-from large_register import ADMIN, add_account, buy, call, running_server
+from support.office import LAB, buy, open_office
+from support.postgres import empty_database
+from support.server import call, running_server
+from support.trials import check_figures
 
 
 @contextmanager
 def new_office():
     empty_database()
     with running_server():
-        for name in ["Shop", "Lab"]:
-            call(ADMIN, "POST", "/departments", {"name": name})
-        yield add_account("bookkeeper"), add_account("controller"), add_account("manager", department_id=2)
+        yield open_office()
 
 
 def four_at_a_time(work, items):
@@ -41,7 +40,8 @@ def timed(what, work):
 
 
 def time_closes(has_trial):
-    with new_office() as (keeper, controller, _):
+    with new_office() as office:
+        keeper, controller = office.keeper, office.controller
         if has_trial:
             buy_many(keeper, range(20), "2024-01-01")
             for month in range(1, 13):
@@ -54,7 +54,7 @@ def time_closes(has_trial):
 
 
 def time_confirmations(keeper, lab, numbers):
-    to_lab = {"date": "2024-03-01", "department_id": 2}
+    to_lab = {"date": "2024-03-01", "department_id": LAB}
     assets = buy_many(keeper, numbers, "2024-01-01")
     offers = four_at_a_time(lambda id: call(keeper, "POST", f"/assets/{id}/transfers", to_lab), assets)
     paths = [f"/transfers/{offer['id']}/confirm" for offer in offers[:1000]]
@@ -66,6 +66,7 @@ reports, seconds = time_closes(has_trial=True)
 check_figures(*reports)
 assert max(seconds) < 2 * min(fresh)
 
-with new_office() as (keeper, _, lab):
+with new_office() as office:
+    keeper, lab = office.keeper, office.managers[LAB]
     first = time_confirmations(keeper, lab, range(1000))
     assert time_confirmations(keeper, lab, range(1000, 50_000)) < 2 * first

@@ -1,23 +1,20 @@
-#!/usr/bin/env python3
+#!/usr/bin/env -S python3 -B
 # Whatever the database's statistics say, closing two months and reading their reports has to take
 # about as many pages as on a fresh database.
-import sys
-
-sys.dont_write_bytecode = True
-from after_trial import after_trial, close_two_months, import_assets
-from large_register import call, run_sql
+from support.office import import_assets
+from support.postgres import run_sql
+from support.server import call
+from support.trials import FRESH_DATABASE, Trial, close_two_months, work_on
 
 ASSETS = 6000
-
-# How many assets each had, for how many months, and what was done to the database afterward.
 TRIALS = [
-    (0, 0, "vacuum analyze"),
-    (1, 1, "vacuum analyze"),
-    (1, 12, "analyze"),
-    (5, 12, "vacuum analyze"),
-    (5, 12, ""),
-    (60, 1, "analyze"),
-    (60, 12, "analyze"),
+    Trial(assets=0, months=0, then="vacuum analyze"),
+    Trial(assets=1, months=1, then="vacuum analyze"),
+    Trial(assets=1, months=12, then="analyze"),
+    Trial(assets=5, months=12, then="vacuum analyze"),
+    Trial(assets=5, months=12),
+    Trial(assets=60, months=1, then="analyze"),
+    Trial(assets=60, months=12, then="analyze"),
 ]
 
 
@@ -41,10 +38,10 @@ def close_and_report(controller):
             call(controller, "GET", f"/months/{report['month']}{path}")
 
 
-def pages_after(*trial):
-    return after_trial(*trial, ASSETS, import_varied, close_and_report)[1]
+def pages_on(trial):
+    return work_on(trial, ASSETS, import_varied, close_and_report)[1]
 
 
-fresh = pages_after(0, 0, "")
-ratios = {trial: round(pages_after(*trial) / fresh, 2) for trial in TRIALS}
+fresh = pages_on(FRESH_DATABASE)
+ratios = {trial: round(pages_on(trial) / fresh, 2) for trial in TRIALS}
 assert max(ratios.values()) < 1.15, ratios

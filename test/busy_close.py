@@ -1,23 +1,18 @@
-#!/usr/bin/env python3
+#!/usr/bin/env -S python3 -B
 # Closes months that take some seconds each, while bookkeepers go on working. Every request has an
 # idempotency key, and every one has to succeed.
-import sys
 import time
 from concurrent.futures import ThreadPoolExecutor
 from itertools import count, takewhile
 from uuid import uuid4
 
-sys.dont_write_bytecode = True
-from large_register import ADMIN, add_account, call, check_in_sequence, run_sql, running_server
+from support.checks import check_in_sequence
+from support.office import import_assets, open_office, purchase
+from support.postgres import run_sql
+from support.server import call, running_server
 
 ASSETS = 25_000
-FILL = f"""
-    insert into asset (tag, name) select n, 'Mill' from generate_series(1, {ASSETS}) n;
-    insert into entry (asset_id, kind, date, cost, scrap_value, life_months, department_id, entered_by)
-      select id, 'purchase', '2020-01-01', 5000, 100, 120, 1, 2 from asset;
-    analyze asset, entry;
-"""
-PURCHASE = {"date": "2020-01-01", "cost": 1, "scrap_value": 0, "life_months": 120, "department_id": 1}
+PURCHASE = purchase("2020-01-01", cost=1, life=120, scrap=0)
 
 
 # Each of these returns the cost that it added.
@@ -45,9 +40,10 @@ def work_during(closing, work, keeper, first):
 
 
 with running_server(), ThreadPoolExecutor(3) as pool:
-    call(ADMIN, "POST", "/departments", {"name": "Shop"})
-    keeper, controller = add_account("bookkeeper"), add_account("controller")
-    run_sql(FILL)
+    office = open_office()
+    keeper, controller = office.keeper, office.controller
+    import_assets(ASSETS, "2020-01-01")
+    run_sql("analyze asset, entry")
 
     reports, cost = [], 5000 * ASSETS
     for month, work in [("2025-01", improve), ("2025-02", retag), ("2025-03", buy)]:

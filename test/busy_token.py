@@ -1,13 +1,13 @@
-#!/usr/bin/env python3
+#!/usr/bin/env -S python3 -B
 # Ends a token while it's sending writes as fast as it can, as a thief might. Their commits overlap,
 # so the revocation can't wait for a moment when there are none.
-import sys
 import time
 from concurrent.futures import ThreadPoolExecutor
 from itertools import count
 
-sys.dont_write_bytecode = True
-from large_register import ADMIN, add_account, buy, call, run_sql, running_server, send
+from support.office import KEEPER_ID, buy, open_office
+from support.postgres import run_sql
+from support.server import ADMIN, call, running_server, send
 
 WRITERS = 12
 
@@ -34,8 +34,8 @@ def write_until_refused(token, asset, deadline):
 
 
 with running_server(), ThreadPoolExecutor(WRITERS) as pool:
-    call(ADMIN, "POST", "/departments", {"name": "Shop"})
-    keeper, controller = add_account("bookkeeper"), add_account("controller")
+    office = open_office()
+    keeper, controller = office.keeper, office.controller
     assets = [buy(keeper, f"P-{n}", "2026-01-01", 1300, 12) for n in range(1, WRITERS + 1)]
     run_sql(SLOW_COMMITS)
 
@@ -44,7 +44,7 @@ with running_server(), ThreadPoolExecutor(WRITERS) as pool:
         writing = [pool.submit(write_until_refused, keeper, asset, deadline) for asset in assets]
         time.sleep(0.3)
         began = time.monotonic()
-        keeper = call(ADMIN, "POST", "/accounts/2/token")["token"]
+        keeper = call(ADMIN, "POST", f"/accounts/{KEEPER_ID}/token")["token"]
         assert time.monotonic() - began < 2
 
         saved = call(controller, "GET", "/assets")

@@ -1,12 +1,12 @@
-#!/usr/bin/env python3
+#!/usr/bin/env -S python3 -B
 # Sends 40 closes at once to two copies of the server. The one that runs is held up until the others
 # have been refused, and each copy has taken an entry.
-import sys
 from concurrent.futures import ThreadPoolExecutor, as_completed
 from itertools import islice
 
-sys.dont_write_bytecode = True
-from large_register import ADMIN, PORT, add_account, buy, call, run_sql, running_server, send
+from support.office import buy, open_office
+from support.postgres import run_sql
+from support.server import PORT, running_server, send
 
 PORTS = [PORT, PORT + 1]
 
@@ -28,8 +28,8 @@ def close(port):
 
 
 with running_server(PORTS[0]), running_server(PORTS[1]), ThreadPoolExecutor(40) as pool:
-    call(ADMIN, "POST", "/departments", {"name": "Shop"})
-    keeper, controller = add_account("bookkeeper"), add_account("controller")
+    office = open_office()
+    keeper, controller = office.keeper, office.controller
     path = f"/assets/{buy(keeper, 'P-1', '2026-01-01', 1300, 12)}/improvements"
     run_sql(HOLD)
 

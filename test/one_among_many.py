@@ -1,27 +1,25 @@
-#!/usr/bin/env python3
+#!/usr/bin/env -S python3 -B
 # A request that concerns one asset mustn't read many more of the database's pages among 20,000
 # assets and transfers than among 1,000, whether or not the statistics have caught up.
-import sys
-
-sys.dont_write_bytecode = True
-from large_register import add_account, call, run_sql, running_server
-from reorganization import buy_and_offer, open_office, pages_for
+from support.office import LAB, SHOP, import_and_offer_to_lab, open_office, purchase
+from support.postgres import maintain, pages_for, stop_autovacuum
+from support.server import call, running_server
 
 TIMES = 12  # Postgres may switch to another plan after five.
 CODES = dict.fromkeys(["cost", "accumulated", "expense", "clearing", "gain"], "1")
-PURCHASE = {"date": "2024-01-01", "cost": 6000, "scrap_value": 0, "life_months": 60, "department_id": 1}
+PURCHASE = purchase("2024-01-01", cost=6000, life=60, scrap=0)
 
-keeper, lab = open_office()
 with running_server():
-    shop, controller = add_account("manager", department_id=1), add_account("controller")
-    call(controller, "POST", "/classes", {"name": "Mills", "accounts": CODES})
+    stop_autovacuum()
+    office = open_office()
+    call(office.controller, "POST", "/classes", {"name": "Mills", "accounts": CODES})
 
 # Each is sent about assets of its own. An asset's purchase and transfer have the same id as it does.
 REQUESTS = [
     ("lab", "POST", "/transfers/{}/confirm", None),
     ("lab", "POST", "/transfers/{}/reject", None),
     ("keeper", "POST", "/transfers/{}/cancel", None),
-    ("keeper", "POST", "/assets/{}/transfers", {"date": "2024-04-01", "department_id": 2}),
+    ("keeper", "POST", "/assets/{}/transfers", {"date": "2024-04-01", "department_id": LAB}),
     ("keeper", "POST", "/assets/{}/improvements", {"date": "2024-04-01", "amount": 1}),
     ("keeper", "POST", "/assets/{}/revisions", {"date": "2024-04-01", "life_months": 60}),
     ("keeper", "POST", "/assets/{}/disposal", {"date": "2024-04-01"}),
@@ -35,7 +33,7 @@ REQUESTS = [
     for reader in ["keeper", "shop", "lab"]
     for part in ["", "/entries", "/schedule"]
 ]
-TOKENS = {"keeper": keeper, "shop": shop, "lab": lab}
+TOKENS = {"keeper": office.keeper, "shop": office.managers[SHOP], "lab": office.managers[LAB]}
 
 
 def send_about(id, who, method, path, body):
@@ -47,24 +45,24 @@ def pages_by_request(first_id):
     found = {}
     for at, request in enumerate(REQUESTS):
         ids = range(first_id + at * TIMES, first_id + (at + 1) * TIMES)
-        found[request[:3]] = pages_for(lambda id: send_about(id, *request), ids, 1)
+        found[request[:3]] = pages_for(lambda id: send_about(id, *request), ids, at_once=1)
     return found
 
 
 def close(month):
     with running_server():
-        call(controller, "POST", f"/months/{month}/close")
+        call(office.controller, "POST", f"/months/{month}/close")
 
 
-buy_and_offer(1000)
+import_and_offer_to_lab(1000)
 close("2024-01")
-run_sql("set client_min_messages = error", "analyze")
+maintain("analyze")
 few = pages_by_request(1)
 
-buy_and_offer(19_000)
+import_and_offer_to_lab(19_000)
 close("2024-02")
-for tend, first_id in [("", 301), ("analyze", 601)]:
-    run_sql("set client_min_messages = error", tend)
+for upkeep, first_id in [("", 301), ("analyze", 601)]:
+    maintain(upkeep)
     many = pages_by_request(first_id)
     slower = {request: (few[request], pages) for request, pages in many.items() if pages > 2 * few[request]}
-    assert not slower, (tend, slower)
+    assert not slower, (upkeep, slower)

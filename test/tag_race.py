@@ -1,16 +1,14 @@
-#!/usr/bin/env python3
+#!/usr/bin/env -S python3 -B
 # Sends a change of tag and a purchase at once, with the same unused tag, 300 times over.
-import sys
 from concurrent.futures import ThreadPoolExecutor
 
-sys.dont_write_bytecode = True
-from large_register import ADMIN, add_account, buy, call, running_server, send
+from support.office import buy, open_office, purchase
+from support.server import running_server, send
 
-PURCHASE = {"date": "2026-01-01", "cost": 1200, "scrap_value": 0, "life_months": 12, "department_id": 1}
+PURCHASE = purchase("2026-01-01", cost=1200, life=12, scrap=0)
 
 with running_server(), ThreadPoolExecutor(2) as pool:
-    call(ADMIN, "POST", "/departments", {"name": "Shop"})
-    keeper = add_account("bookkeeper")
+    keeper = open_office().keeper
     buy(keeper, "P-1", "2026-01-01", 1200, 12)
 
     for n in range(300):
