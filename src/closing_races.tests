@@ -180,6 +180,18 @@ test "no write waits for a close, or makes it start over" {
   })
 }
 
+test "a correction of a class doesn't wait for a close that has the same key" {
+  with_press(staff => {
+    staff.add_classes()
+    keyed = staff.controller.with_header("idempotency-key", "close")
+    january = holds.close_around(staff, "2026-01", () => {
+      expect keyed.with_timeout(1s).put("/classes/1", bodies.plant).end is :status(200)
+    })
+
+    expect january.status() == 201
+  })
+}
+
 // ## Other closes
 
 test "of two closes at once, of one month or with a gap between, only one is made" {
@@ -259,17 +271,5 @@ test "retries of a close that's running wait for its report, and hold up no entr
     )
 
     expect retries.all(retry => (retry.status(), retry.body) == (201, january.body))
-  })
-}
-
-test "a correction of a class doesn't wait for a close that has the same key" {
-  with_press(staff => {
-    staff.add_classes()
-    keyed = staff.controller.with_header("idempotency-key", "close")
-    january = holds.close_around(staff, "2026-01", () => {
-      expect keyed.with_timeout(1s).put("/classes/1", bodies.plant).end is :status(200)
-    })
-
-    expect january.status() == 201
   })
 }
