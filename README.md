@@ -1,16 +1,21 @@
 # Equipment depreciation register
 
-An HTTP service on Postgres that spreads the cost of equipment over months, by the straight-line method, and over the departments that held it. A controller closes each month for good, and anything entered late shows as a catch-up amount in the first open month. Each closed month has a journal for the general ledger, and a roll-forward by class of equipment. [NOTES.md](NOTES.md) has the accounting rules.
+This is an HTTP service for a company's bookkeepers, which keeps its data in Postgres. It spreads the cost of each piece of equipment evenly over the whole months of its life, and divides that expense among the departments that held it.
+
+Bookkeepers enter purchases, improvements, revised lives and disposals, and a department's manager confirms each transfer to it. A controller closes each month for good, and anything that's entered late shows as a catch-up amount in the first open month. Each closed month also has a journal for the general ledger, and a roll-forward by class of equipment.
+
+[NOTES.md](NOTES.md) has the accounting rules, and [AGENTS.md](AGENTS.md) is the guide to the code.
 
 ## Running it
-`stet build` writes the program to tmp/main. Give it an empty database on Postgres 14 or later, and it creates its tables. It listens on 127.0.0.1:8080, unless you set `HOST` or `PORT`.
+Give the program an empty database on Postgres 14 or later in `DATABASE_URL`, and it creates its tables. If that isn't set, the last command below starts a development database. The program listens on 127.0.0.1:8080, unless you set `HOST` or `PORT`.
 
 ```sh
+stet build
 export ADMIN_TOKEN=$(openssl rand -hex 16)
-kit/bin/with-database tmp/main &   # uses DATABASE_URL if it's set, or else starts a development database
+kit/bin/with-database tmp/main &
 ```
 
-Once it's listening, this buys a press, closes January, and then enters an improvement that January missed:
+Once it prints `ready 8080`, run this in the same shell. It buys a press, closes January, and then enters an improvement that January missed:
 
 ```sh
 api() { curl -s "127.0.0.1:8080$2" -H "Authorization: Bearer $1" ${3:+--json "$3"}; echo; }
@@ -27,7 +32,7 @@ api $KIM /assets/1/improvements '{"date": "2026-01-20", "amount": 120}'
 api $CORA /months/2026-02/close '{}'
 ```
 
-February's report has these figures. `closing` is `opening`, plus purchases and improvements, less expense and disposals, from both `current` and `catch_up`.
+The last reply is February's report, which has these figures. The improvement, and the expense that January missed, are its catch-up. `closing` is `opening`, plus purchases and improvements, less expense and disposals, from both `current` and `catch_up`.
 
 ```json
 {
@@ -43,6 +48,8 @@ February's report has these figures. `closing` is `opening`, plus purchases and 
 **Check the month of your first close.** It's refused unless a standing purchase is dated in or before that month, but a wrong month which passes this check still can't be taken back. No earlier month can be closed afterward, and every later one has to be closed in turn.
 
 ## Routes
+Each request but the health check needs a token, in an `Authorization: Bearer` header. `ADMIN_TOKEN` is the first admin's, and an admin hands out the others.
+
 | Route | Who | Takes |
 |-|-|-|
 | `POST /departments` | admin | `name` |
@@ -73,18 +80,17 @@ February's report has these figures. `closing` is `opening`, plus purchases and 
 | `GET /rollforward` | bookkeeper, controller | `?from=2026-01&to=2026-12`, which both have to be closed |
 | `GET /healthz`, which is 503 while the database is lost | anyone | |
 
-Managers see only the assets that were bought for their department or offered to it. A list has up to 200 `items`, and a `next` to pass as `?after=`. Send an `Idempotency-Key` header with a write, and a retry within a day won't enter it twice. A refusal has an `error` to read, and a conflict also has a `code`.
+Managers see only the assets that were bought for their department or offered to it. A list has up to 200 `items`, and a `next` to pass as `?after=`. A refusal has an `error` to read, and a conflict also has a `code`.
 
-A write gets 400 if it has a query, or a field that its route doesn't take. One that takes no fields accepts no body, or `{}`. There's no dry run.
+## Writes and retries
+Send an `Idempotency-Key` header with a write, and a retry within a day won't enter it twice. A write gets 400 if it has a query, or a field that its route doesn't take. One that takes no fields accepts no body, or `{}`. There's no dry run.
+
+Other requests go on while a month is closing, but another close gets 409 `close_running`.
 
 Revoking or replacing a token waits only for those of its writes that are being committed at that moment, however slow a close is. Any other write that it has begun gets 401, and saves nothing.
 
-Dates run from 1900 to 2199, a life to 1,200 months, and an asset's cost with its improvements to 9,999,999,999.99. An asset may have 1,000 each of improvements, revisions and transfers. On four cores, each of the first twelve closes of 100,000 assets took 34 to 39 seconds. It makes no difference if they were imported after a trial. A close sums all the closed months, so it slows as they pile up: after ten years it takes nearly three times as long. Other requests go on while it runs, but another close gets 409 `close_running`.
-
-When you upgrade from a build that couldn't correct a class, stop its copies before the first correction, since they would show the new codes in old journals. That build won't start on the upgraded database. If it had no classes at all, stop its copies before the next close. The database refuses a close of theirs that lacks a line, a date, a class or a class's totals. The first start adds up the months that are already closed, which took about two seconds for 400,000 lines.
-
 ## The general ledger
-Both reports keep cost and accumulated depreciation apart, and include catch-up. Classes go by id, after the assets that have no class, where `class_id` and `account` are left out. A change of class lands in the first open month.
+The journal and the roll-forward keep cost and accumulated depreciation apart, and include catch-up. Classes go by id, after the assets that have no class, where `class_id` and `account` are left out. A change of class lands in the first open month.
 
 A controller can correct a class's name and codes. It keeps its id and its assets, and the journal posts to the new codes from the next close that begins. **Check the codes before a close,** since a closed month's journal keeps those that it was closed with. A correction is no change of class, so it adds no posting and nothing is `reclassified`. Carry a renumbered account's balance over in the ledger itself.
 
@@ -103,7 +109,28 @@ A roll-forward has `classes`, with a row for each that isn't all zero, and a `to
 - `accumulated`: `opening` + `expense` - `disposals` + `reclassified` = `closing`
 - `net_value`: the closing cost less the closing accumulated depreciation
 
-Neither is paged. With 100,000 assets in 20 classes, a journal took about a quarter of a second, and a year's roll-forward under a hundredth.
+Neither report is paged.
+
+## Limits and speed
+Dates run from 1900 to 2199, a life to 1,200 months, and an asset's cost with its improvements to 9,999,999,999.99. An asset may have 1,000 each of improvements, revisions and transfers.
+
+These times were measured in January 2027, on four cores that the server shared with Postgres 15.
+
+| Job | Time |
+|-|-|
+| Each of the first twelve closes of 100,000 assets in 20 classes | 17 to 23 s |
+| The journal of one of those months | 0.12 to 0.25 s |
+| The roll-forward of that year | under 0.01 s |
+| A close of 20,000 assets, on a fresh database or after a small trial | 2.6 to 3.5 s |
+| Confirming 1,000 transfers, four at a time, among 1,000 or among 50,000 | 1.8 s |
+
+A close sums all the closed months, so it slows as they pile up. With 5,000 assets it took about 0.7 s in the first year, and 2 s in the tenth.
+
+## Upgrading
+A new build brings the database up to date as it starts. Two kinds of older build need more care:
+
+- If the older build couldn't correct a class, stop its copies before the first correction, since they would show the new codes in old journals. That build won't start on the upgraded database.
+- If it had no classes at all, stop its copies before the next close. The database refuses a close of theirs that lacks a line, a date, a class or a class's totals. The first start also takes longer, since it adds up the months that are already closed.
 
 ## What's proved
 The proofs cover the calculation, and stop at the database. They don't show that the right entries and totals are loaded, that only confirmed transfers are among them, or what's saved and sent. Nor do they rule out a panic, which fails the request and saves nothing.
@@ -129,10 +156,10 @@ These hold for the general ledger, whatever the lines and the classes' totals ar
 - A class's `cost` and `accumulated` postings add up to the month's change in those balances. That a posting has the right account code, or the right department, is only tested.
 - Each row of a roll-forward adds up, and the total's opening and closing balances are the sums of the listed rows'. That the rows have the right figures, and that none is missing, is only tested.
 
-Some of these rules use the class or the date of disposal on an asset's previous line. Finding those is only tested. Nothing about correcting a class is proved: the next two sections say what's checked and tested of it.
+Some of these rules use the class or the date of disposal on an asset's previous line. Finding those is only tested. Nothing about correcting a class is proved.
 
 ## What's checked at run time
-The database refuses:
+[src/schema.stet](src/schema.stet) has the database's own checks. It refuses:
 
 - To update, delete or add to a closed month's rows, which include its classes' codes, or to close any month but the next.
 - A line that's under scrap value or doesn't add up.
@@ -148,18 +175,20 @@ The database refuses:
 It doesn't work out the expense again. The server checks, whenever it uses an asset's closed totals, that their shares add up to their expense.
 
 ## What's only tested
-- Who gets the odd cents, and that a catch-up moves none of them unless something was late.
-- Loading and saving, a report's sums, which lines are left out as blank or listed as late, and which entries are refused. These, and the point above, are compared with a day-by-day model, on drawn histories that go through the server and seven closes. Their dates take in year ends, leap days and the 31st.
-- Which postings and rows the two reports have, with their order, codes and amounts. Also that each class opens where it last closed, and that the total net value is the month's closing value. These are compared with a model on the same histories, for every month and period. One script has 20,000 classes, and slow/large_year.py, which the gate doesn't run, times a year of 100,000 assets.
-- That correcting a class changes no other class, no amount and no closed month's journal, and that a refused correction changes nothing. The drawn histories correct classes between their closes.
-- That a month has ended before it's closed, that a first close has a purchase to report, and the limits on amounts and entries.
-- What's shown of the disposals from before lines had `disposed_on`, and the journals and roll-forwards of months from before there were classes. Also that months which were closed before a class could be corrected keep their codes.
-- Who may call each route, and what a manager sees. One scene is played with and without another department's asset, and a manager's replies have to be the same to the byte. That leaves out the gaps in ids, which count up across departments.
-- That a token ends promptly, and that no write is saved with it afterward. Each kind of write is held up at its first row and at its last checks, and a script replaces a token that's sending twelve writes at a time.
-- That every write refuses a query, and a body that says more than it takes, and then changes nothing.
-- That the loser of a race gets the right `code`. Each pair of rival writes is tried with either one held up. The server gives any other conflict the code `conflict`.
-- That a close costs about the same after a trial as on a fresh database, and that a request about one asset costs about the same however many others there are. Scripts count the pages that Postgres reads, and slow/times_after_growth.py, which the gate doesn't run, times closes and confirmations.
-- A close that races another close, an improvement, a void, a corrected purchase, a change of class, a corrected class or a confirmation. Also entries, confirmations and corrections to classes that race, and retries after crashes and lost replies. Each tries only some of the possible orders and faults.
-- That no write waits for a close or makes it start over. Each kind is made while a close is held up, and a script closes 25,000 assets beside entries, changes of tag and an import.
-- That a close is refused at once while another runs. A script sends 40 to two copies of the server.
-- That `/healthz` fails while the database refuses connections, drops them or is silent, and recovers.
+**Figures.** Who gets the odd cents is only tested, and so is the rule that a catch-up moves none of them unless something was late. So are loading and saving, a report's sums, which entries are refused, and which lines are left out as blank or listed as late. Random histories go through the server and seven closes, and are compared with a day-by-day model.
+
+**The general ledger.** The same histories check which postings and rows the two reports have, with their order, codes and amounts. They also check that each class opens where it last closed, and that correcting a class changes no other class, no amount and no closed month's journal.
+
+**Access.** Tests cover who may call each route and what a manager sees. They also end a token in the middle of every kind of write, and expect that to be prompt and the write to save nothing.
+
+**Refusals.** Tests cover the limits, the rules that a month has ended and that a first close has a purchase to report, and that every write refuses a query or an extra field.
+
+**Races and faults.** Tests race writes with each other and with a close, retry them after crashes and lost replies, and take the database away from `/healthz`. They expect that no entry waits for a close, and that each loser gets the right `code`. They try only some of the possible orders and faults.
+
+**Upgrades and growth.** Tests start from the rows of two older builds. Others check that a close costs about the same after a trial as on a fresh database, and that a request about one asset costs about the same however many others there are.
+
+`stet prove --thorough` checks the proofs, and `stet test --thorough --scripts` runs the tests. The two scripts in slow/ take minutes, so run them by hand, each on an empty database:
+
+```sh
+DATA=$(mktemp -d) PROGRAM=tmp/main PORT=8081 kit/bin/with-database slow/large_year.py
+```
