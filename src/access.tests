@@ -164,7 +164,7 @@ test "a manager can't tell that another department has an asset, or any of its f
       added
     })
 
-    // Ids count up, so their gaps do tell how many entries others have, as README.md says.
+    // Ids count up, so their gaps do tell how many entries others have, as NOTES.md says.
     backdoor.run("alter sequence entry_id_seq restart with 10")
     staff.close_all(["2026-01"])
 

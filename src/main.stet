@@ -1,5 +1,5 @@
 // An equipment depreciation register, as an HTTP API on Postgres. Any number of copies can share
-// the database. NOTES.md has the rules that must always hold, and README.md says what keeps each.
+// the database. NOTES.md has the rules that must always hold, and AGENTS.md is a guide to the code.
 
 import cores
 import error

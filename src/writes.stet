@@ -32,6 +32,7 @@ pub inline fn add<W: Writer, A: record of http.Input, O: row_ids.Searchable + ve
 // 401 or a 403, but before the body is read or a used key gets its first reply again.
 pub check Writing<W> { pub caller: W }
 
+// What `admit` is shown of a request.
 pub data Sent { request: http.Request }
 
 pub Writing<W: Writer> is Caller<Bearer> {
